@@ -1,0 +1,76 @@
+// Divides the day into loads. A load lasts from when something is hung on the hook until the scale
+// has returned to empty, and is at most one sack.
+
+import ./timeline { Sight, View, frames_to_settle }
+
+// A hook is bare if it reads within this many grams of zero.
+pub const bare_grams = 50
+
+// The sights from `start` up to, but not including, `end`.
+pub data Load { start: Size, end: Size }
+
+// A swinging sack can pass through zero, so only a steady frame shows that the scale is empty.
+pub fn is_empty(view: View) -> Bool {
+  claim result == (view is :steady(reading) and -50 <= reading.gross <= 50)
+
+  view is :steady(reading) and reading.gross.abs() <= bare_grams
+}
+
+// A frame that can't be read may be hiding a sack.
+pub fn may_be_loaded(view: View) -> Bool {
+  match view {
+    :steady(reading) => reading.gross.abs() > bare_grams
+    :moving(some(gross)) => gross.abs() > bare_grams
+    :moving(none) | :unknown => true
+    :zeroing => false
+  }
+}
+
+// Whether the frames just before `end` show that the scale has returned to empty.
+pub fn has_emptied(sights: [Sight], end: Int) -> Bool {
+  claim result
+    == (3 <= end <= sights.size and every at in end - 3..end { is_empty(sights[at].view) })
+
+  frames_to_settle <= end <= sights.size
+    and sights[end - frames_to_settle..end].all(sight => is_empty(sight.view))
+}
+
+// A shorter disturbance is a knock on the hook, or a half-updated digit.
+fn begins_load(sights: [Sight], start: Size) -> Bool {
+  start + frames_to_settle <= sights.size
+    and sights[start..start + frames_to_settle].all(sight => may_be_loaded(sight.view))
+}
+
+fn end_of_load(sights: [Sight], start: Size) -> Size {
+  require start < sights.size
+  claim start < result <= sights.size
+  claim result == sights.size or has_emptied(sights, result)
+
+  var end: Size = start + 1
+  while end < sights.size and not has_emptied(sights, end) { end += 1 }
+  end
+}
+
+pub fn find_loads(sights: [Sight]) -> List<Load> {
+  claim every load in result { load.start < load.end <= sights.size }
+
+  // No frame is in two loads.
+  claim every later in 0..result.size {
+    every earlier in 0..later { result[earlier].end <= result[later].start }
+  }
+
+  var loads = List<Load>(), at: Size = 0
+  while at < sights.size {
+    invariant every load in loads { load.start < load.end <= at }
+
+    if begins_load(sights, at) {
+      end = end_of_load(sights, at)
+      loads.push(Load { start: at, end })
+      at = end
+    } else {
+      at += 1
+    }
+  }
+
+  loads
+}
