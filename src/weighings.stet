@@ -1,0 +1,135 @@
+// Decides what each load was: a weighing that counts, or one to repeat.
+
+import ./frames { Herder }
+import ./loads { Load, bare_grams, has_emptied }
+import ./timeline { Reading, Sight, View, frames_to_settle }
+
+// One sack may settle at weights that are up to this far apart.
+const max_settling_grams = 100
+
+pub data Weighing {
+  position: Size,  // The first of the sights in which it settled.
+  visit: Size,
+  herder: Herder,
+  reading: Reading,
+}
+
+// The weight of the cashmere. This is the only place where the empty sack is subtracted.
+pub fn Weighing.grams(self) -> Int { @reading.gross - @reading.sack }
+
+pub table Reason | text: Str {
+  still_hanging  | "the stream ended before the scale returned to empty"
+  unreadable     | "frames were lost or unreadable, and may hide a sack"
+  below_zero     | "the scale settled below zero"
+  never_settled  | "it never settled"
+  weights_differ | "it settled at different weights without returning to empty"
+  tag_changed    | "the herder's tag changed while it hung"
+  no_tag         | "no herder's tag was read for it"
+  no_empty_sack  | "no empty sack had been weighed"
+  too_light      | "it weighed no more than the empty sack"
+}
+
+pub type Verdict = counted(Weighing) | repeat(Reason)
+
+// Whether three frames in a row were steady at this weighing's reading, in its herder's turn.
+pub spec fn was_seen(sights: [Sight], weighing: Weighing) -> Bool {
+  weighing.position + 3 <= sights.size and every at in weighing.position..weighing.position + 3 {
+    sights[at].view == :steady(weighing.reading)
+      and sights[at].visit.number == weighing.visit
+      and sights[at].visit.herder == weighing.herder
+  }
+}
+
+// Returns each position in `part` that begins enough frames in a row that pass `test`.
+fn runs(sights: [Sight], part: Load, passes: fn(View) -> Bool) -> List<Size> {
+  var starts = List<Size>()
+  for at in part.start..part.end - frames_to_settle + 1 {
+    if sights[at..at + frames_to_settle].all(sight => passes(sight.view)) { starts.push(at) }
+  }
+
+  starts
+}
+
+type Settled { position: Size, reading: Reading }
+
+fn settled_readings(sights: [Sight], part: Load) -> List<Settled> {
+  claim every settled in result {
+    part.start <= settled.position
+      and settled.position + 3 <= part.end
+      and every at in settled.position..settled.position + 3 {
+        sights[at].view == :steady(settled.reading)
+      }
+  }
+
+  var found = List<Settled>()
+  for position in part.start..part.end - frames_to_settle + 1 {
+    :steady(reading) = sights[position].view else continue
+    if sights[position..position + frames_to_settle].all(sight => sight.view == :steady(reading)) {
+      found.push(Settled { position, reading })
+    }
+  }
+
+  found
+}
+
+fn is_one_weight(settled: [Settled]) -> Bool {
+  weights = settled.map(each_one => Int(each_one.reading.gross))
+  lightest = weights.min() else return true
+  weights.all(weight => weight - lightest <= max_settling_grams)
+}
+
+// Leaves off the end of a load, where only the bare hook is coming to rest.
+pub fn while_hanging(sights: [Sight], load: Load) -> Load {
+  claim result.start == load.start and result.end <= load.end
+
+  last = runs(sights, load, loads.may_be_loaded).last() else return load
+  Load { start: load.start, end: last + frames_to_settle }
+}
+
+// Weighs the sack that hung throughout `part`.
+fn weigh(sights: [Sight], part: Load) -> Verdict {
+  claim if result is :counted(weighing) {
+    was_seen(sights, weighing)
+      and part.start <= weighing.position
+      and weighing.position + 3 <= part.end
+      and 0 < weighing.reading.sack < weighing.reading.gross
+  }
+
+  settled = settled_readings(sights, part)
+  last = settled.last() else return :repeat(:never_settled)
+  if not is_one_weight(settled) { return :repeat(:weights_differ) }
+
+  visit = sights[last.position].visit
+  if sights[part.start..part.end].any(sight => sight.visit != visit) {
+    return :repeat(:tag_changed)
+  }
+
+  herder = visit.herder else return :repeat(:no_tag)
+
+  if last.reading.sack == 0 { return :repeat(:no_empty_sack) }
+  if last.reading.gross <= last.reading.sack { return :repeat(:too_light) }
+  :counted(Weighing { position: last.position, visit: visit.number, herder, reading: last.reading })
+}
+
+pub fn judge(sights: [Sight], load: Load) -> Verdict {
+  claim if result is :counted(weighing) {
+    was_seen(sights, weighing)
+      and load.start <= weighing.position
+      and weighing.position + 3 <= load.end
+      and has_emptied(sights, load.end)
+      and 0 < weighing.reading.sack < weighing.reading.gross
+  }
+
+  if not has_emptied(sights, load.end) { return :repeat(:still_hanging) }
+
+  // Such a gap may have held a return to empty, which would make this two sacks.
+  hanging = while_hanging(sights, load)
+  gaps = runs(sights, hanging, view => view is :unknown or loads.is_empty(view))
+  if not gaps.is_empty() { return :repeat(:unreadable) }
+
+  if settled_readings(sights, hanging).any(settled => settled.reading.gross < -bare_grams) {
+    return :repeat(:below_zero)
+  }
+
+  weigh(sights, hanging)
+}

@@ -1,0 +1,129 @@
+import ./fake_scale { Scale }
+
+// The verdicts in short, as in "7: 12000, never_settled".
+fn verdicts(scale: Scale) -> Text {
+  (sights, _) = timeline.read(scale.bytes())
+  words = loads.find_loads(sights).map(load => match judge(sights, load) {
+    :counted(weighing) => "{weighing.herder}: {weighing.grams()}"
+    :repeat(reason) => "{reason.name}"
+  })
+
+  words.join(", ")
+}
+
+// An empty scale in herder 7's turn, which knows of a 400 g sack.
+fn ready() -> Scale {
+  var scale = Scale { is_net: each(true, false) }
+  scale.tag(7)
+  scale.hold(0)
+  scale
+}
+
+// The verdicts after the scale has been steady at each of these loads, and then empty.
+fn after_holding(take scale: Scale, held: [Int]) -> Text {
+  for load in held { scale.hold(load) }
+  scale.hold(0)
+  verdicts(scale)
+}
+
+test "the empty sack is subtracted once, by the scale or here" {
+  expect after_holding(ready(), [12_400, 0, 12_400]) == "7: 12000, 7: 12000"
+}
+
+test "switching between net and gross while a sack hangs changes nothing" {
+  var scale = ready()
+  scale.hold(12_400)
+  scale.is_net = not scale.is_net
+  expect after_holding(scale, [12_400]) == "7: 12000"
+}
+
+test "a sack that settles several times counts once, at its last weight" {
+  var scale = ready()
+  scale.hold(12_480)
+  scale.swing([19_000, 0, 0, 0, 15_000])
+  scale.garble(5, is_steady: false)
+  expect after_holding(scale, [12_380, 12_400]) == "7: 12000"
+}
+
+test "weights more than 100 g apart are repeated" {
+  expect after_holding(ready(), [12_400, 12_501]) == "weights_differ"
+  expect after_holding(ready(), [12_501, 12_450, 12_400]) == "weights_differ"
+}
+
+test "a half-updated display that looks like a number isn't believed" {
+  var scale = ready()
+  scale.hold(19_990)
+  scale.hold(29_990, 1)
+  scale.hold(20_000, 2)
+  expect after_holding(scale, []) == "7: 19590"
+}
+
+test "a sack that never settles is repeated" {
+  var scale = ready()
+  scale.swing([12_400, 12_400, 12_400])
+  scale.hold(12_400, 2)
+  scale.garble(1, is_steady: true)
+  scale.hold(12_400, 2)
+  expect after_holding(scale, []) == "never_settled"
+}
+
+test "a steady display that can't be read is repeated" {
+  var scale = ready()
+  scale.garble(3, is_steady: true)
+  expect after_holding(scale, []) == "unreadable"
+}
+
+test "a lost return to empty doesn't merge two sacks of the same weight" {
+  var scale = ready()
+  scale.hold(12_400)
+  scale.hold(0)
+  scale.lose(each(1, 2, 3))
+  expect after_holding(scale, [12_400]) == "unreadable"
+}
+
+test "a short gap does no harm" {
+  var scale = ready()
+  scale.hold(12_400, 5)
+  scale.lose(2)
+  expect after_holding(scale, each([12_400], [0])) == "7: 12000"
+}
+
+test "a sack that's still hanging at the end is repeated" {
+  var scale = ready()
+  scale.hold(12_400)
+  scale.hold(0, each(0, 2))
+  expect verdicts(scale) == "still_hanging"
+}
+
+test "a scale that settles below zero is doubted" {
+  expect after_holding(ready(), [12_400, -51]) == "below_zero"
+}
+
+test "a sack needs an empty sack's weight, and has to be heavier" {
+  expect after_holding(Scale { ..ready(), sack: 0 }, [12_400]) == "no_empty_sack"
+  expect after_holding(ready(), [300]) == "too_light"
+}
+
+test "a sack before the first tag, or after a lost one, goes to nobody" {
+  expect after_holding(Scale {}, [12_400]) == "no_tag"
+
+  var scale = ready()
+  scale.tag(8)
+  scale.lose(1)
+  expect after_holding(scale, [0, 12_400]) == "no_tag"
+}
+
+test "a sack that hangs through a new tag goes to neither herder" {
+  var scale = ready()
+  scale.swing([9_000, 13_000, 12_000])
+  scale.tag(8)
+  expect after_holding(scale, [12_400, 0, 9_400]) == "tag_changed, 8: 9000"
+}
+
+test "the next tag may be read as soon as the sack is off" {
+  var scale = ready()
+  scale.hold(12_400)
+  scale.swing([30])
+  scale.tag(8)
+  expect after_holding(scale, [0, 9_400]) == "7: 12000, 8: 9000"
+}
