@@ -18,12 +18,8 @@ pub fn is_empty(view: View) -> Bool {
 
 // A frame that can't be read may be hiding a sack.
 pub fn may_be_loaded(view: View) -> Bool {
-  match view {
-    :steady(reading) => reading.gross.abs() > bare_grams
-    :moving(some(gross)) => gross.abs() > bare_grams
-    :moving(none) | :unknown => true
-    :zeroing => false
-  }
+  gross = view.gross() else return view is not :zeroing
+  gross.abs() > bare_grams
 }
 
 // Whether the frames just before `end` show that the scale has returned to empty.

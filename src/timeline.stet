@@ -18,6 +18,14 @@ pub type View =
   | zeroing
   | unknown  // The frame was lost, or was steady but unreadable, so it could have shown anything.
 
+pub fn View.gross(self) -> GrossGrams? {
+  match self {
+    :steady(reading) => reading.gross
+    :moving(gross) => gross
+    :zeroing | :unknown => none
+  }
+}
+
 // The time from one herder's tag to the next. The herder is none if the tag is missing.
 pub data Visit { number: Size, herder: Herder? }
 

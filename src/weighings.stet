@@ -1,4 +1,4 @@
-// Decides what each load was: a weighing that counts, or one to repeat.
+// Decides what each load was: a weighing that counts, one to repeat, or just an empty sack.
 
 import ./frames { Herder }
 import ./loads { Load, bare_grams, has_emptied }
@@ -29,7 +29,7 @@ pub table Reason | text: Str {
   too_light      | "it weighed no more than the empty sack"
 }
 
-pub type Verdict = counted(Weighing) | repeat(Reason)
+pub type Verdict = counted(Weighing) | repeat(Reason) | empty_sack(Int)
 
 // Whether three frames in a row were steady at this weighing's reading, in its herder's turn.
 pub spec fn was_seen(sights: [Sight], weighing: Weighing) -> Bool {
@@ -86,6 +86,20 @@ pub fn while_hanging(sights: [Sight], load: Load) -> Load {
   Load { start: load.start, end: last + frames_to_settle }
 }
 
+// If the load began as an empty sack, returns the last time that it settled as one. The scale only
+// learns a new sack's weight after it has settled, so `sack` is what it showed once the load was
+// off.
+fn last_as_empty_sack(settled: [Settled], sack: Int) -> Settled? {
+  last =
+    try settled.find_last_where(each_one => (each_one.reading.gross - sack).abs() <= bare_grams)
+  if is_one_weight(settled[..=last]) { settled[last] } else { none }
+}
+
+fn may_hold_cashmere(view: View, sack: Int) -> Bool {
+  gross = view.gross() else return true
+  gross > sack + bare_grams
+}
+
 // Weighs the sack that hung throughout `part`.
 fn weigh(sights: [Sight], part: Load) -> Verdict {
   claim if result is :counted(weighing) {
@@ -127,9 +141,15 @@ pub fn judge(sights: [Sight], load: Load) -> Verdict {
   gaps = runs(sights, hanging, view => view is :unknown or loads.is_empty(view))
   if not gaps.is_empty() { return :repeat(:unreadable) }
 
-  if settled_readings(sights, hanging).any(settled => settled.reading.gross < -bare_grams) {
-    return :repeat(:below_zero)
-  }
+  settled = settled_readings(sights, hanging)
+  if settled.any(each_one => each_one.reading.gross < -bare_grams) { return :repeat(:below_zero) }
 
-  weigh(sights, hanging)
+  :steady(Reading { sack, .. }) = sights[load.end - 1].view else panic("an empty scale is steady")
+  empty = last_as_empty_sack(settled, sack) else return weigh(sights, hanging)
+
+  // The empty sack may have been filled where it hung.
+  rest = Load { start: empty.position + frames_to_settle, end: hanging.end }
+  filled_at = runs(sights, rest, view => may_hold_cashmere(view, sack)).first()
+    else return :empty_sack(empty.reading.gross)
+  weigh(sights, Load { start: filled_at, end: hanging.end })
 }

@@ -6,6 +6,7 @@ fn verdicts(scale: Scale) -> Text {
   words = loads.find_loads(sights).map(load => match judge(sights, load) {
     :counted(weighing) => "{weighing.herder}: {weighing.grams()}"
     :repeat(reason) => "{reason.name}"
+    :empty_sack(grams) => "sack of {grams}"
   })
 
   words.join(", ")
@@ -126,4 +127,41 @@ test "the next tag may be read as soon as the sack is off" {
   scale.swing([30])
   scale.tag(8)
   expect after_holding(scale, [0, 9_400]) == "7: 12000, 8: 9000"
+}
+
+test "weighing an empty sack isn't a sale, and the next sack uses its weight" {
+  var scale = Scale { ..ready(), sack: each(0, 300, 650, 900) }
+  scale.swing([800, 750, 500])
+  scale.hold(650)
+  scale.sack = 650
+  scale.hold(650, each(0, 3))
+  expect after_holding(scale, [0, 12_400]) == "sack of 650, 7: 11750"
+}
+
+test "a sack that's filled where it hangs counts once, for the tag that's read before the filling" {
+  var scale = Scale { ..ready(), sack: 0 }
+  scale.hold(650)
+  scale.sack = 650
+  scale.hold(650)
+  scale.tag(8)
+  scale.swing([650, 3_000, 9_000])
+  expect after_holding(scale, [12_400]) == "8: 11750"
+}
+
+test "a filled sack that never settles isn't passed off as the empty one" {
+  var scale = ready()
+  scale.hold(400)
+  scale.swing([3_000, 9_000, 12_000])
+  expect after_holding(scale, []) == "never_settled"
+}
+
+test "a full sack isn't passed off as the empty one that follows it" {
+  expect after_holding(ready(), [12_400, 400]) == "weights_differ"
+}
+
+test "an empty sack's weight that's set while the full one hangs is subtracted once" {
+  var scale = Scale { ..ready(), sack: each(0, 300) }
+  scale.hold(12_400)
+  scale.sack = 650
+  expect after_holding(scale, [12_400]) == "7: 11750"
 }
