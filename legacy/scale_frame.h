@@ -35,7 +35,7 @@ enum scale_kind { SCALE_DISPLAY = 0xF1, SCALE_TAG = 0xF2 };
 
 enum scale_mark {
   SCALE_STEADY = 1,  /* The scale senses no movement. */
-  SCALE_ZEROING = 2, /* The scale is taking whatever is on the hook as its new zero. */
+  SCALE_ZEROING = 2, /* Whatever is on the hook is the new zero. Lit for three frames or more. */
   SCALE_NET = 4,     /* The scale has already subtracted the empty sack from the weight. */
   SCALE_MINUS = 8    /* The weight is negative. This one is only on the wire. */
 };

@@ -42,7 +42,9 @@ pub fn Scale.garble(edit self, times: Int, is_steady: Bool) {
 
 pub fn Scale.press_zero(edit self, load: Int) {
   @zero_point = load
-  @send(:display(Display { ..@display(load), is_steady: true, is_zeroing: true }))
+  for _ in 0..3 {
+    @send(:display(Display { ..@display(load), is_steady: true, is_zeroing: true }))
+  }
 }
 
 // Drops the latest frames, as if they had never arrived.

@@ -6,6 +6,9 @@ import ./timeline { Sight, View, frames_to_settle }
 // A hook is bare if it reads within this many grams of zero.
 pub const bare_grams = 50
 
+// Zeroing away no more than this corrects the scale's drift, and can't hide a sack.
+const max_drift_grams = 200
+
 // The sights from `start` up to, but not including, `end`.
 pub data Load { start: Size, end: Size }
 
@@ -37,14 +40,39 @@ fn begins_load(sights: [Sight], start: Size) -> Bool {
     and sights[start..start + frames_to_settle].all(sight => may_be_loaded(sight.view))
 }
 
+// A scale that's zeroed under a load looks empty, until the load comes off and it reads that much
+// below zero. Returns when that happens, or none if it doesn't before the scale is zeroed again.
+fn end_of_false_zero(sights: [Sight], zeroed_at: Size, hidden_grams: Int) -> Size? {
+  claim if result is some(at) { zeroed_at < at < sights.size }
+
+  if hidden_grams <= max_drift_grams { return none }
+  for at in zeroed_at + 1..sights.size {
+    view = sights[at].view
+    if view is :zeroing { break }
+    if view is :steady(reading) and (reading.gross + hidden_grams).abs() <= bare_grams { return at }
+  }
+
+  none
+}
+
 fn end_of_load(sights: [Sight], start: Size) -> Size {
   require start < sights.size
   claim start < result <= sights.size
   claim result == sights.size or has_emptied(sights, result)
 
-  var end: Size = start + 1
-  while end < sights.size and not has_emptied(sights, end) { end += 1 }
-  end
+  var at = start, latest_gross = 0
+  while at < sights.size {
+    view = sights[at].view
+    if view.gross() is some(gross) { latest_gross = gross }
+    if view is :zeroing and end_of_false_zero(sights, at, latest_gross) is some(unloaded_at) {
+      at = unloaded_at
+    } else {
+      at += 1
+      if has_emptied(sights, at) { break }
+    }
+  }
+
+  at
 }
 
 pub fn find_loads(sights: [Sight]) -> List<Load> {

@@ -18,7 +18,7 @@ test "unreadable frames and zeroing give no weight" {
   scale.garble(1, is_steady: false)
   scale.garble(1, is_steady: true)
   scale.press_zero(20)
-  expect views(scale.bytes()) == [:moving(none), :unknown, :zeroing]
+  expect views(scale.bytes()) == [:moving(none), :unknown, :zeroing, :zeroing, :zeroing]
 }
 
 test "frames that vanish are noticed by their counter" {

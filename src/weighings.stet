@@ -18,6 +18,7 @@ pub data Weighing {
 pub fn Weighing.grams(self) -> Int { @reading.gross - @reading.sack }
 
 pub table Reason | text: Str {
+  zeroed         | "the scale was zeroed while it wasn't empty; repeat all until it was put right"
   still_hanging  | "the stream ended before the scale returned to empty"
   unreadable     | "frames were lost or unreadable, and may hide a sack"
   below_zero     | "the scale settled below zero"
@@ -40,8 +41,10 @@ pub spec fn was_seen(sights: [Sight], weighing: Weighing) -> Bool {
   }
 }
 
-// Returns each position in `part` that begins enough frames in a row that pass `test`.
+// Returns each position in `part` that begins enough frames in a row that pass the test.
 fn runs(sights: [Sight], part: Load, passes: fn(View) -> Bool) -> List<Size> {
+  claim every at in result { part.start <= at and at + 3 <= part.end }
+
   var starts = List<Size>()
   for at in part.start..part.end - frames_to_settle + 1 {
     if sights[at..at + frames_to_settle].all(sight => passes(sight.view)) { starts.push(at) }
@@ -134,6 +137,7 @@ pub fn judge(sights: [Sight], load: Load) -> Verdict {
       and 0 < weighing.reading.sack < weighing.reading.gross
   }
 
+  if sights[load.start..load.end].any(sight => sight.view is :zeroing) { return :repeat(:zeroed) }
   if not has_emptied(sights, load.end) { return :repeat(:still_hanging) }
 
   // Such a gap may have held a return to empty, which would make this two sacks.

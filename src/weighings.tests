@@ -165,3 +165,46 @@ test "an empty sack's weight that's set while the full one hangs is subtracted o
   scale.sack = 650
   expect after_holding(scale, [12_400]) == "7: 11750"
 }
+
+test "zeroing an empty scale changes nothing" {
+  var scale = ready()
+  scale.hold(40)
+  scale.press_zero(40)
+  expect after_holding(scale, [40, 12_440, 40]) == "7: 12000"
+}
+
+test "zeroing under a sack isn't a return to empty, so leaning on it isn't a second sack" {
+  var scale = ready()
+  scale.hold(12_400)
+  scale.press_zero(12_400)
+  for load in [12_400, 14_000, 12_400, 0] { scale.hold(load) }
+  scale.press_zero(0)
+  expect after_holding(scale, [0, 9_400]) == "zeroed, 7: 9000"
+}
+
+test "an empty sack that was zeroed away isn't subtracted a second time" {
+  var scale = ready()
+  scale.hold(400)
+  scale.press_zero(400)
+  for load in each([400, 12_400, 0, 9_400, 0], [400, 12_400, 400, 9_400, 0]) { scale.hold(load) }
+  scale.press_zero(0)
+  expect after_holding(scale, []) == "zeroed"
+}
+
+test "sacks count again once a drifted scale has been zeroed" {
+  var scale = ready()
+  drift = each(-300, 120, 300)
+  scale.hold(drift)
+  scale.press_zero(drift)
+  for load in [0, 12_400, 0] { scale.hold(drift + load) }
+  expect verdicts(scale) == "zeroed, 7: 12000"
+}
+
+test "a sack isn't counted if the marks of its zeroing were lost" {
+  var scale = ready()
+  scale.hold(12_400)
+  scale.press_zero(12_400)
+  scale.lose(3)
+  scale.hold(12_400)
+  expect verdicts(scale) == "unreadable"
+}
