@@ -6,13 +6,16 @@ import ./receipts { Receipt }
 import ./timeline { Sight }
 import ./weighings { Reason, Weighing, was_seen }
 
+// When a load was hung: after how many of the day's counted sacks, and where in the stream.
+pub data When { sacks_before: Size, byte: Size }
+
 pub data Repeat {
-  at: Size,               // Where the load begins in the stream, in bytes.
+  when: When,
   herders: List<Herder>,  // All whose turn it was while it hung.
   reason: Reason,
 }
 
-pub data EmptySack { at: Size, grams: Int }
+pub data EmptySack { when: When, grams: Int }
 
 pub data Day { receipts: List<Receipt>, repeats: List<Repeat>, empty_sacks: List<EmptySack> }
 
@@ -58,14 +61,15 @@ pub fn account_for(sights: [Sight]) -> Day {
       weighing.position + 3 <= emptied_at and has_emptied(sights, emptied_at)
     }
 
-    at = sights[load.start].at
+    when = When { sacks_before: counted.size, byte: sights[load.start].at }
     match weighings.judge(sights, load) {
       :counted(weighing) => {
         counted.push(weighing)
         spec emptied_at = load.end
       }
-      :repeat(reason) => repeats.push(Repeat { at, herders: herders_during(sights, load), reason })
-      :empty_sack(grams) => empty_sacks.push(EmptySack { at, grams })
+      :repeat(reason) =>
+        repeats.push(Repeat { when, herders: herders_during(sights, load), reason })
+      :empty_sack(grams) => empty_sacks.push(EmptySack { when, grams })
     }
   }
 

@@ -33,5 +33,6 @@ test "a weighing to repeat names each herder who may own it" {
   scale.hold(12_400)
   scale.tag(9)
   scale.hold(0)
-  expect day_of(scale).repeats == [Repeat { at: 15, herders: [7, 8], reason: :tag_changed }]
+  when = When { sacks_before: 0, byte: 15 }
+  expect day_of(scale).repeats == [Repeat { when, herders: [7, 8], reason: :tag_changed }]
 }

@@ -1,14 +1,17 @@
 // cashmere-scale [FILE]
 import cli
 import io
+import ./day
 import ./report
-import ./stream
+import ./timeline
 
-// Reads a day's stream from the hanging scale, in FILE or on standard input.
+// Prints the receipts and the weighings to repeat for a day's stream from the hanging scale, which
+// is in FILE or on standard input.
 data Options { file: cli.File? }
 
 Options is cli.Cli { file as "FILE" }
 
+const exit_weighings_to_repeat = 1
 const exit_unreadable_input = 2
 const exit_lost_output = 3
 const exit_decoders_disagree = 4
@@ -21,10 +24,12 @@ fn main() -> u8 {
     return io.report(exit_unreadable_input, "cashmere-scale: {e}")
   }
 
-  summary = stream.each_agreed_frame(bytes, (_, _) => {})
-  io.write_stdout(report.summary_text(summary)) catch e {
+  (sights, summary) = timeline.read(bytes)
+  today = day.account_for(sights)
+  io.write_stdout(report.day_text(today, summary)) catch e {
     return io.report(exit_lost_output, "cashmere-scale: the report is incomplete: {e}")
   }
 
-  if summary.disagreements.is_empty() { 0 } else { exit_decoders_disagree }
+  if not summary.disagreements.is_empty() { return exit_decoders_disagree }
+  if today.repeats.is_empty() { 0 } else { exit_weighings_to_repeat }
 }

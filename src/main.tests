@@ -1,5 +1,6 @@
 // These tests run the real main, with the real C code, on a simulated machine.
 import server/scenarios { CommandResult, run_command, start_command }
+import ./fake_scale { Scale }
 import ./frames { Frame }
 import ./legacy { Legacy }
 
@@ -23,6 +24,52 @@ test "a stream on standard input is summed up" with scenarios {
     """
   with_tool(() => {
     expect run_command("", input: input) == CommandResult { stdout: expected }
+  })
+}
+
+test "a day's report has its receipts, repeats and empty sacks, and a repeat exits with 1"
+    with scenarios {
+  var scale = Scale {}
+  for load in [400, 0, 5_000, 0] { scale.hold(load) }
+  scale.tag(7)
+  for load in [12_400, 0, 9_410, 0, 8_000] { scale.hold(load) }
+  scale.tag(8)
+  for load in [8_000, 0, 100_399, 0] { scale.hold(load) }
+  scale.garble(1, is_steady: false)
+  input = scale.bytes()
+  expected = """
+    Receipt for herder 7
+      sack 1     12400 g -   400 g = 12000 g
+      sack 2      9410 g -   400 g =  9010 g
+      total: 21010 g in 2 sacks
+
+    Receipt for herder 8
+      sack 3    100399 g -   400 g = 99999 g
+      total: 99999 g in 1 sack
+
+    Weighings to repeat
+      unknown herder, before any sack (byte 90): no herder's tag was read for it
+      herder 7 or 8, after sack 2 (byte 375): the herder's tag changed while it hung
+
+    Empty sacks weighed
+      400 g, before any sack (byte 0)
+
+    Stream
+      valid frames: 42
+      half-updated or unreadable: 1
+      damaged bytes: 0
+      disagreements with the old decoder: 0
+
+    """
+  with_tool(() => {
+    expect run_command("", input: input) == CommandResult { exit_code: 1, stdout: expected }
+  })
+}
+
+test "a file that isn't a stream doesn't pass for a quiet day" with scenarios {
+  with_tool(() => {
+    result = run_command("", input: "not a stream".repeat(10))
+    expect result.exit_code == 1 and result.stdout.contains("frames were lost or unreadable")
   })
 }
 

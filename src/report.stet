@@ -1,8 +1,46 @@
 // Words the day's report.
 
+import ./day { Day, EmptySack, Repeat, When }
+import ./receipts { Receipt }
 import ./stream { Summary }
 
-pub fn summary_text(summary: Summary) -> Text {
+fn column(grams: Int) -> Text { "{grams} g".pad_start(8) }
+
+// Sacks are numbered through the whole day.
+fn receipt_text(receipt: Receipt, sacks_before: Int) -> Text {
+  var text = "Receipt for herder {receipt.herder}\n"
+  for index, weighing in receipt.weighings {
+    label = "sack {sacks_before + index + 1}".pad_end(10)
+    subtraction = "{column(weighing.reading.gross)} -{column(weighing.reading.sack)}"
+    text.add("  {label}{subtraction} ={column(weighing.grams())}\n")
+  }
+
+  text + "  total: {receipt.total_grams} g in {receipt.weighings.size.with_noun("sack", "sacks")}\n"
+}
+
+fn when_text(when: When) -> Text {
+  place = if when.sacks_before == 0 { "before any sack" } else { "after sack {when.sacks_before}" }
+  "{place} (byte {when.byte})"
+}
+
+fn repeats_text(repeats: [Repeat]) -> Text {
+  var text = "Weighings to repeat\n"
+  for repeat in repeats {
+    numbers = repeat.herders.map(herder => "{herder}").join(" or ")
+    owner = if repeat.herders.is_empty() { "unknown herder" } else { "herder {numbers}" }
+    text.add("  {owner}, {when_text(repeat.when)}: {repeat.reason.text}\n")
+  }
+
+  text
+}
+
+fn empty_sacks_text(empty_sacks: [EmptySack]) -> Text {
+  var text = "Empty sacks weighed\n"
+  for sack in empty_sacks { text.add("  {sack.grams} g, {when_text(sack.when)}\n") }
+  text
+}
+
+fn summary_text(summary: Summary) -> Text {
   var text = "Stream\n"
   text.add("  valid frames: {summary.valid_frames}\n")
   text.add("  half-updated or unreadable: {summary.unreadable_frames}\n")
@@ -10,4 +48,17 @@ pub fn summary_text(summary: Summary) -> Text {
   text.add("  disagreements with the old decoder: {summary.disagreements.size}\n")
   for at in summary.disagreements { text.add("    the frame at byte {at} wasn't used\n") }
   text
+}
+
+pub fn day_text(today: Day, summary: Summary) -> Text {
+  var sections = List<Text>(), sacks_before = 0
+  for receipt in today.receipts {
+    sections.push(receipt_text(receipt, sacks_before))
+    sacks_before += receipt.weighings.size
+  }
+
+  if not today.repeats.is_empty() { sections.push(repeats_text(today.repeats)) }
+  if not today.empty_sacks.is_empty() { sections.push(empty_sacks_text(today.empty_sacks)) }
+  sections.push(summary_text(summary))
+  sections.join("\n")
 }

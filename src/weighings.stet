@@ -138,12 +138,12 @@ pub fn judge(sights: [Sight], load: Load) -> Verdict {
   }
 
   if sights[load.start..load.end].any(sight => sight.view is :zeroing) { return :repeat(:zeroed) }
-  if not has_emptied(sights, load.end) { return :repeat(:still_hanging) }
 
   // Such a gap may have held a return to empty, which would make this two sacks.
   hanging = while_hanging(sights, load)
   gaps = runs(sights, hanging, view => view is :unknown or loads.is_empty(view))
   if not gaps.is_empty() { return :repeat(:unreadable) }
+  if not has_emptied(sights, load.end) { return :repeat(:still_hanging) }
 
   settled = settled_readings(sights, hanging)
   if settled.any(each_one => each_one.reading.gross < -bare_grams) { return :repeat(:below_zero) }
