@@ -1,4 +1,5 @@
 import ./fake_scale { Scale }
+import ./frames { frame_size }
 
 fn day_of(scale: Scale) -> Day { account_for(timeline.read(scale.bytes()).0) }
 
@@ -35,4 +36,125 @@ test "a weighing to repeat names each herder who may own it" {
   scale.hold(0)
   when = When { sacks_before: 0, byte: 15 }
   expect day_of(scale).repeats == [Repeat { when, herders: [7, 8], reason: :tag_changed }]
+}
+
+// The tests below act out a day at the scale, and compare the receipts with what really happened.
+
+type FewHerders = Int where 1 <= it <= 3
+type Cashmere = Int where 51 <= it <= 90_000
+type EmptyGrams = Int where 51 <= it <= 2_000
+type Settling = Int where 0 <= it <= 100
+
+// What the scale may show while a sack swings. A glimpse is steady for one frame, like a
+// half-updated display that looks like a number.
+type Wobble = moving(u16) | through_zero | garbled | glimpse(u16)
+
+data Sack { cashmere: Cashmere, settling: Settling, before: List<Wobble>, between: List<Wobble> }
+
+type Act = tag(FewHerders) | weigh(Sack) | weigh_empty_sack(EmptyGrams) | switch_net | zero
+
+// A sack that was really weighed. `heaviest` is where it first settled, before it came to `grams`.
+data Sale { visit: Int, herder: Herder, grams: Int, heaviest: Int }
+
+fn Scale.wobble(edit self, wobbles: [Wobble]) {
+  for wobble in wobbles {
+    match wobble {
+      :moving(load) => @swing([Int(load)])
+      :through_zero => @swing([0, 0, 0])
+      :garbled => @garble(1, is_steady: false)
+      :glimpse(load) => {
+        @swing([Int(load)])
+        @hold(Int(load), 1)
+        @swing([Int(load)])
+      }
+    }
+  }
+}
+
+fn act_out(acts: [Act]) -> (Scale, List<Sale>) {
+  var scale = Scale {}, sales = List<Sale>(), herder = 1, visit = 0
+  scale.tag(herder)
+  for act in acts {
+    match act {
+      :tag(next) => {
+        scale.tag(next)
+        if next != herder { visit += 1 }
+        herder = next
+      }
+      :weigh(sack) => {
+        heaviest = sack.cashmere + sack.settling
+        scale.wobble(sack.before)
+        scale.hold(heaviest + scale.sack)
+        scale.wobble(sack.between)
+        scale.weigh(sack.cashmere + scale.sack)
+        sales.push(Sale { visit, herder, grams: sack.cashmere, heaviest })
+      }
+      :weigh_empty_sack(grams) => {
+        scale.hold(grams)
+        scale.sack = grams
+        scale.weigh(grams)
+      }
+      :switch_net => scale.is_net = not scale.is_net
+      :zero => scale.press_zero(0)
+    }
+  }
+
+  scale.hold(0)
+  (scale, sales)
+}
+
+test "every sack of an undamaged day is on its herder's receipt, once" (acts: List<Act>) {
+  (scale, sales) = act_out(acts)
+  var expected = Map<(Int, Herder), List<Int>>()
+  for sale in sales {
+    expected.get_or_insert((sale.visit, sale.herder), []).push(sale.grams)
+  }
+
+  day = day_of(scale)
+  expect day.repeats == []
+  expect totals(day) == expected.map(((_, herder), grams) => (herder, grams.sum()))
+  expect day.receipts.map(receipt => receipt.weighings.map(one => one.grams())) == expected.values()
+}
+
+type GapSize = Int where 1 <= it <= 40 * frame_size
+type Damage = flip(at: u16) | drop(at: u16, size: GapSize)
+type Damages = List<Damage> where it.size <= 3
+
+// Nothing can show that frames are missing before the first or after the last, so those two are
+// kept.
+fn damaged(take bytes: List<u8>, damages: Damages) -> List<u8> {
+  for damage in damages {
+    room = bytes.size - 2 * frame_size
+    if room == 0 { break }
+    match damage {
+      :flip(at) => bytes[frame_size + Int(at) % room] ^= 4
+      :drop(at, size) => {
+        from = Int(at) % room
+        bytes.remove_range(frame_size + from, frame_size + min(from + size, room))
+      }
+    }
+  }
+
+  bytes
+}
+
+test "damage never invents, doubles or misplaces a sack, or loses one without a word" (
+  acts: List<Act>,
+  damages: Damages,
+) {
+  (scale, sales) = act_out(acts)
+  day = account_for(timeline.read(damaged(scale.bytes(), damages)).0)
+  counted = day.receipts.flat_map(receipt => receipt.weighings)
+
+  var unclaimed = sales[..]
+  for weighing in counted {
+    found = unclaimed.find_where(sale => {
+      sale.herder == weighing.herder and [sale.grams, sale.heaviest].has(weighing.grams())
+    })
+
+    index = found else panic("herder {weighing.herder} brought no such sack")
+    unclaimed = unclaimed[index + 1..]
+  }
+
+  expect counted.size == sales.size or not day.repeats.is_empty()
 }
