@@ -18,9 +18,15 @@ expect_text() {
   grep -qF -- "$2" "$1" || { echo "expected '$2' in $1, but got: $(cat "$1")"; exit 1; }
 }
 
-printf '\362\006\003\000000001042:A' > tag
-expect_exit 0 "$PROGRAM" tag
-expect_text out 'valid frames: 1'
+project=$(dirname "$0")/..
+cc -Wall -Wextra -o act_out "$project/samples/act_out.c" "$project/legacy/scale_frame.c"
+./act_out < "$project/samples/morning.txt" > morning.bin
+
+expect_exit 1 "$PROGRAM" morning.bin
+diff "$project/samples/morning.report" out
+
+expect_exit 1 "$PROGRAM" < morning.bin
+diff "$project/samples/morning.report" out
 
 expect_exit 2 "$PROGRAM" missing
 expect_text err 'no such file or folder'

@@ -1,0 +1,28 @@
+#!/bin/sh
+# Runs the built program on 24 hours of frames at ten a second: 1,440 herders with 10 sacks each.
+set -eu
+project=$(dirname "$0")/..
+cc -O2 -o act_out "$project/samples/act_out.c" "$project/legacy/scale_frame.c"
+
+awk 'BEGIN {
+  print "hold 400\ntare 400\nhold 0"
+  for (herder = 1; herder <= 1440; herder++) {
+    print "tag", herder
+    total = 0
+    for (sack = 0; sack < 10; sack++) {
+      cashmere = 2000 + (herder * 7919 + sack * 104729) % 40000
+      total += cashmere
+      for (swing = 0; swing < 19; swing++) print "swing", (swing % 2) * 2 * cashmere
+      print "torn", cashmere
+      print "hold", cashmere + 460
+      print "hold", cashmere + 400
+      print "hold 0\nhold 0"
+    }
+    print "  total: " total " g in 10 sacks" > "expected"
+  }
+}' | ./act_out > day.bin
+
+"$PROGRAM" day.bin > report
+grep '^  total:' report | diff expected -
+grep -qx '  valid frames: 865470' report
+grep -qx '  half-updated or unreadable: 14400' report
