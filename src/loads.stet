@@ -41,14 +41,16 @@ fn begins_load(sights: [Sight], start: Size) -> Bool {
 }
 
 // A scale that's zeroed under a load looks empty, until the load comes off and it reads that much
-// below zero. Returns when that happens, or none if it doesn't before the scale is zeroed again.
+// below zero. Returns when that happens, or none if it doesn't before the zero is moved again.
 fn end_of_false_zero(sights: [Sight], zeroed_at: Size, hidden_grams: Int) -> Size? {
   claim if result is some(at) { zeroed_at < at < sights.size }
 
   if hidden_grams <= max_drift_grams { return none }
+  var latest_gross = 0
   for at in zeroed_at + 1..sights.size {
     view = sights[at].view
-    if view is :zeroing { break }
+    if view.gross() is some(gross) { latest_gross = gross }
+    if view is :zeroing and latest_gross.abs() > bare_grams { break }
     if view is :steady(reading) and (reading.gross + hidden_grams).abs() <= bare_grams { return at }
   }
 
@@ -64,12 +66,16 @@ fn end_of_load(sights: [Sight], start: Size) -> Size {
   while at < sights.size {
     view = sights[at].view
     if view.gross() is some(gross) { latest_gross = gross }
-    if view is :zeroing and end_of_false_zero(sights, at, latest_gross) is some(unloaded_at) {
-      at = unloaded_at
-    } else {
-      at += 1
-      if has_emptied(sights, at) { break }
+    if view is :zeroing {
+      hidden_grams = replace(edit latest_gross, 0)
+      if end_of_false_zero(sights, at, hidden_grams) is some(unloaded_at) {
+        at = unloaded_at
+        continue
+      }
     }
+
+    at += 1
+    if has_emptied(sights, at) { break }
   }
 
   at

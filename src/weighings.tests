@@ -182,6 +182,18 @@ test "zeroing under a sack isn't a return to empty, so leaning on it isn't a sec
   expect after_holding(scale, [0, 9_400]) == "zeroed, 7: 9000"
 }
 
+test "zeroing a second time under the same sack doesn't put the zero right" {
+  var scale = ready()
+  for _ in 0..2 {
+    scale.hold(400)
+    scale.press_zero(400)
+  }
+
+  for load in [400, 12_400, 400, 0] { scale.hold(load) }
+  scale.press_zero(0)
+  expect after_holding(scale, []) == "zeroed"
+}
+
 test "an empty sack that was zeroed away isn't subtracted a second time" {
   var scale = ready()
   scale.hold(400)
