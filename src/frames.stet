@@ -85,6 +85,16 @@ pub fn decode(bytes: [u8]) -> Frame? {
     }
   }
 
+  // The sign and the marks are those that were lit.
+  claim if result is some(frame) and frame.body is :display(display) {
+    display.is_steady == ((bytes[3] & 1) != 0)
+      and display.is_zeroing == ((bytes[3] & 2) != 0)
+      and display.is_net == ((bytes[3] & 4) != 0)
+      and if display.numbers is some(numbers) {
+        if (bytes[3] & 8) != 0 { numbers.weight <= 0 } else { numbers.weight >= 0 }
+      }
+  }
+
   if bytes.size != frame_size { return none }
   if bytes[0] != display_start and bytes[0] != tag_start { return none }
   if not is_intact(bytes) { return none }
