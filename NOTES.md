@@ -14,6 +14,9 @@ mine, and the owner should check them.
   of each other. Otherwise the weighing is to be repeated.
 - **What if the empty sack was never weighed?** It can't be subtracted, so the weighing is to be
   repeated.
+- **How heavy can an empty sack be?** Whatever the scale takes as one, up to the 9,999 g that it can
+  show. A full sack that's taken as the empty one by mistake isn't counted. The report lists it under
+  "Empty sacks weighed", and each receipt shows what was subtracted.
 
 ## Rules that must always hold
 1. A sack counts once until the scale has returned to empty, however much it swings.
@@ -22,3 +25,25 @@ mine, and the owner should check them.
 4. An unreadable digit is never guessed.
 5. A sack never goes on another herder's receipt.
 6. Every valid frame is compared with the old decoder, and one that they disagree on isn't used.
+
+## Other rules
+- A herder's tag comes before their sacks. Reading the same tag again continues the receipt, but a
+  herder who comes back after another gets a new one. A visit with no counted sack gets none.
+- A sack is to be repeated if it hangs through a change of tag, or comes before the first tag or
+  after a lost one.
+- A sack is to be repeated if it never settles, is no heavier than the empty sack, or is still
+  hanging when the stream ends, or if the scale settles more than 50 g below zero before it's empty.
+- A knock on the hook, or a gap, of one or two frames isn't a load.
+- Three frames in a row that are lost, or steady but unreadable, are listed as a weighing to repeat,
+  even on a bare hook. So is a shorter gap that may have been a return to empty. A half-updated frame
+  that isn't marked steady is just part of the swing.
+- Frames that are missing from the very start or end of the stream can't be noticed, and nor can an
+  exact multiple of 128 that vanish without leaving a byte.
+- A load that settles within 50 g of the empty sack's weight is an empty sack. If it's then filled
+  where it hangs, it's weighed as usual. The empty sack that's subtracted is the one that the scale
+  showed when the load last settled.
+- Zeroing the scale when it isn't empty is listed as a weighing to repeat. If that hid more than
+  200 g, and the scale later reads that much below zero, then everything from the zeroing until the
+  zero is put right is one entry to repeat, which names each herder in that time.
+- Damaged bytes and half-updated frames are counted in the report, and don't by themselves change the
+  exit code.
