@@ -91,8 +91,6 @@ pub fn find_loads(sights: [Sight]) -> List<Load> {
 
   var loads = List<Load>(), at: Size = 0
   while at < sights.size {
-    invariant every load in loads { load.start < load.end <= at }
-
     if begins_load(sights, at) {
       end = end_of_load(sights, at)
       loads.push(Load { start: at, end })

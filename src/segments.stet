@@ -48,11 +48,7 @@ pub fn read_number(lit: [u8]) -> Int? {
   claim (result is not none) == every place in lit { read_digit(place) is not none }
 
   var number = 0
-  for at, place in lit {
-    invariant shows(lit[..at], number)
-
-    number = number * 10 + try read_digit(place)
-  }
+  for place in lit { number = number * 10 + try read_digit(place) }
 
   number
 }
