@@ -42,8 +42,13 @@ mine, and the owner should check them.
 - A load that settles within 50 g of the empty sack's weight is an empty sack. If it's then filled
   where it hangs, it's weighed as usual. The empty sack that's subtracted is the one that the scale
   showed when the load last settled.
-- Zeroing the scale when it isn't empty is listed as a weighing to repeat. If that hid more than
-  200 g, and the scale later reads that much below zero, then everything from the zeroing until the
-  zero is put right is one entry to repeat, which names each herder in that time.
+- Zeroing the scale when it isn't empty is listed as a weighing to repeat, even if only one frame
+  showed the load. What it hides is the last weight shown, or for a load that's swaying, its last
+  steady weight if that's more. Such zeroings add up. Zeroing a bare hook adds nothing.
+- The zero is doubted while it hides as much as the empty sack, less 50 g. That ends when it's put
+  right, or when an empty sack of a new weight is weighed on top of it.
+- If a zeroing hid more than 200 g, and the scale later reads that much below zero, it's doubted too.
+- All that happens while the zero is doubted is one entry to repeat, which names each herder in that
+  time.
 - Damaged bytes and half-updated frames are counted in the report, and don't by themselves change the
   exit code.

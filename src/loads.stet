@@ -1,16 +1,14 @@
 // Divides the day into loads. A load lasts from when something is hung on the hook until the scale
 // has returned to empty, and is at most one sack.
 
-import ./timeline { Sight, View, frames_to_settle }
-
-// A hook is bare if it reads within this many grams of zero.
-pub const bare_grams = 50
+import ./timeline { Sight, View, bare_grams, frames_to_settle }
+import ./zeros
 
 // Zeroing away no more than this corrects the scale's drift, and can't hide a sack.
 const max_drift_grams = 200
 
 // The sights from `start` up to, but not including, `end`.
-pub data Load { start: Size, end: Size }
+pub data Load { start: Size, end: Size, is_zero_doubted: Bool = false }
 
 // A swinging sack can pass through zero, so only a steady frame shows that the scale is empty.
 pub fn is_empty(view: View) -> Bool {
@@ -57,7 +55,7 @@ fn end_of_false_zero(sights: [Sight], zeroed_at: Size, hidden_grams: Int) -> Siz
   none
 }
 
-fn end_of_load(sights: [Sight], start: Size) -> Size {
+fn end_of_load(sights: [Sight], doubted: [Bool], start: Size) -> Size {
   require start < sights.size
   claim start < result <= sights.size
   claim result == sights.size or has_emptied(sights, result)
@@ -75,7 +73,7 @@ fn end_of_load(sights: [Sight], start: Size) -> Size {
     }
 
     at += 1
-    if has_emptied(sights, at) { break }
+    if has_emptied(sights, at) and not doubted[at - 1] { break }
   }
 
   at
@@ -89,11 +87,12 @@ pub fn find_loads(sights: [Sight]) -> List<Load> {
     every earlier in 0..later { result[earlier].end <= result[later].start }
   }
 
+  doubted = zeros.find_doubted(sights)
   var loads = List<Load>(), at: Size = 0
   while at < sights.size {
-    if begins_load(sights, at) {
-      end = end_of_load(sights, at)
-      loads.push(Load { start: at, end })
+    if doubted[at] or begins_load(sights, at) {
+      end = end_of_load(sights, doubted, at)
+      loads.push(Load { start: at, end, is_zero_doubted: doubted[at..end].has(true) })
       at = end
     } else {
       at += 1

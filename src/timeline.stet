@@ -7,6 +7,9 @@ import ./stream
 // proper number, but it only lasts for one frame.
 pub const frames_to_settle = 3
 
+// A hook is bare if it reads within this many grams of zero.
+pub const bare_grams = 50
+
 // The weight of all that's on the hook, including the sack.
 pub type GrossGrams = Int where -99_999 <= it <= 109_998
 

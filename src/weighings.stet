@@ -1,8 +1,8 @@
 // Decides what each load was: a weighing that counts, one to repeat, or just an empty sack.
 
 import ./frames { Herder }
-import ./loads { Load, bare_grams, has_emptied }
-import ./timeline { Reading, Sight, View, frames_to_settle }
+import ./loads { Load, has_emptied }
+import ./timeline { Reading, Sight, View, bare_grams, frames_to_settle }
 
 // One sack may settle at weights that are up to this far apart.
 const max_settling_grams = 100
@@ -137,6 +137,7 @@ pub fn judge(sights: [Sight], load: Load) -> Verdict {
       and 0 < weighing.reading.sack < weighing.reading.gross
   }
 
+  if load.is_zero_doubted { return :repeat(:zeroed) }
   if sights[load.start..load.end].any(sight => sight.view is :zeroing) { return :repeat(:zeroed) }
 
   // Such a gap may have held a return to empty, which would make this two sacks.

@@ -220,3 +220,94 @@ test "a sack isn't counted if the marks of its zeroing were lost" {
   scale.hold(12_400)
   expect verdicts(scale) == "unreadable"
 }
+
+test "a light empty sack that was zeroed away isn't taken for drift" {
+  sack = each(51, 150, 200)
+  var scale = Scale { ..ready(), sack }
+  scale.hold(sack)
+  scale.press_zero(sack)
+  for load in [sack, 12_000 + sack, sack, 0] { scale.hold(load) }
+  scale.press_zero(0)
+  expect after_holding(scale, [0, 9_000 + sack]) == "zeroed, 7: 9000"
+}
+
+test "an empty sack that was zeroed away is doubted though it never comes off" {
+  var scale = ready()
+  scale.hold(400, each(1, 2, 3))
+  scale.press_zero(400)
+  scale.hold(400, each(0, 3))
+  for load in [12_400, 400] { scale.hold(load) }
+  expect verdicts(scale) == "zeroed"
+}
+
+test "an empty sack that sways or can't be read as it's zeroed away is still doubted" {
+  var scale = ready()
+  scale.hold(400)
+  scale.swing([each(100, 400, 700)])
+  scale.garble(each(0, 1, 3), is_steady: each(true, false))
+  scale.press_zero(400)
+  scale.hold(400, each(0, 3))
+  for load in [12_400, 400] { scale.hold(load) }
+  expect verdicts(scale) == "zeroed"
+}
+
+test "an empty sack that's zeroed away in two steps is doubted" {
+  var scale = ready()
+  for load in [each(200, 12_400), 400] {
+    scale.hold(load)
+    scale.press_zero(load)
+  }
+
+  for load in [400, 12_400, 400] { scale.hold(load) }
+  expect verdicts(scale) == "zeroed"
+}
+
+test "a zeroing is listed however briefly the load was shown, and drift ends 50 g short of a sack" {
+  var scale = ready()
+  (drift, expected) = each(
+    (-51, "zeroed, 7: 12000"),
+    (-50, "7: 12000"),
+    (50, "7: 12000"),
+    (51, "zeroed, 7: 12000"),
+    (349, "zeroed, 7: 12000"),
+    (350, "zeroed"),
+  )
+
+  scale.hold(drift, each(1, 2, 3))
+  scale.press_zero(drift)
+  for load in [0, 12_400, 0] { scale.hold(drift + load) }
+  expect verdicts(scale) == expected
+}
+
+test "many zeroings of a bare hook don't add up to a sack" {
+  var scale = ready()
+  for drift in 50..=500 by 50 {
+    scale.hold(drift)
+    scale.press_zero(drift)
+  }
+
+  for load in [12_900, 500] { scale.hold(load) }
+  expect verdicts(scale) == "7: 12000"
+}
+
+test "a sling may be zeroed away, if the empty sack is then weighed in it" {
+  var scale = Scale { ..ready(), sack: each(0, 400) }
+  expected = if scale.sack == 0 { "zeroed, sack of 650, 7: 12000" } else { "zeroed, 7: 12000" }
+  scale.hold(2_000)
+  scale.press_zero(2_000)
+  for load in [2_000, 2_650] { scale.hold(load) }
+  scale.sack = 650
+  scale.hold(2_650, each(0, 3))
+  for load in [2_000, 14_650, 2_000] { scale.hold(load) }
+  expect verdicts(scale) == expected
+}
+
+test "an empty sack's weight that's set after it was zeroed away isn't subtracted a second time" {
+  var scale = Scale { ..ready(), sack: each(0, 900) }
+  scale.hold(400)
+  scale.press_zero(400)
+  scale.hold(400)
+  scale.sack = 400
+  for load in [12_400, 400] { scale.hold(load) }
+  expect verdicts(scale) == "zeroed, zeroed"
+}
