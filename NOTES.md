@@ -47,7 +47,10 @@ mine, and the owner should check them.
   steady weight if that's more. Such zeroings add up. Zeroing a bare hook adds nothing.
 - The zero is doubted while it hides as much as the empty sack, less 50 g. That ends when it's put
   right, or when an empty sack of a new weight is weighed on top of it.
-- If a zeroing hid more than 200 g, and the scale later reads that much below zero, it's doubted too.
+- A zero that was set under a lighter load is doubted too, from then until it's next moved, if any
+  steady frame in that time is more than 50 g below it.
+- A load can be zeroed away unseen: in a gap of three frames, or when the scale hadn't just been seen
+  empty. Such a zero is doubted in the same way if the scale rests an empty sack's weight below it.
 - All that happens while the zero is doubted is one entry to repeat, which names each herder in that
   time.
 - Damaged bytes and half-updated frames are counted in the report, and don't by themselves change the

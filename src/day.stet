@@ -1,9 +1,9 @@
 // Puts a whole day together: its receipts, and the weighings to repeat.
 
 import ./frames { Herder }
-import ./loads { Load, has_emptied }
+import ./loads { Load }
 import ./receipts { Receipt }
-import ./timeline { Sight }
+import ./timeline { Sight, has_emptied }
 import ./weighings { Reason, Weighing, was_seen }
 
 // When a load was hung: after how many of the day's counted sacks, and where in the stream.

@@ -35,6 +35,22 @@ pub data Visit { number: Size, herder: Herder? }
 // `at` is the frame's position in the stream, in bytes.
 pub data Sight { at: Size, visit: Visit, view: View }
 
+// A swinging sack can pass through zero, so only a steady frame shows that the scale is empty.
+pub fn is_empty(view: View) -> Bool {
+  claim result == (view is :steady(reading) and -50 <= reading.gross <= 50)
+
+  view is :steady(reading) and reading.gross.abs() <= bare_grams
+}
+
+// Whether the frames just before `end` show that the scale has returned to empty.
+pub fn has_emptied(sights: [Sight], end: Int) -> Bool {
+  claim result
+    == (3 <= end <= sights.size and every at in end - 3..end { is_empty(sights[at].view) })
+
+  frames_to_settle <= end <= sights.size
+    and sights[end - frames_to_settle..end].all(sight => is_empty(sight.view))
+}
+
 // A reading always includes the sack, whichever way the scale showed it, so that the sack is
 // subtracted in one place only.
 fn view_of(display: Display) -> View {

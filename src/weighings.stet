@@ -1,8 +1,8 @@
 // Decides what each load was: a weighing that counts, one to repeat, or just an empty sack.
 
 import ./frames { Herder }
-import ./loads { Load, has_emptied }
-import ./timeline { Reading, Sight, View, bare_grams, frames_to_settle }
+import ./loads { Load }
+import ./timeline { Reading, Sight, View, bare_grams, frames_to_settle, has_emptied, is_empty }
 
 // One sack may settle at weights that are up to this far apart.
 const max_settling_grams = 100
@@ -142,7 +142,7 @@ pub fn judge(sights: [Sight], load: Load) -> Verdict {
 
   // Such a gap may have held a return to empty, which would make this two sacks.
   hanging = while_hanging(sights, load)
-  gaps = runs(sights, hanging, view => view is :unknown or loads.is_empty(view))
+  gaps = runs(sights, hanging, view => view is :unknown or is_empty(view))
   if not gaps.is_empty() { return :repeat(:unreadable) }
   if not has_emptied(sights, load.end) { return :repeat(:still_hanging) }
 

@@ -311,3 +311,56 @@ test "an empty sack's weight that's set after it was zeroed away isn't subtracte
   for load in [12_400, 400] { scale.hold(load) }
   expect verdicts(scale) == "zeroed, zeroed"
 }
+
+test "a sack that's lighter than the known one is found out when it comes off" {
+  var scale = Scale { ..ready(), sack: 900 }
+  sack = each(51, 150, 400)
+  scale.hold(sack)
+  scale.press_zero(sack)
+  for load in [sack, 12_000 + sack, sack] { scale.hold(load) }
+  scale.hold(0, each(1, 3))
+  scale.press_zero(0)
+  expect after_holding(scale, [0, 9_900]) == "zeroed, 7: 9000"
+}
+
+test "hanging that sack again doesn't put the zero right" {
+  var scale = Scale { ..ready(), sack: 900 }
+  scale.hold(400)
+  scale.press_zero(400)
+  for load in [400, 0, 400, 12_400, 400] { scale.hold(load) }
+  expect verdicts(scale) == "zeroed"
+}
+
+test "an empty sack that was zeroed away in lost frames is found out when it comes off" {
+  var scale = ready()
+  (lost_before, lost_marks) = each((0, 3), (1, 0), (1, 3))
+  scale.hold(400, 1)
+  scale.lose(lost_before)
+  scale.press_zero(400)
+  scale.lose(lost_marks)
+  for load in [400, 12_400, 400, 0] { scale.hold(load) }
+  scale.press_zero(0)
+  expect after_holding(scale, [0, 9_400]) == "zeroed, 7: 9000"
+}
+
+test "after a gap, a lifted hook or a glimpse below zero casts no doubt on other sacks" {
+  var scale = ready()
+  scale.garble(3, is_steady: true)
+  for load in [0, 12_400, 0, each(-349, -451), 0] { scale.hold(load) }
+  scale.hold(-400, 2)
+  expect after_holding(scale, [0, 9_400]) == "unreadable, 7: 12000, below_zero, 7: 9000"
+}
+
+test "a false zero casts no doubt on the sacks before it" {
+  var scale = ready()
+  scale.garble(3, is_steady: true)
+  for load in [0, 12_400, 0, 400] { scale.hold(load) }
+  scale.press_zero(400)
+  expect after_holding(scale, []) == "unreadable, 7: 12000, zeroed"
+}
+
+test "a zeroing of a hook that was seen to be empty is never doubted" {
+  var scale = ready()
+  scale.press_zero(0)
+  expect after_holding(scale, [0, 12_400, 0, -400]) == "7: 12000, below_zero"
+}
