@@ -158,3 +158,52 @@ test "damage never invents, doubles or misplaces a sack, or loses one without a 
 
   expect counted.size == sales.size or not day.repeats.is_empty()
 }
+
+// The tests below press zero at any moment, whatever is on the hook.
+
+type Hook = bare | empty_sack | small_sale | large_sale
+type FrameCount = Int where 1 <= it <= 4
+type Move = hang(Hook, FrameCount) | zero
+
+fn expect_true_weights(sack: EmptyGrams, is_net: Bool, moves: [Move]) {
+  var scale = Scale { sack, is_net }, load = 0
+  var load_by_frame: List<Int> = [0]
+  scale.tag(7)
+
+  // In the end the zero is put right, and one more sack is weighed.
+  ending: [Move] = [:hang(:bare, 3), :zero, :hang(:bare, 3), :hang(:large_sale, 3), :hang(:bare, 3)]
+  for move in moves + ending {
+    match move {
+      :hang(hook, times) => {
+        load = [0, sack, sack + 300, sack + 12_000][Int(hook)]
+        scale.hold(load, times)
+      }
+      :zero => scale.press_zero(load)
+    }
+
+    load_by_frame.grow_to(scale.sent.size, load)
+  }
+
+  (sights, _) = timeline.read(scale.bytes())
+  counted = account_for(sights).receipts.flat_map(receipt => receipt.weighings)
+  for weighing in counted {
+    expect weighing.grams() == load_by_frame[sights[weighing.position].at / frame_size] - sack
+  }
+
+  expect counted.last()?.position == sights.size - 6
+}
+
+test "whenever zero is pressed, a receipt has the cashmere's true weight" (
+  sack: EmptyGrams,
+  is_net: Bool,
+  moves: List<Move>,
+) {
+  expect_true_weights(sack, is_net, moves)
+}
+
+test "every five moves after an empty sack is hung give true weights" {
+  choices: [Move] = [:hang(:bare, 3), :hang(:empty_sack, 3), :hang(:large_sale, 3), :zero]
+  var moves: List<Move> = [:hang(:empty_sack, each(2, 3))]
+  for _ in 0..5 { moves.push(choices[each(0..4)]) }
+  expect_true_weights(150, is_net: true, moves)
+}
