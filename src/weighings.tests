@@ -364,3 +364,14 @@ test "a zeroing of a hook that was seen to be empty is never doubted" {
   scale.press_zero(0)
   expect after_holding(scale, [0, 12_400, 0, -400]) == "7: 12000, below_zero"
 }
+
+test "small zeroings do add up while a sack is zeroed away" {
+  var scale = ready()
+  for load in [12_400, 12_440, 12_480, 400] {
+    scale.hold(load)
+    scale.press_zero(load)
+  }
+
+  for load in [400, 12_400, 400] { scale.hold(load) }
+  expect verdicts(scale) == "zeroed"
+}

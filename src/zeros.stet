@@ -19,9 +19,10 @@ fn Zero.load(self) -> Int {
 fn Zero.is_moved_by(self, view: View) -> Bool { view is :zeroing and @load().abs() > bare_grams }
 
 fn Zero.see(edit self, view: View) {
-  // Nothing weighs less than a bare hook, so a zero that's moved down that far is the true one.
-  if @is_moved_by(view) {
+  if @is_moved_by(view) or (view is :zeroing and @may_hide_sack()) {
     @hidden += @load()
+
+    // Nothing weighs less than a bare hook, so a zero that's moved down that far is the true one.
     if @hidden <= bare_grams { @hidden = 0 }
   }
 
