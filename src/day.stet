@@ -5,6 +5,7 @@ import ./loads { Load }
 import ./receipts { Receipt }
 import ./timeline { Sight, has_emptied }
 import ./weighings { Reason, Weighing, was_seen }
+import ./zeros { hides_sack }
 
 // When a load was hung: after how many of the day's counted sacks, and where in the stream.
 pub data When { sacks_before: Size, byte: Size }
@@ -24,9 +25,12 @@ fn herders_during(sights: [Sight], load: Load) -> List<Herder> {
   Set.of(sights[hanging.start..hanging.end].filter_map(sight => sight.visit.herder)).keys()
 }
 
-// Whether the scale returned to empty at some time between two weighings.
+// Whether the scale returned to empty at some time between two weighings, and hadn't just been
+// zeroed under the sack.
 spec fn emptied_between(sights: [Sight], earlier: Weighing, later: Weighing) -> Bool {
-  any end in earlier.position + 3..=later.position { has_emptied(sights, end) }
+  any end in earlier.position + 3..=later.position {
+    has_emptied(sights, end) and not hides_sack(sights, end - 1)
+  }
 }
 
 spec fn counts_each_sack_once(sights: [Sight], counted: [Weighing]) -> Bool {
@@ -46,6 +50,9 @@ pub fn account_for(sights: [Sight]) -> Day {
     was_seen(sights, weighing) and 0 < weighing.reading.sack < weighing.reading.gross
   }
 
+  // The empty sack that's subtracted hadn't been zeroed away already.
+  claim every weighing in on_receipts(result) { not hides_sack(sights, weighing.position) }
+
   // No load is left out.
   claim on_receipts(result).size + result.repeats.size + result.empty_sacks.size
     == loads.find_loads(sights).size
@@ -58,7 +65,9 @@ pub fn account_for(sights: [Sight]) -> Day {
     invariant counted.size + repeats.size + empty_sacks.size == index
     invariant every later in index..found.size { emptied_at <= found[later].start }
     invariant every weighing in counted {
-      weighing.position + 3 <= emptied_at and has_emptied(sights, emptied_at)
+      weighing.position + 3 <= emptied_at
+        and has_emptied(sights, emptied_at)
+        and not hides_sack(sights, emptied_at - 1)
     }
 
     when = When { sacks_before: counted.size, byte: sights[load.start].at }
@@ -74,4 +83,33 @@ pub fn account_for(sights: [Sight]) -> Day {
   }
 
   Day { receipts: receipts.gather(counted), repeats, empty_sacks }
+}
+
+// Whenever zero is pressed, a herder is paid for just the cashmere that was on the hook.
+pub proof fn pays_for_true_weight(sights: [Sight], hook: [Int], sack: Int) {
+  require zeros.is_true_scale(sights, hook, sack)
+  claim if account_for(sights) returns day {
+    every weighing in on_receipts(day) { weighing.grams() == hook[weighing.position] - sack }
+  }
+
+  zeros.reads_true_loads(sights, hook, sack)
+}
+
+// Whenever zero is pressed, the hook was really bare between any two sacks that are paid for.
+pub proof fn pays_for_no_sack_twice(
+  sights: [Sight],
+  hook: [Int],
+  sack: Int,
+  first: Int,
+  second: Int,
+) {
+  require zeros.is_true_scale(sights, hook, sack)
+  claim if account_for(sights) returns day and 0 <= first < second < on_receipts(day).size {
+    any at in on_receipts(day)[first].position..on_receipts(day)[second].position { hook[at] == 0 }
+  }
+
+  zeros.reads_true_loads(sights, hook, sack)
+  prove every end in 3..=sights.size {
+    if has_emptied(sights, end) and not hides_sack(sights, end - 1) { hook[end - 1] == 0 }
+  }
 }

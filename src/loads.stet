@@ -39,6 +39,10 @@ pub fn find_loads(sights: [Sight]) -> List<Load> {
     every earlier in 0..later { result[earlier].end <= result[later].start }
   }
 
+  claim every load in result {
+    load.is_zero_doubted or every at in load.start..load.end { not zeros.hides_sack(sights, at) }
+  }
+
   doubted = zeros.find_doubted(sights)
   var loads = List<Load>(), at: Size = 0
   while at < sights.size {

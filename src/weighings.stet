@@ -134,6 +134,7 @@ pub fn judge(sights: [Sight], load: Load) -> Verdict {
       and load.start <= weighing.position
       and weighing.position + 3 <= load.end
       and has_emptied(sights, load.end)
+      and not load.is_zero_doubted
       and 0 < weighing.reading.sack < weighing.reading.gross
   }
 

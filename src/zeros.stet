@@ -4,6 +4,107 @@
 import ./frames { SackGrams }
 import ./timeline { GrossGrams, Sight, View, bare_grams, frames_to_settle, has_emptied }
 
+// Each of these spec functions describes the scale after the first `seen` sights.
+
+spec fn shown_after(sights: [Sight], seen: Int) -> Int {
+  sight = sights.get(seen - 1) else return 0
+  match sight.view {
+    :steady(reading) => reading.gross
+    :moving(some(gross)) => gross
+    :zeroing => 0
+    else => shown_after(sights, seen - 1)
+  }
+}
+
+spec fn steady_after(sights: [Sight], seen: Int) -> Int {
+  sight = sights.get(seen - 1) else return 0
+  match sight.view {
+    :steady(reading) => reading.gross
+    :zeroing => 0
+    else => steady_after(sights, seen - 1)
+  }
+}
+
+spec fn sack_after(sights: [Sight], seen: Int) -> Int {
+  sight = sights.get(seen - 1) else return 0
+  if sight.view is :steady(reading) { reading.sack } else { sack_after(sights, seen - 1) }
+}
+
+// Whether so many zeroed grams could hold an empty sack of this weight.
+pub spec fn could_be_sack(grams: Int, sack: Int) -> Bool {
+  grams > 50 and sack > 0 and grams >= sack - 50
+}
+
+// How many grams have been zeroed away, as NOTES.md adds them up.
+pub spec fn zeroed_away(sights: [Sight], seen: Int) -> Int {
+  claim result == 0 or result > 50
+
+  sight = sights.get(seen - 1) else return 0
+  earlier = zeroed_away(sights, seen - 1)
+  shown = shown_after(sights, seen - 1)
+  steady = steady_after(sights, seen - 1)
+  sack = sack_after(sights, seen - 1)
+  match sight.view {
+    :zeroing if shown < -50 or shown > 50 or could_be_sack(earlier, sack) => {
+      total = earlier + if shown > 50 { max(shown, steady) } else { shown }
+      if total > 50 { total } else { 0 }
+    }
+    :steady(reading) if reading.sack != sack and steady > 50 => if -50
+        <= steady - reading.sack
+        <= 50 {
+      0
+    } else {
+      earlier
+    }
+    else => earlier
+  }
+}
+
+// Whether the sight at `at` was measured from a zero that could hold the empty sack.
+pub spec fn hides_sack(sights: [Sight], at: Int) -> Bool {
+  could_be_sack(zeroed_away(sights, at + 1), sack_after(sights, at + 1))
+}
+
+// What was really on the hook at the latest zeroing. `hook` has the true load at each sight.
+spec fn true_zero(sights: [Sight], hook: [Int], seen: Int) -> Int {
+  sight = sights.get(seen - 1) else return 0
+  if sight.view is :zeroing { hook.get(seen - 1) else 0 } else { true_zero(sights, hook, seen - 1) }
+}
+
+// Whether these are the sights of a scale that doesn't drift, when every load is in a sack of the
+// weight that it knows. Zero may be pressed under any load, once a steady frame has shown it.
+pub spec fn is_true_scale(sights: [Sight], hook: [Int], sack: Int) -> Bool {
+  sack > 50 and hook.size == sights.size and every at in 0..sights.size {
+    (hook[at] == 0 or hook[at] >= sack) and match sights[at].view {
+      :steady(reading) =>
+        reading.sack == sack and reading.gross == hook[at] - true_zero(sights, hook, at)
+      :zeroing =>
+        at > 0 and sights[at - 1].view is :steady(_) | :zeroing and hook[at] == hook[at - 1]
+      :moving(_) | :unknown => true
+    }
+  }
+}
+
+proof fn follows_true_zero(sights: [Sight], hook: [Int], sack: Int, seen: Int) {
+  require is_true_scale(sights, hook, sack), 0 <= seen <= sights.size
+  claim zeroed_away(sights, seen) == true_zero(sights, hook, seen)
+  claim zeroed_away(sights, seen) == 0
+    or (zeroed_away(sights, seen) >= sack and sack_after(sights, seen) == sack)
+
+  if seen > 0 { follows_true_zero(sights, hook, sack, seen - 1) }
+}
+
+pub proof fn reads_true_loads(sights: [Sight], hook: [Int], sack: Int) {
+  require is_true_scale(sights, hook, sack)
+  claim every at in 0..sights.size {
+    if sights[at].view is :steady(reading) and not hides_sack(sights, at) {
+      reading.gross == hook[at] and reading.sack == sack
+    }
+  } by {
+    follows_true_zero(sights, hook, sack, at + 1)
+  }
+}
+
 type Zero {
   hidden: Int = 0,  // How many grams have been zeroed away.
   last_shown: GrossGrams = 0,
@@ -78,8 +179,21 @@ fn Suspect.is_found_out(self, sights: [Sight], at: Size) -> Bool {
 
 // Says for each sight whether the scale's zero can't be trusted there.
 pub fn find_doubted(sights: [Sight]) -> List<Bool> {
+  claim result.size == sights.size
+  claim every at in 0..sights.size {
+    if hides_sack(sights, at) { result[at] }
+  }
+
   var doubted = List<Bool>(), zero = Zero {}, suspect: Suspect? = none
   for at, sight in sights {
+    invariant doubted.size == at
+    invariant zero.hidden == zeroed_away(sights, at) and zero.sack == sack_after(sights, at)
+    invariant zero.last_shown == shown_after(sights, at)
+    invariant zero.last_steady == steady_after(sights, at)
+    invariant every earlier in 0..at {
+      if hides_sack(sights, earlier) { doubted[earlier] }
+    }
+
     is_moved = zero.is_moved_by(sight.view)
     if is_moved or (suspect is none and may_be_blind_zeroing(sights, at)) {
       suspect = Suspect { since: at, was_seen_loaded: is_moved and zero.load() > 0 }
