@@ -4,7 +4,7 @@ import ./frames { Herder }
 import ./loads { Load }
 import ./receipts { Receipt }
 import ./timeline { Sight, has_emptied }
-import ./weighings { Reason, Weighing, was_seen }
+import ./weighings { Reason, Weighing, is_last_settled, was_seen }
 import ./zeros { hides_sack }
 
 // When a load was hung: after how many of the day's counted sacks, and where in the stream.
@@ -53,6 +53,9 @@ pub fn account_for(sights: [Sight]) -> Day {
   // The empty sack that's subtracted hadn't been zeroed away already.
   claim every weighing in on_receipts(result) { not hides_sack(sights, weighing.position) }
 
+  // A sack that settled several times counts at its last weight, and only if all were within 100 g.
+  claim every weighing in on_receipts(result) { is_last_settled(sights, weighing) }
+
   // No load is left out.
   claim on_receipts(result).size + result.repeats.size + result.empty_sacks.size
     == loads.find_loads(sights).size
@@ -62,6 +65,7 @@ pub fn account_for(sights: [Sight]) -> Day {
   spec var emptied_at = 0
   for index, load in found {
     invariant counts_each_sack_once(sights, counted)
+    invariant every weighing in counted { is_last_settled(sights, weighing) }
     invariant counted.size + repeats.size + empty_sacks.size == index
     invariant every later in index..found.size { emptied_at <= found[later].start }
     invariant every weighing in counted {
@@ -73,6 +77,7 @@ pub fn account_for(sights: [Sight]) -> Day {
     when = When { sacks_before: counted.size, byte: sights[load.start].at }
     match weighings.judge(sights, load) {
       :counted(weighing) => {
+        proof weighings.final_weight_is_last(sights, load, weighing)
         counted.push(weighing)
         spec emptied_at = load.end
       }

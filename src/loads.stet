@@ -9,12 +9,38 @@ pub data Load { start: Size, end: Size, is_zero_doubted: Bool = false }
 
 // A frame that can't be read may be hiding a sack.
 pub fn may_be_loaded(view: View) -> Bool {
+  claim result == match view {
+    :steady(reading) => not (-50 <= reading.gross <= 50)
+    :moving(some(gross)) => not (-50 <= gross <= 50)
+    :moving(none) | :unknown => true
+    :zeroing => false
+  }
+
   gross = view.gross() else return view is not :zeroing
   gross.abs() > bare_grams
 }
 
+// Whether something may have been on the hook for three frames in a row, from `start` on.
+pub spec fn hangs_at(sights: [Sight], start: Int) -> Bool {
+  0 <= start <= sights.size - 3 and every at in start..start + 3 { may_be_loaded(sights[at].view) }
+}
+
+// Whether the stream begins at `at`, or the scale has just returned to empty.
+pub spec fn is_fresh_start(sights: [Sight], at: Int) -> Bool {
+  at == 0 or (0 < at <= sights.size and has_emptied(sights, at))
+}
+
+// Whether nothing has hung between the latest return to empty and `hung_at`.
+pub spec fn is_first_hung(sights: [Sight], hung_at: Int) -> Bool {
+  any start in 0..=hung_at {
+    is_fresh_start(sights, start) and every at in start..hung_at { not hangs_at(sights, at) }
+  }
+}
+
 // A shorter disturbance is a knock on the hook, or a half-updated digit.
 fn begins_load(sights: [Sight], start: Size) -> Bool {
+  claim result == hangs_at(sights, start)
+
   start + frames_to_settle <= sights.size
     and sights[start..start + frames_to_settle].all(sight => may_be_loaded(sight.view))
 }
@@ -43,13 +69,20 @@ pub fn find_loads(sights: [Sight]) -> List<Load> {
     load.is_zero_doubted or every at in load.start..load.end { not zeros.hides_sack(sights, at) }
   }
 
+  claim every load in result { is_first_hung(sights, load.start) }
+
   doubted = zeros.find_doubted(sights)
   var loads = List<Load>(), at: Size = 0
+  spec var last_end = 0
   while at < sights.size {
+    invariant 0 <= last_end <= at and (at >= sights.size or is_fresh_start(sights, last_end))
+    invariant every earlier in last_end..at { not hangs_at(sights, earlier) }
+
     if doubted[at] or begins_load(sights, at) {
       end = end_of_load(sights, doubted, at)
       loads.push(Load { start: at, end, is_zero_doubted: doubted[at..end].has(true) })
       at = end
+      spec last_end = end
     } else {
       at += 1
     }

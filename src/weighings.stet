@@ -41,9 +41,96 @@ pub spec fn was_seen(sights: [Sight], weighing: Weighing) -> Bool {
   }
 }
 
+// Whether three frames in a row, from `at` on, were steady at the same reading.
+spec fn settles_at(sights: [Sight], at: Int) -> Bool {
+  0 <= at <= sights.size - 3
+    and sights[at].view is :steady(_)
+    and sights[at + 1].view == sights[at].view
+    and sights[at + 2].view == sights[at].view
+}
+
+spec fn settles_loaded_at(sights: [Sight], at: Int) -> Bool {
+  settles_at(sights, at) and not is_empty(sights[at].view)
+}
+
+spec fn reading_at(sights: [Sight], at: Int) -> Reading {
+  if sights.get(at)?.view is some(:steady(reading)) {
+    reading
+  } else {
+    Reading { gross: 0, sack: 0 }
+  }
+}
+
+// Whether the weights that a load settled at, from `start` to `end`, were all within 100 g.
+spec fn stayed_at_one_weight(sights: [Sight], start: Int, end: Int) -> Bool {
+  every one in start..end {
+    every other in start..end {
+      if settles_loaded_at(sights, one) and settles_loaded_at(sights, other) {
+        reading_at(sights, one).gross - reading_at(sights, other).gross <= 100
+      }
+    }
+  }
+}
+
+// An empty sack last settles within 50 g of `sack`, and may have settled 100 g from there before.
+spec fn held_no_cashmere(sights: [Sight], start: Int, end: Int, sack: Int) -> Bool {
+  every at in start..end {
+    if settles_loaded_at(sights, at) { reading_at(sights, at).gross <= sack + 150 }
+  }
+}
+
+// Whether this is the last weight that a load settled at, and all were alike once it was filled.
+spec fn is_final_weight(sights: [Sight], start: Int, end: Int, position: Int) -> Bool {
+  (every at in position + 1..end { not settles_loaded_at(sights, at) })
+    and any filled_at in start..=position {
+      held_no_cashmere(sights, start, filled_at, reading_at(sights, end - 1).sack)
+        and stayed_at_one_weight(sights, filled_at, position + 1)
+    }
+}
+
+// Whether this is the last weight that its sack settled at between two returns to empty.
+pub spec fn is_last_settled(sights: [Sight], weighing: Weighing) -> Bool {
+  any start in 0..=weighing.position {
+    any end in weighing.position + 3..=sights.size {
+      loads.is_fresh_start(sights, start)
+        and has_emptied(sights, end)
+        and is_final_weight(sights, start, end, weighing.position)
+    }
+  }
+}
+
+// Nothing settles between a return to empty and the start of the next load.
+pub proof fn final_weight_is_last(sights: [Sight], load: Load, weighing: Weighing) {
+  require load.start <= weighing.position, weighing.position + 3 <= load.end
+  require loads.is_first_hung(sights, load.start), has_emptied(sights, load.end)
+  require is_final_weight(sights, load.start, load.end, weighing.position)
+  claim is_last_settled(sights, weighing)
+
+  prove every start in 0..=load.start {
+    if every at in start..load.start { not loads.hangs_at(sights, at) } {
+      is_final_weight(sights, start, load.end, weighing.position)
+    }
+  } by {
+    prove every at in start..load.start {
+      not loads.hangs_at(sights, at) and not settles_loaded_at(sights, at)
+    }
+  }
+}
+
 // Returns each position in `part` that begins enough frames in a row that pass the test.
 fn runs(sights: [Sight], part: Load, passes: fn(View) -> Bool) -> List<Size> {
-  claim every at in result { part.start <= at and at + 3 <= part.end }
+  require part.end <= sights.size
+  claim every at in result {
+    part.start <= at
+      and at + 3 <= part.end
+      and every each_at in at..at + 3 { passes(sights[each_at].view) }
+  }
+
+  claim every at in part.start..part.end - 2 {
+    if every each_at in at..at + 3 { passes(sights[each_at].view) } {
+      not result.is_empty() and result[0] <= at <= result[result.size - 1]
+    }
+  }
 
   var starts = List<Size>()
   for at in part.start..part.end - frames_to_settle + 1 {
@@ -56,12 +143,23 @@ fn runs(sights: [Sight], part: Load, passes: fn(View) -> Bool) -> List<Size> {
 type Settled { position: Size, reading: Reading }
 
 fn settled_readings(sights: [Sight], part: Load) -> List<Settled> {
+  require part.end <= sights.size
   claim every settled in result {
     part.start <= settled.position
       and settled.position + 3 <= part.end
       and every at in settled.position..settled.position + 3 {
         sights[at].view == :steady(settled.reading)
       }
+  }
+
+  claim every at in part.start..part.end - 2 {
+    if settles_at(sights, at) {
+      any settled in result { settled.position == at }
+    }
+  }
+
+  claim every later in 0..result.size {
+    every earlier in 0..later { result[earlier].position < result[later].position }
   }
 
   var found = List<Settled>()
@@ -76,6 +174,10 @@ fn settled_readings(sights: [Sight], part: Load) -> List<Settled> {
 }
 
 fn is_one_weight(settled: [Settled]) -> Bool {
+  claim result == every one in settled {
+    every other in settled { one.reading.gross - other.reading.gross <= 100 }
+  }
+
   weights = settled.map(each_one => Int(each_one.reading.gross))
   lightest = weights.min() else return true
   weights.all(weight => weight - lightest <= max_settling_grams)
@@ -83,7 +185,11 @@ fn is_one_weight(settled: [Settled]) -> Bool {
 
 // Leaves off the end of a load, where only the bare hook is coming to rest.
 pub fn while_hanging(sights: [Sight], load: Load) -> Load {
+  require load.end <= sights.size
   claim result.start == load.start and result.end <= load.end
+  claim every at in max(load.start, result.end - 2)..load.end - 2 {
+    not settles_loaded_at(sights, at)
+  }
 
   last = runs(sights, load, loads.may_be_loaded).last() else return load
   Load { start: load.start, end: last + frames_to_settle }
@@ -105,11 +211,17 @@ fn may_hold_cashmere(view: View, sack: Int) -> Bool {
 
 // Weighs the sack that hung throughout `part`.
 fn weigh(sights: [Sight], part: Load) -> Verdict {
+  require part.end <= sights.size
   claim if result is :counted(weighing) {
     was_seen(sights, weighing)
       and part.start <= weighing.position
       and weighing.position + 3 <= part.end
       and 0 < weighing.reading.sack < weighing.reading.gross
+  }
+
+  claim if result is :counted(weighing) {
+    stayed_at_one_weight(sights, part.start, weighing.position + 1)
+      and every at in weighing.position + 1..part.end - 2 { not settles_at(sights, at) }
   }
 
   settled = settled_readings(sights, part)
@@ -129,6 +241,7 @@ fn weigh(sights: [Sight], part: Load) -> Verdict {
 }
 
 pub fn judge(sights: [Sight], load: Load) -> Verdict {
+  require load.end <= sights.size
   claim if result is :counted(weighing) {
     was_seen(sights, weighing)
       and load.start <= weighing.position
@@ -136,6 +249,10 @@ pub fn judge(sights: [Sight], load: Load) -> Verdict {
       and has_emptied(sights, load.end)
       and not load.is_zero_doubted
       and 0 < weighing.reading.sack < weighing.reading.gross
+  }
+
+  claim if result is :counted(weighing) {
+    is_final_weight(sights, load.start, load.end, weighing.position)
   }
 
   if load.is_zero_doubted { return :repeat(:zeroed) }
