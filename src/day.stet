@@ -39,6 +39,30 @@ spec fn counts_each_sack_once(sights: [Sight], counted: [Weighing]) -> Bool {
   }
 }
 
+// Whether one sack was hung on an empty scale at `start`, and weighed without a fault, by the time
+// that the scale next returned to empty at `end`.
+spec fn is_good_sack(sights: [Sight], start: Int, end: Int, weighing: Weighing) -> Bool {
+  weighings.is_faultless(sights, start, end, weighing)
+    and (start == 0 or loads.has_surely_emptied(sights, start))
+    and (every at in start + 1..end { not has_emptied(sights, at) })
+    and every at in start..end { zeros.is_sound(sights, at) }
+}
+
+proof fn good_sack_is_its_load(
+  sights: [Sight],
+  start: Int,
+  end: Int,
+  weighing: Weighing,
+  load: Load,
+) {
+  require is_good_sack(sights, start, end, weighing), loads.ends_promptly(sights, load)
+  require load.start <= weighing.position < load.end <= sights.size
+  claim weighings.is_faultless(sights, load.start, load.end, weighing) and not load.is_zero_doubted
+
+  prove loads.has_surely_emptied(sights, end)
+  prove start <= load.start and load.end == end
+}
+
 spec fn on_receipts(day: Day) -> [Weighing] { day.receipts.flat_map(receipt => receipt.weighings) }
 
 pub fn account_for(sights: [Sight]) -> Day {
@@ -55,6 +79,11 @@ pub fn account_for(sights: [Sight]) -> Day {
 
   // A sack that settled several times counts at its last weight, and only if all were within 100 g.
   claim every weighing in on_receipts(result) { is_last_settled(sights, weighing) }
+
+  // Every good sack is on a receipt.
+  claim every start: Size, end: Size, weighing: Weighing {
+    if is_good_sack(sights, start, end, weighing) { on_receipts(result).has(weighing) }
+  }
 
   // No load is left out.
   claim on_receipts(result).size + result.repeats.size + result.empty_sacks.size
@@ -74,6 +103,23 @@ pub fn account_for(sights: [Sight]) -> Day {
         and not hides_sack(sights, emptied_at - 1)
     }
 
+    invariant every start: Size, end: Size, weighing: Weighing {
+      every done in 0..index {
+        if is_good_sack(sights, start, end, weighing)
+            and found[done].start <= weighing.position < found[done].end {
+          counted.has(weighing)
+        }
+      }
+    }
+
+    prove every start: Size, end: Size, weighing: Weighing {
+      if is_good_sack(sights, start, end, weighing) and load.start <= weighing.position < load.end {
+        weighings.is_faultless(sights, load.start, load.end, weighing) and not load.is_zero_doubted
+      }
+    } by {
+      good_sack_is_its_load(sights, start, end, weighing, load)
+    }
+
     when = When { sacks_before: counted.size, byte: sights[load.start].at }
     match weighings.judge(sights, load) {
       :counted(weighing) => {
@@ -84,6 +130,12 @@ pub fn account_for(sights: [Sight]) -> Day {
       :repeat(reason) =>
         repeats.push(Repeat { when, herders: herders_during(sights, load), reason })
       :empty_sack(grams) => empty_sacks.push(EmptySack { when, grams })
+    }
+  }
+
+  prove every start: Size, end: Size, weighing: Weighing {
+    if is_good_sack(sights, start, end, weighing) {
+      loads.hangs_at(sights, weighing.position) and counted.has(weighing)
     }
   }
 
@@ -116,5 +168,21 @@ pub proof fn pays_for_no_sack_twice(
   zeros.reads_true_loads(sights, hook, sack)
   prove every end in 3..=sights.size {
     if has_emptied(sights, end) and not hides_sack(sights, end - 1) { hook[end - 1] == 0 }
+  }
+}
+
+// The conditions above can be met: the plainest weighing is a good sack on a true scale.
+pub proof fn plain_sack_is_good(sights: [Sight], weighing: Weighing) {
+  require sights.size == 6, weighing.position == 0, was_seen(sights, weighing)
+  require weighing.reading == timeline.Reading { gross: 12_400, sack: 400 }
+  require every at in 3..6 {
+    sights[at].view == :steady(timeline.Reading { gross: 0, sack: 400 })
+  }
+
+  claim is_good_sack(sights, 0, 6, weighing)
+  claim zeros.is_true_scale(sights, [12_400, 12_400, 12_400, 0, 0, 0], 400)
+
+  prove every at in 0..6 { zeros.is_sound(sights, at) } by {
+    zeros.bare_zeroings_hide_nothing(sights, at + 1)
   }
 }

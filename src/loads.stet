@@ -45,16 +45,32 @@ fn begins_load(sights: [Sight], start: Size) -> Bool {
     and sights[start..start + frames_to_settle].all(sight => may_be_loaded(sight.view))
 }
 
+// Whether the scale has just returned to empty, and there's no reason to doubt its zero.
+pub spec fn has_surely_emptied(sights: [Sight], end: Int) -> Bool {
+  0 < end <= sights.size and has_emptied(sights, end) and zeros.is_sound(sights, end - 1)
+}
+
 fn end_of_load(sights: [Sight], doubted: [Bool], start: Size) -> Size {
-  require start < sights.size
+  require start < sights.size, doubted.size == sights.size
   claim start < result <= sights.size
   claim result == sights.size or has_emptied(sights, result)
+  claim every end in start + 1..result {
+    if has_emptied(sights, end) { doubted[end - 1] }
+  }
 
   for end in start + 1..sights.size {
     if has_emptied(sights, end) and not doubted[end - 1] { return end }
   }
 
   sights.size
+}
+
+pub spec fn ends_promptly(sights: [Sight], load: Load) -> Bool {
+  (load.end == sights.size or has_emptied(sights, load.end))
+    and (every end in load.start + 1..load.end { not has_surely_emptied(sights, end) })
+    and if load.is_zero_doubted {
+      any at in load.start..load.end { not zeros.is_sound(sights, at) }
+    }
 }
 
 pub fn find_loads(sights: [Sight]) -> List<Load> {
@@ -71,11 +87,27 @@ pub fn find_loads(sights: [Sight]) -> List<Load> {
 
   claim every load in result { is_first_hung(sights, load.start) }
 
+  // Everything that hangs is in a load, which ends as soon as the scale has surely emptied.
+  claim every at in 0..sights.size {
+    if hangs_at(sights, at) {
+      any load in result { load.start <= at < load.end }
+    }
+  }
+
+  claim every load in result { ends_promptly(sights, load) }
+
   doubted = zeros.find_doubted(sights)
   var loads = List<Load>(), at: Size = 0
   spec var last_end = 0
   while at < sights.size {
     invariant 0 <= last_end <= at and (at >= sights.size or is_fresh_start(sights, last_end))
+    invariant every earlier in 0..at {
+      if hangs_at(sights, earlier) {
+        any load in loads { load.start <= earlier < load.end }
+      }
+    }
+
+    invariant every load in loads { ends_promptly(sights, load) }
     invariant every earlier in last_end..at { not hangs_at(sights, earlier) }
 
     if doubted[at] or begins_load(sights, at) {

@@ -61,6 +61,11 @@ spec fn reading_at(sights: [Sight], at: Int) -> Reading {
   }
 }
 
+spec fn may_hide_emptying(sights: [Sight], start: Int) -> Bool {
+  0 <= start <= sights.size - 3
+    and every at in start..start + 3 { sights[at].view is :unknown or is_empty(sights[at].view) }
+}
+
 // Whether the weights that a load settled at, from `start` to `end`, were all within 100 g.
 spec fn stayed_at_one_weight(sights: [Sight], start: Int, end: Int) -> Bool {
   every one in start..end {
@@ -97,6 +102,29 @@ pub spec fn is_last_settled(sights: [Sight], weighing: Weighing) -> Bool {
         and is_final_weight(sights, start, end, weighing.position)
     }
   }
+}
+
+// Whether there's no reason to repeat a sack that hung from `start`, last settled as `weighing`,
+// and was off the hook for the three frames before `end`.
+pub spec fn is_faultless(sights: [Sight], start: Int, end: Int, weighing: Weighing) -> Bool {
+  off = end - 3
+  0 <= start <= weighing.position
+    and weighing.position + 3 <= off
+    and end <= sights.size
+    and has_emptied(sights, end)
+    and was_seen(sights, weighing)
+    and weighing.reading.sack > 0
+    and weighing.reading.gross > weighing.reading.sack + 50
+    and reading_at(sights, end - 1).sack == weighing.reading.sack
+    and stayed_at_one_weight(sights, start, off)
+    and every at in start..off {
+      sights[at].visit == sights[weighing.position].visit
+        and sights[at].view is not :zeroing
+        and not may_hide_emptying(sights, at)
+        and if settles_loaded_at(sights, at) {
+          at <= weighing.position and reading_at(sights, at).gross > weighing.reading.sack + 50
+        }
+    }
 }
 
 // Nothing settles between a return to empty and the start of the next load.
@@ -191,6 +219,12 @@ pub fn while_hanging(sights: [Sight], load: Load) -> Load {
     not settles_loaded_at(sights, at)
   }
 
+  claim if has_emptied(sights, load.end) {
+    every at in load.start..load.end - 2 {
+      if settles_loaded_at(sights, at) { result.end <= load.end - 3 }
+    }
+  }
+
   last = runs(sights, load, loads.may_be_loaded).last() else return load
   Load { start: load.start, end: last + frames_to_settle }
 }
@@ -253,6 +287,12 @@ pub fn judge(sights: [Sight], load: Load) -> Verdict {
 
   claim if result is :counted(weighing) {
     is_final_weight(sights, load.start, load.end, weighing.position)
+  }
+
+  claim every weighing: Weighing {
+    if is_faultless(sights, load.start, load.end, weighing) and not load.is_zero_doubted {
+      result == :counted(weighing)
+    }
   }
 
   if load.is_zero_doubted { return :repeat(:zeroed) }

@@ -65,6 +65,39 @@ pub spec fn hides_sack(sights: [Sight], at: Int) -> Bool {
   could_be_sack(zeroed_away(sights, at + 1), sack_after(sights, at + 1))
 }
 
+// How many times the scale has been zeroed when it didn't show a bare hook.
+spec fn moves_after(sights: [Sight], seen: Int) -> Int {
+  sight = sights.get(seen - 1) else return 0
+  is_move = sight.view is :zeroing and not (-50 <= shown_after(sights, seen - 1) <= 50)
+  moves_after(sights, seen - 1) + if is_move { 1 } else { 0 }
+}
+
+// Whether the zero at `at` hides no sack, and the scale was never steady more than 50 g below it.
+pub spec fn is_sound(sights: [Sight], at: Int) -> Bool {
+  0 <= at < sights.size
+    and sights[at].view is not :zeroing
+    and not hides_sack(sights, at)
+    and every other in 0..sights.size {
+      if sights[other].view is :steady(reading) and reading.gross < -50 {
+        moves_after(sights, other + 1) != moves_after(sights, at + 1)
+      }
+    }
+}
+
+// Zeroing a scale that's empty never hides anything.
+pub proof fn bare_zeroings_hide_nothing(sights: [Sight], seen: Int) {
+  require 0 <= seen <= sights.size
+  require every at in 1..sights.size {
+    if sights[at].view is :zeroing {
+      sights[at - 1].view is :zeroing or timeline.is_empty(sights[at - 1].view)
+    }
+  }
+
+  claim zeroed_away(sights, seen) == 0
+
+  if seen > 0 { bare_zeroings_hide_nothing(sights, seen - 1) }
+}
+
 // What was really on the hook at the latest zeroing. `hook` has the true load at each sight.
 spec fn true_zero(sights: [Sight], hook: [Int], seen: Int) -> Int {
   sight = sights.get(seen - 1) else return 0
@@ -184,6 +217,10 @@ pub fn find_doubted(sights: [Sight]) -> List<Bool> {
     if hides_sack(sights, at) { result[at] }
   }
 
+  claim every at in 0..sights.size {
+    if is_sound(sights, at) { not result[at] }
+  }
+
   var doubted = List<Bool>(), zero = Zero {}, suspect: Suspect? = none
   for at, sight in sights {
     invariant doubted.size == at
@@ -192,6 +229,23 @@ pub fn find_doubted(sights: [Sight]) -> List<Bool> {
     invariant zero.last_steady == steady_after(sights, at)
     invariant every earlier in 0..at {
       if hides_sack(sights, earlier) { doubted[earlier] }
+    }
+
+    invariant every earlier in 0..at {
+      if is_sound(sights, earlier) { not doubted[earlier] }
+    }
+
+    invariant if suspect is some(open) {
+      open.since < at and every earlier in open.since..at {
+        moves_after(sights, earlier + 1) == moves_after(sights, at)
+      }
+    }
+
+    invariant if suspect?.is_false == true {
+      any below in 0..at {
+        is_below_zero(sights[below].view)
+          and moves_after(sights, below + 1) == moves_after(sights, at)
+      }
     }
 
     is_moved = zero.is_moved_by(sight.view)
