@@ -95,6 +95,11 @@ pub fn decode(bytes: [u8]) -> Frame? {
       }
   }
 
+  // Only the first byte has its top bit set.
+  claim if result is not none {
+    bytes[0] >= 128 and every at in 1..15 { bytes[at] < 128 }
+  }
+
   if bytes.size != frame_size { return none }
   if bytes[0] != display_start and bytes[0] != tag_start { return none }
   if not is_intact(bytes) { return none }

@@ -5,8 +5,13 @@ fn tag(herder: frames.Herder) -> Frame {
 }
 
 fn read_all(bytes: [u8]) -> (List<(Size, Frame)>, Summary) {
-  var accepted = List<(Size, Frame)>()
-  summary = each_agreed_frame(bytes, (at, frame) => accepted.push((at, frame)))
+  var accepted = List<(Size, Frame)>(), summary = Summary.unread(bytes), at: Size = 0
+  while at <= bytes.size - frame_size {
+    for found in next_agreed(bytes, edit at, edit summary) {
+      accepted.push((found.at, found.frame))
+    }
+  }
+
   (accepted, summary)
 }
 

@@ -107,8 +107,18 @@ fn Recorder.add(edit self, at: Size, frame: Frame) {
 }
 
 pub fn read(bytes: [u8]) -> (List<Sight>, stream.Summary) {
-  var recorder = Recorder {}
-  summary = stream.each_agreed_frame(bytes, (at, frame) => recorder.add(at, frame))
+  // Every valid frame is compared with the old decoder.
+  claim stream.all_compared(bytes, result.1.disagreements, 0, bytes.size)
+
+  var recorder = Recorder {}, summary = stream.Summary.unread(bytes), at: Size = 0
+  while at <= bytes.size - frame_size {
+    invariant every listed in summary.disagreements { listed < at }
+    invariant stream.all_compared(bytes, summary.disagreements, 0, at)
+
+    batch = stream.next_agreed(bytes, edit at, edit summary)
+    for found in batch { recorder.add(found.at, found.frame) }
+  }
+
   recorder.add_gap(bytes.size, 0)
   (take recorder.sights, summary)
 }
