@@ -1,7 +1,7 @@
 // Turns a day's frames into what was seen on the hook at each moment, and whose turn it was.
 
 import ./frames { Display, Frame, Herder, SackGrams, frame_size }
-import ./stream
+import ./stream { agreed_at }
 
 // How many frames in a row it takes to believe the scale. A half-updated display can look like a
 // proper number, but it only lasts for one frame.
@@ -67,6 +67,63 @@ fn view_of(display: Display) -> View {
   if display.is_steady { :steady(Reading { gross, sack: shown.sack }) } else { :moving(gross) }
 }
 
+// The latest tag before byte `end`, unless a display's counter has since shown that one was lost.
+spec fn tag_before(bytes: [u8], disagreements: [Size], end: Int) -> Frame? {
+  if end <= 0 { return none }
+  earlier = tag_before(bytes, disagreements, end - 1)
+  frame = agreed_at(bytes, disagreements, end - 1) else return earlier
+  if frame.body is :tag(_) { return frame }
+  if earlier is some(tag) and tag.tag_count == frame.tag_count { earlier } else { none }
+}
+
+pub spec fn herder_before(bytes: [u8], disagreements: [Size], end: Int) -> Herder? {
+  if tag_before(bytes, disagreements, end)?.body is some(:tag(herder)) { herder } else { none }
+}
+
+// Whether a sight is what an agreed frame displayed, and its herder is that of the latest tag.
+pub spec fn is_from_stream(bytes: [u8], disagreements: [Size], sight: Sight) -> Bool {
+  agreed_at(bytes, disagreements, sight.at)?.body is some(:display(display))
+    and sight.view == view_of(display)
+    and sight.visit.herder == herder_before(bytes, disagreements, sight.at + 1)
+}
+
+// Whether the sights are the agreed displays before byte `end`, each once and in order, and gaps.
+pub spec fn is_record_of(bytes: [u8], disagreements: [Size], end: Int, sights: [Sight]) -> Bool {
+  (every sight in sights {
+    sight.view is :unknown or (sight.at < end and is_from_stream(bytes, disagreements, sight))
+  })
+    and (every later in 0..sights.size {
+      every earlier in 0..later {
+        sights[earlier].view is :unknown
+          or sights[later].view is :unknown
+          or sights[earlier].at < sights[later].at
+      }
+    })
+    and every at in 0..end {
+      if agreed_at(bytes, disagreements, at)?.body is some(:display(display)) {
+        any sight in sights { sight.at == at and sight.view == view_of(display) }
+      }
+    }
+}
+
+proof fn tag_lasts_without_frames(bytes: [u8], disagreements: [Size], start: Int, end: Int) {
+  require 0 <= start <= end, every at in start..end { agreed_at(bytes, disagreements, at) is none }
+  claim tag_before(bytes, disagreements, end) == tag_before(bytes, disagreements, start)
+
+  if end > start {
+    tag_lasts_without_frames(bytes, disagreements, start, end - 1)
+  }
+}
+
+proof fn later_disagreements_change_nothing(bytes: [u8], fewer: [Size], more: [Size], end: Int) {
+  require every at in 0..end { agreed_at(bytes, more, at) == agreed_at(bytes, fewer, at) }
+  claim every at in 0..=end { tag_before(bytes, more, at) == tag_before(bytes, fewer, at) }
+
+  if end > 0 {
+    later_disagreements_change_nothing(bytes, fewer, more, end - 1)
+  }
+}
+
 type Recorder {
   sights: List<Sight> = [],
   visit: Visit = Visit { number: 0, herder: none },
@@ -74,9 +131,20 @@ type Recorder {
   previous_end: Size = 0,
 }
 
+spec fn Recorder.has_read(self, bytes: [u8], disagreements: [Size], end: Int) -> Bool {
+  is_record_of(bytes, disagreements, end, @sights)
+    and @visit.herder == herder_before(bytes, disagreements, end)
+    and if tag_before(bytes, disagreements, end) is some(tag) {
+      @previous?.tag_count == tag.tag_count
+    }
+}
+
 // Records the frames that are missing before byte `at`. Their counter shows those that left no
 // trace, and the damaged bytes show a gap so long that the counter went all the way around.
 fn Recorder.add_gap(edit self, at: Size, skipped_counts: Int) {
+  claim (old @sights).is_prefix_of(@sights)
+  claim every added in (old @sights).size..@sights.size { @sights[added].view is :unknown }
+
   lost = max(skipped_counts, (at - @previous_end) / frame_size)
 
   // The rules treat every gap that's long enough to hide a weighing alike.
@@ -90,6 +158,13 @@ fn Recorder.begin_visit(edit self, herder: Herder?) {
 }
 
 fn Recorder.add(edit self, at: Size, frame: Frame) {
+  claim every bytes: List<u8>, disagreements: List<Size> {
+    if (old self).has_read(bytes, disagreements, at)
+        and agreed_at(bytes, disagreements, at) == frame {
+      @has_read(bytes, disagreements, at + 1)
+    }
+  }
+
   skipped_counts = @previous.map(last => (frame.frame_count - last.frame_count - 1).floor_mod(128))
   @add_gap(at, skipped_counts else 0)
 
@@ -110,13 +185,30 @@ pub fn read(bytes: [u8]) -> (List<Sight>, stream.Summary) {
   // Every valid frame is compared with the old decoder.
   claim stream.all_compared(bytes, result.1.disagreements, 0, bytes.size)
 
+  claim is_record_of(bytes, result.1.disagreements, bytes.size, result.0)
+
   var recorder = Recorder {}, summary = stream.Summary.unread(bytes), at: Size = 0
   while at <= bytes.size - frame_size {
     invariant every listed in summary.disagreements { listed < at }
     invariant stream.all_compared(bytes, summary.disagreements, 0, at)
+    invariant recorder.has_read(bytes, summary.disagreements, at)
 
+    spec var read_to = Int(at)
+    spec start = at
+    spec listed_before = summary.disagreements
     batch = stream.next_agreed(bytes, edit at, edit summary)
-    for found in batch { recorder.add(found.at, found.frame) }
+    proof later_disagreements_change_nothing(bytes, listed_before, summary.disagreements, read_to)
+    for index, found in batch {
+      invariant read_to == if index == 0 { start } else { batch[index - 1].at + 1 }
+      invariant recorder.has_read(bytes, summary.disagreements, read_to)
+
+      proof tag_lasts_without_frames(bytes, summary.disagreements, read_to, found.at)
+      prove recorder.has_read(bytes, summary.disagreements, found.at)
+      recorder.add(found.at, found.frame)
+      spec read_to = found.at + 1
+    }
+
+    proof tag_lasts_without_frames(bytes, summary.disagreements, read_to, at)
   }
 
   recorder.add_gap(bytes.size, 0)
