@@ -63,7 +63,9 @@ proof fn good_sack_is_its_load(
   prove start <= load.start and load.end == end
 }
 
-spec fn on_receipts(day: Day) -> [Weighing] { day.receipts.flat_map(receipt => receipt.weighings) }
+pub spec fn on_receipts(day: Day) -> [Weighing] {
+  day.receipts.flat_map(receipt => receipt.weighings)
+}
 
 pub fn account_for(sights: [Sight]) -> Day {
   // A sack counts once until the scale has returned to empty.

@@ -95,6 +95,14 @@ pub fn decode(bytes: [u8]) -> Frame? {
       }
   }
 
+  // The counters, and a tag's herder, are those that were sent.
+  claim if result is some(frame) {
+    frame.frame_count == Int(bytes[1]) and frame.tag_count == Int(bytes[2]) and match frame.body {
+      :display(_) => bytes[0] == 0xf1
+      :tag(herder) => bytes[0] == 0xf2 and bytes[4..13].parse_digits(10) == herder
+    }
+  }
+
   // Only the first byte has its top bit set.
   claim if result is not none {
     bytes[0] >= 128 and every at in 1..15 { bytes[at] < 128 }

@@ -1,9 +1,8 @@
 // cashmere-scale [FILE]
 import cli
 import io
-import ./day
+import ./audit
 import ./report
-import ./timeline
 
 // Prints the receipts and the weighings to repeat for a day's stream from the hanging scale, which
 // is in FILE or on standard input.
@@ -24,8 +23,7 @@ fn main() -> u8 {
     return io.report(exit_unreadable_input, "cashmere-scale: {e}")
   }
 
-  (sights, summary) = timeline.read(bytes)
-  today = day.account_for(sights)
+  (today, summary) = audit.read_day(bytes)
   io.write_stdout(report.day_text(today, summary)) catch e {
     return io.report(exit_lost_output, "cashmere-scale: the report is incomplete: {e}")
   }
