@@ -38,6 +38,14 @@ test "a weighing to repeat names each herder who may own it" {
   expect day_of(scale).repeats == [Repeat { when, herders: [7, 8], reason: :tag_changed }]
 }
 
+test "a gap is listed where it begins" {
+  var scale = Scale {}
+  scale.hold(0, 9)
+  var bytes = scale.bytes()
+  for at in 45..90 { bytes[at] = 0 }
+  expect account_for(timeline.read(bytes).0).repeats.map(repeat => repeat.when.byte) == [45]
+}
+
 // The tests below act out a day at the scale, and compare the receipts with what really happened.
 
 type FewHerders = Int where 1 <= it <= 3

@@ -96,3 +96,38 @@ test "a disagreement between the decoders is reported, and exits with 4" with sc
     expect result.exit_code == 4 and result.stdout.ends_with("the frame at byte 0 wasn't used\n")
   })
 }
+
+test "a tag that the decoders disagree on earns nobody a sack, and 4 outranks 1" with scenarios {
+  var scale = Scale {}
+  for herder in [7, 8] { scale.tag(herder) }
+
+  // Unless the hook is then seen bare, the sack may have been hanging before the tag.
+  (bare_frames, owner) = each((0, "herder 7"), (3, "unknown herder"))
+  scale.hold(0, bare_frames)
+  for load in [12_400, 0] { scale.hold(load) }
+  input = scale.bytes()
+  Legacy.decode.answer_next(scale.sent.map(frame => if frame.body == :tag(8) {
+    none
+  } else {
+    some(frame)
+  }))
+
+  with_tool(() => {
+    result = run_command("", input: input)
+    expect result.exit_code == 4
+    expect result.stdout.starts_with("Weighings to repeat\n  {owner}, ")
+  })
+}
+
+test "sacks are numbered through the whole day" with scenarios {
+  var scale = Scale {}
+  for herder in [7, 8, 9] {
+    scale.tag(herder)
+    for load in [12_400, 0] { scale.hold(load) }
+  }
+
+  input = scale.bytes()
+  with_tool(() => {
+    expect run_command("", input: input).stdout.contains("Receipt for herder 9\n  sack 3 ")
+  })
+}

@@ -121,6 +121,14 @@ test "a sack that hangs through a new tag goes to neither herder" {
   expect after_holding(scale, [12_400, 0, 9_400]) == "tag_changed, 8: 9000"
 }
 
+test "a new tag spoils a sack that has settled, even if the first herder's tag is read again" {
+  var scale = ready()
+  scale.hold(12_400)
+  for herder in each([8, 8], [8, 7]) { scale.tag(herder) }
+  scale.swing([9_000])
+  expect after_holding(scale, []) == "tag_changed"
+}
+
 test "the next tag may be read as soon as the sack is off" {
   var scale = ready()
   scale.hold(12_400)
@@ -153,6 +161,21 @@ test "a filled sack that never settles isn't passed off as the empty one" {
   scale.hold(400)
   scale.swing([3_000, 9_000, 12_000])
   expect after_holding(scale, []) == "never_settled"
+}
+
+test "an empty sack that's then unreadable may have been filled" {
+  var scale = ready()
+  scale.hold(400)
+  scale.garble(3, is_steady: false)
+  expect after_holding(scale, []) == "never_settled"
+}
+
+test "a load within 50 g of the empty sack is an empty sack, though it sways" {
+  var scale = ready()
+  load = each(350, 450)
+  scale.hold(load)
+  scale.swing([450, 450, 450])
+  expect after_holding(scale, [0, 349, 0, 451]) == "sack of {load}, too_light, 7: 51"
 }
 
 test "a full sack isn't passed off as the empty one that follows it" {
@@ -373,5 +396,45 @@ test "small zeroings do add up while a sack is zeroed away" {
   }
 
   for load in [400, 12_400, 400] { scale.hold(load) }
+  expect verdicts(scale) == "zeroed"
+}
+
+test "an unseen zeroing is doubted from the first gap that could have held it" {
+  var scale = ready()
+  sack = each(350, 450)
+  scale.press_zero(sack)
+  scale.lose(3)
+  for load in [sack, 12_400, sack] { scale.hold(load) }
+  scale.garble(3, is_steady: true)
+  expect after_holding(scale, []) == "zeroed"
+}
+
+test "a zeroing at the very start of the stream may have hidden a sack" {
+  var scale = Scale {}
+  scale.press_zero(400)
+  scale.tag(7)
+  expect after_holding(scale, [400, 12_400, 400]) == "zeroed"
+}
+
+test "a gap that's too short to hold a zeroing casts no doubt" {
+  var scale = ready()
+  scale.garble(2, is_steady: true)
+  expect after_holding(scale, [0, 12_400, 0, -400]) == "7: 12000, below_zero"
+}
+
+test "a scale that drifts down again casts no doubt on its last zeroing" {
+  var scale = ready()
+  scale.hold(-100)
+  scale.press_zero(-100)
+  for load in [-100, 12_300, -100, -200, -100] { scale.hold(load) }
+  expect verdicts(scale) == "zeroed, 7: 12000, below_zero"
+}
+
+test "zeroing as a sack swings through zero isn't a return to empty" {
+  var scale = ready()
+  scale.hold(12_400)
+  scale.swing([0])
+  scale.press_zero(12_400)
+  scale.hold(12_400)
   expect verdicts(scale) == "zeroed"
 }
