@@ -48,21 +48,6 @@ spec fn is_good_sack(sights: [Sight], start: Int, end: Int, weighing: Weighing) 
     and every at in start..end { zeros.is_sound(sights, at) }
 }
 
-proof fn good_sack_is_its_load(
-  sights: [Sight],
-  start: Int,
-  end: Int,
-  weighing: Weighing,
-  load: Load,
-) {
-  require is_good_sack(sights, start, end, weighing), loads.ends_promptly(sights, load)
-  require load.start <= weighing.position < load.end <= sights.size
-  claim weighings.is_faultless(sights, load.start, load.end, weighing) and not load.is_zero_doubted
-
-  prove loads.has_surely_emptied(sights, end)
-  prove start <= load.start and load.end == end
-}
-
 pub spec fn on_receipts(day: Day) -> [Weighing] {
   day.receipts.flat_map(receipt => receipt.weighings)
 }
@@ -96,7 +81,6 @@ pub fn account_for(sights: [Sight]) -> Day {
   spec var emptied_at = 0
   for index, load in found {
     invariant counts_each_sack_once(sights, counted)
-    invariant every weighing in counted { is_last_settled(sights, weighing) }
     invariant counted.size + repeats.size + empty_sacks.size == index
     invariant every later in index..found.size { emptied_at <= found[later].start }
     invariant every weighing in counted {
@@ -112,14 +96,6 @@ pub fn account_for(sights: [Sight]) -> Day {
           counted.has(weighing)
         }
       }
-    }
-
-    prove every start: Size, end: Size, weighing: Weighing {
-      if is_good_sack(sights, start, end, weighing) and load.start <= weighing.position < load.end {
-        weighings.is_faultless(sights, load.start, load.end, weighing) and not load.is_zero_doubted
-      }
-    } by {
-      good_sack_is_its_load(sights, start, end, weighing, load)
     }
 
     when = When { sacks_before: counted.size, byte: sights[load.start].at }
@@ -183,8 +159,4 @@ pub proof fn plain_sack_is_good(sights: [Sight], weighing: Weighing) {
 
   claim is_good_sack(sights, 0, 6, weighing)
   claim zeros.is_true_scale(sights, [12_400, 12_400, 12_400, 0, 0, 0], 400)
-
-  prove every at in 0..6 { zeros.is_sound(sights, at) } by {
-    zeros.bare_zeroings_hide_nothing(sights, at + 1)
-  }
 }

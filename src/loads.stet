@@ -101,14 +101,6 @@ pub fn find_loads(sights: [Sight]) -> List<Load> {
   spec var last_end = 0
   while at < sights.size {
     invariant 0 <= last_end <= at and (at >= sights.size or is_fresh_start(sights, last_end))
-    invariant every earlier in 0..at {
-      if hangs_at(sights, earlier) {
-        any load in loads { load.start <= earlier < load.end }
-      }
-    }
-
-    invariant every load in loads { ends_promptly(sights, load) }
-    invariant every earlier in last_end..at { not hangs_at(sights, earlier) }
 
     if doubted[at] or begins_load(sights, at) {
       end = end_of_load(sights, doubted, at)

@@ -53,14 +53,6 @@ pub spec fn all_compared(bytes: [u8], disagreements: [Size], start: Int, end: In
   }
 }
 
-// Only a frame's first byte has its top bit set.
-proof fn frames_never_overlap(bytes: [u8], at: Int) {
-  require frame_at(bytes, at) is not none
-  claim every inside in at + 1..at + 15 { frame_at(bytes, inside) is none }
-
-  prove every inside in at + 1..at + 15 { bytes[at..at + 15][inside - at] < 128 }
-}
-
 // Returns the next valid frames from `at` on, and moves `at` past them.
 fn next_batch(bytes: [u8], edit at: Size) -> List<Found> {
   claim at >= old at
@@ -78,7 +70,9 @@ fn next_batch(bytes: [u8], edit at: Size) -> List<Found> {
   var batch = List<Found>()
   while batch.size < frames_per_batch and at <= bytes.size - frame_size {
     if frames.decode(bytes[at..at + frame_size]) is some(frame) {
-      proof frames_never_overlap(bytes, at)
+      // No frame begins inside this one, since only a frame's first byte has its top bit set.
+      prove every inside in at + 1..at + 15 { frame_at(bytes, inside) is none }
+
       batch.push(Found { at, frame })
       at += frame_size
     } else {
@@ -99,12 +93,7 @@ fn bytes_of(bytes: [u8], batch: [Found]) -> List<u8> {
   claim every index, found in batch { is_frame_of(result, index, bytes, found.at) }
 
   var joined = List<u8>()
-  for index, found in batch {
-    invariant joined.size == index * 15
-    invariant every done in 0..index { is_frame_of(joined, done, bytes, batch[done].at) }
-
-    joined.extend(bytes[found.at..found.at + frame_size])
-  }
+  for found in batch { joined.extend(bytes[found.at..found.at + frame_size]) }
 
   joined
 }

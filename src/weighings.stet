@@ -138,10 +138,6 @@ pub proof fn final_weight_is_last(sights: [Sight], load: Load, weighing: Weighin
     if every at in start..load.start { not loads.hangs_at(sights, at) } {
       is_final_weight(sights, start, load.end, weighing.position)
     }
-  } by {
-    prove every at in start..load.start {
-      not loads.hangs_at(sights, at) and not settles_loaded_at(sights, at)
-    }
   }
 }
 

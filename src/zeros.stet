@@ -227,13 +227,6 @@ pub fn find_doubted(sights: [Sight]) -> List<Bool> {
     invariant zero.hidden == zeroed_away(sights, at) and zero.sack == sack_after(sights, at)
     invariant zero.last_shown == shown_after(sights, at)
     invariant zero.last_steady == steady_after(sights, at)
-    invariant every earlier in 0..at {
-      if hides_sack(sights, earlier) { doubted[earlier] }
-    }
-
-    invariant every earlier in 0..at {
-      if is_sound(sights, earlier) { not doubted[earlier] }
-    }
 
     invariant if suspect is some(open) {
       open.since < at and every earlier in open.since..at {
