@@ -17,6 +17,12 @@ mine, and the owner should check them.
 - **How heavy can an empty sack be?** Whatever the scale takes as one, up to the 9,999 g that it can
   show. A full sack that's taken as the empty one by mistake isn't counted. The report lists it under
   "Empty sacks weighed", and each receipt shows what was subtracted.
+- **Was it drift that was zeroed away, or a sack?** They look alike until the sack comes off. From
+  50 g under the empty sack's weight upward, it's taken for a sack. So if that much really was drift,
+  or a swinging load was misread by that much, the rest of the day may have to be repeated. In the
+  other direction, a zeroed sack is still subtracted twice if it weighs 50 g or less, or was zeroed
+  before the stream began. So is a lighter or unseen one that isn't found out, as described below.
+  If the scale sent its zero point, nothing would have to be inferred.
 
 ## Rules that must always hold
 1. A sack counts once until the scale has returned to empty, however much it swings.
@@ -44,7 +50,8 @@ mine, and the owner should check them.
   showed when the load last settled.
 - Zeroing the scale when it isn't empty is listed as a weighing to repeat, even if only one frame
   showed the load. What it hides is the last weight shown, or for a load that's swaying, its last
-  steady weight if that's more. Such zeroings add up. Zeroing a bare hook adds nothing.
+  steady weight if that's more. Such zeroings add up. Zeroing a bare hook adds nothing, unless the
+  zero already hides a sack.
 - The zero is doubted while it hides as much as the empty sack, less 50 g. That ends when it's put
   right, or when an empty sack of a new weight is weighed on top of it.
 - A zero that was set under a lighter load is doubted too, from then until it's next moved, if any

@@ -46,24 +46,48 @@ It prints this. A sack's line is the weight on the hook, less the empty sack.
 | 4 | The decoders disagreed. The report is printed without those frames. |
 
 ## What's proved
+These hold for every stream on which the program finishes, up to the receipts as they're handed to
+the code that words the report.
+
 - **An unreadable digit is never guessed.** Any weight that's read from a frame is exactly the one
   that its segments and its sign show.
-- **A sack counts once until the scale has returned to empty.** Between any two weighings on the
-  receipts, three frames in a row were steady within 50 g of zero. Telling that from a scale that was
-  zeroed under a sack is only tested.
-- **A weighing is one that settled.** Three frames in a row were steady at its weight, in the turn of
-  the herder whose receipt it's on. Working out whose turn it was from the tags is only tested.
+- **Every valid frame is compared with the old decoder,** wherever it begins. It's used if they
+  agree, and otherwise it's listed and isn't used. Which bytes make a valid frame is only tested.
+- **A weighing is one that settled.** Three such frames, with no other agreed display between them,
+  were steady at its weight. It's the last weight that the sack settled at before the scale was
+  empty, and all of them were within 100 g. That leaves out those from before it was filled, which
+  were at most 150 g over the empty sack's weight.
+- **A sack goes on the receipt of the latest tag** before those frames, and no frame's counter showed
+  a lost tag in between. Refusing a sack that hung through an earlier or later tag is only tested.
 - **The empty sack is subtracted exactly once,** whether or not the scale had already subtracted it.
-  Noticing one that was zeroed away is only tested.
+  Nothing is counted while the zeroings that were seen hide as much as the empty sack, less 50 g.
+- **A sack counts once until the scale has returned to empty.** Between any two weighings on the
+  receipts, three frames in a row were steady within 50 g of a zero that hid no such weight.
+- **Pressing zero cheats nobody:** each weighing is the cashmere that was really on the hook, and the
+  hook was really bare between any two. This supposes that the scale starts at a true zero and
+  doesn't drift, that every load is in a sack of the one weight that it knows, which is over 50 g,
+  and that each zeroing arrives straight after a steady frame of its load. NOTES.md says what can go
+  wrong otherwise.
 - **Each receipt's total is the sum of its weighings,** and each counted weighing is on one receipt.
-- **Each load that's found is counted, or listed as a repeat or an empty sack.** That every sack is
-  found, and that a good weighing is counted and not repeated, are only tested.
+- **Whatever hangs for three frames is part of a load,** and there are as many weighings, repeats and
+  empty sacks as there are loads.
+- **Every good sack is on a receipt.** A sack is good if, from one return to empty to the next:
+  - it's one known herder's turn, and no three frames in a row are lost, unreadable or empty;
+  - it settles, always within 100 g, and more than 50 g above an empty sack that the scale still
+    shows afterward;
+  - the scale isn't zeroed, its zero hides no sack, and it's never steady more than 50 g below that
+    zero, whether then, earlier or later.
 
 ## What's only tested or checked
-Finding the frames in the stream, their checksums, noticing lost frames, putting the frames in order
-for the rules above, the printed text and all of the C code are only tested. The tests act out
-generated days, whole and damaged, and compare the receipts with what really happened. They also run
-the built program on 24 hours of frames (13 MB), which takes under a second.
+These are only tested: the checksums, noticing lost frames, finding out afterward that a lighter or
+unseen sack was zeroed away, listing each zeroing under a load, the reason and the herders given for
+a repeat, telling an empty sack from a repeat, that a sack which is filled where it hangs gets
+counted, where one receipt ends and the next begins, the printed text, the exit codes, and all of
+the C code.
+
+The tests act out generated days, whole, damaged, and with zero pressed at any moment, and compare
+the receipts with what really happened. They also run the built program on 24 hours of frames
+(13 MB), which takes under a second.
 
 That the two decoders agree is checked on every valid frame of every run. The C code runs in a
 sandbox, with no access to your files.
