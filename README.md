@@ -53,7 +53,7 @@ the code that words the report.
   that its segments and its sign show.
 - **Every valid frame is compared with the old decoder,** wherever it begins. It's used if they
   agree, and otherwise it's listed and isn't used. Which bytes make a valid frame is only tested.
-- **A weighing is one that settled.** Three such frames, with no other agreed display between them,
+- **A weighing is one that settled.** Three such frames, with no other readable one between them,
   were steady at its weight. It's the last weight that the sack settled at before the scale was
   empty, and all of them were within 100 g. That leaves out those from before it was filled, which
   were at most 150 g over the empty sack's weight.
