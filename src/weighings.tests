@@ -51,6 +51,34 @@ test "weights more than 100 g apart are repeated" {
   expect after_holding(ready(), [12_501, 12_450, 12_400]) == "weights_differ"
 }
 
+// The scale is steady, but its last digit keeps changing, so it never settles.
+fn Scale.flicker(edit self, load: Int, times: Int = 20) {
+  for time in 0..times { @hold(load + time % 2, 1) }
+}
+
+test "a steady weight isn't passed over because its last digit flickers" {
+  var scale = ready()
+  scale.hold(5_000)
+  scale.flicker(12_400)
+  expect after_holding(scale, []) == "weights_differ"
+}
+
+test "a flickering sack isn't lost in the full or empty one that follows it" {
+  var scale = ready()
+  scale.flicker(12_400)
+  scale.swing([3_000, 0, 0, 5_000])
+  expect after_holding(scale, [each(9_400, 400)]) == "weights_differ"
+}
+
+test "a steady weight isn't passed over because one of its frames was lost" {
+  var scale = ready()
+  scale.hold(5_000)
+  scale.hold(12_400)
+  scale.lose(1)
+  scale.hold(12_400, 2)
+  expect after_holding(scale, []) == "weights_differ"
+}
+
 test "a half-updated display that looks like a number isn't believed" {
   var scale = ready()
   scale.hold(19_990)
