@@ -84,9 +84,26 @@ spec fn held_no_cashmere(sights: [Sight], start: Int, end: Int, sack: Int) -> Bo
   }
 }
 
+// Whether three frames in a row were each lost, or steady with cashmere on the hook and more than
+// 100 g from `gross`. They needn't be alike.
+spec fn may_show_other_weight(sights: [Sight], start: Int, end: Int, gross: Int) -> Bool {
+  sack = reading_at(sights, end - 1).sack
+  any first in start..end - 2 {
+    0 <= first <= sights.size - 3 and every at in first..first + 3 {
+      match sights[at].view {
+        :steady(reading) =>
+          reading.gross > sack + 150 and not (-100 <= reading.gross - gross <= 100)
+        :unknown => true
+        :moving(_) | :zeroing => false
+      }
+    }
+  }
+}
+
 // Whether this is the last weight that a load settled at, and all were alike once it was filled.
 spec fn is_final_weight(sights: [Sight], start: Int, end: Int, position: Int) -> Bool {
   (every at in position + 1..end { not settles_loaded_at(sights, at) })
+    and not may_show_other_weight(sights, start, end, reading_at(sights, position).gross)
     and any filled_at in start..=position {
       held_no_cashmere(sights, start, filled_at, reading_at(sights, end - 1).sack)
         and stayed_at_one_weight(sights, filled_at, position + 1)
@@ -283,6 +300,11 @@ pub fn judge(sights: [Sight], load: Load) -> Verdict {
 
   claim if result is :counted(weighing) {
     is_final_weight(sights, load.start, load.end, weighing.position)
+  }
+
+  // No cashmere that hung steady is passed off as an empty sack.
+  claim if result is :empty_sack(grams) {
+    not may_show_other_weight(sights, load.start, load.end, grams)
   }
 
   claim every weighing: Weighing {
