@@ -11,7 +11,9 @@ mine, and the owner should check them.
   steady and within 50 g of a bare hook. So two sacks of nearly the same weight, swapped so quickly
   that the hook never rests, look like one sack swinging, and count once.
 - **Which reading counts, if a sack settles more than once?** The last, if they're all within 100 g
-  of each other. Otherwise the weighing is to be repeated.
+  of each other. Otherwise the weighing is to be repeated. So it is if three frames in a row are each
+  lost, or steady more than 100 g from that reading, as when the last digit flickers. That leaves out
+  weights of at most 150 g over the empty sack's.
 - **What if the empty sack was never weighed?** It can't be subtracted, so the weighing is to be
   repeated.
 - **How heavy can an empty sack be?** Whatever the scale takes as one, up to the 9,999 g that it can

@@ -55,8 +55,9 @@ the code that words the report.
   agree, and otherwise it's listed and isn't used. Which bytes make a valid frame is only tested.
 - **A weighing is one that settled.** Three such frames, with no other readable one between them,
   were steady at its weight. It's the last weight that the sack settled at before the scale was
-  empty, and all of them were within 100 g. That leaves out those from before it was filled, which
-  were at most 150 g over the empty sack's weight.
+  empty, and all of them were within 100 g. Nor were three frames in a row steady further off, even
+  if they flickered. That leaves out weights from before it was filled, which were at most 150 g over
+  the empty sack's.
 - **A sack goes on the receipt of the latest tag** before those frames, and no frame's counter showed
   a lost tag in between. Refusing a sack that hung through an earlier or later tag is only tested.
 - **The empty sack is subtracted exactly once,** whether or not the scale had already subtracted it.
@@ -72,7 +73,9 @@ the code that words the report.
 - **Whatever hangs for three frames is part of a load,** and there are as many weighings, repeats and
   empty sacks as there are loads.
 - **Every good sack is on a receipt.** A sack is good if, from one return to empty to the next:
-  - it's one known herder's turn, and no three frames in a row are lost, unreadable or empty;
+  - it's one known herder's turn;
+  - no three frames in a row are lost, unreadable or empty, and none are lost, unreadable or steady
+    at another weight;
   - it settles, always within 100 g, and more than 50 g above an empty sack that the scale still
     shows afterward;
   - the scale isn't zeroed, its zero hides no sack, and it's never steady more than 50 g below that

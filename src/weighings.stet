@@ -134,6 +134,7 @@ pub spec fn is_faultless(sights: [Sight], start: Int, end: Int, weighing: Weighi
     and weighing.reading.gross > weighing.reading.sack + 50
     and reading_at(sights, end - 1).sack == weighing.reading.sack
     and stayed_at_one_weight(sights, start, off)
+    and not may_show_other_weight(sights, start, end, weighing.reading.gross)
     and every at in start..off {
       sights[at].visit == sights[weighing.position].visit
         and sights[at].view is not :zeroing
@@ -256,6 +257,19 @@ fn may_hold_cashmere(view: View, sack: Int) -> Bool {
   gross > sack + bare_grams
 }
 
+// Whether `part` holds one herder's sack at one weight, which last settled as `weighing`.
+spec fn is_plain_sack(sights: [Sight], part: Load, weighing: Weighing) -> Bool {
+  part.start <= weighing.position
+    and weighing.position + 3 <= part.end <= sights.size
+    and was_seen(sights, weighing)
+    and 0 < weighing.reading.sack < weighing.reading.gross
+    and stayed_at_one_weight(sights, part.start, part.end)
+    and (every at in part.start..part.end { sights[at].visit == sights[weighing.position].visit })
+    and every at in part.start..part.end - 2 {
+      if settles_at(sights, at) { at <= weighing.position and not is_empty(sights[at].view) }
+    }
+}
+
 // Weighs the sack that hung throughout `part`.
 fn weigh(sights: [Sight], part: Load) -> Verdict {
   require part.end <= sights.size
@@ -269,6 +283,10 @@ fn weigh(sights: [Sight], part: Load) -> Verdict {
   claim if result is :counted(weighing) {
     stayed_at_one_weight(sights, part.start, weighing.position + 1)
       and every at in weighing.position + 1..part.end - 2 { not settles_at(sights, at) }
+  }
+
+  claim every weighing: Weighing {
+    if is_plain_sack(sights, part, weighing) { result == :counted(weighing) }
   }
 
   settled = settled_readings(sights, part)
@@ -285,6 +303,31 @@ fn weigh(sights: [Sight], part: Load) -> Verdict {
   if last.reading.sack == 0 { return :repeat(:no_empty_sack) }
   if last.reading.gross <= last.reading.sack { return :repeat(:too_light) }
   :counted(Weighing { position: last.position, visit: visit.number, herder, reading: last.reading })
+}
+
+// Weighs a load that may have begun as an empty sack, and may have been filled where it hung.
+fn weigh_contents(sights: [Sight], hanging: Load, settled: [Settled], sack: Int) -> Verdict {
+  empty = last_as_empty_sack(settled, sack) else return weigh(sights, hanging)
+  rest = Load { start: empty.position + frames_to_settle, end: hanging.end }
+  filled_at = runs(sights, rest, view => may_hold_cashmere(view, sack)).first()
+    else return :empty_sack(empty.reading.gross)
+  weigh(sights, Load { start: filled_at, end: hanging.end })
+}
+
+// A weight that the sack could have had before it was filled doesn't count as another.
+fn may_be_other_weight(view: View, gross: Int, sack: Int) -> Bool {
+  :steady(reading) = view else return view is :unknown
+  reading.gross > sack + bare_grams + max_settling_grams
+    and (reading.gross - gross).abs() > max_settling_grams
+}
+
+fn may_have_other_weight(sights: [Sight], load: Load, gross: Int, sack: Int) -> Bool {
+  require load.end <= sights.size
+  claim if sack == reading_at(sights, load.end - 1).sack {
+    result == may_show_other_weight(sights, load.start, load.end, gross)
+  }
+
+  not runs(sights, load, view => may_be_other_weight(view, gross, sack)).is_empty()
 }
 
 pub fn judge(sights: [Sight], load: Load) -> Verdict {
@@ -326,11 +369,29 @@ pub fn judge(sights: [Sight], load: Load) -> Verdict {
   if settled.any(each_one => each_one.reading.gross < -bare_grams) { return :repeat(:below_zero) }
 
   :steady(Reading { sack, .. }) = sights[load.end - 1].view else panic("an empty scale is steady")
-  empty = last_as_empty_sack(settled, sack) else return weigh(sights, hanging)
+  prove every weighing: Weighing {
+    if is_faultless(sights, load.start, load.end, weighing) {
+      every each_one in settled { each_one.reading.gross > sack + 50 }
+    }
+  }
 
-  // The empty sack may have been filled where it hung.
-  rest = Load { start: empty.position + frames_to_settle, end: hanging.end }
-  filled_at = runs(sights, rest, view => may_hold_cashmere(view, sack)).first()
-    else return :empty_sack(empty.reading.gross)
-  weigh(sights, Load { start: filled_at, end: hanging.end })
+  prove every weighing: Weighing {
+    if is_faultless(sights, load.start, load.end, weighing) {
+      last_as_empty_sack(settled, sack) is none and is_plain_sack(sights, hanging, weighing)
+    }
+  }
+
+  verdict = weigh_contents(sights, hanging, settled, sack)
+  prove every weighing: Weighing {
+    if is_faultless(sights, load.start, load.end, weighing) { verdict == :counted(weighing) }
+  }
+
+  gross = match verdict {
+    :counted(weighing) => Int(weighing.reading.gross)
+    :empty_sack(grams) => grams
+    :repeat(_) => return verdict
+  }
+
+  // A weight whose last digit flickers never settles, but it isn't part of a swing either.
+  if may_have_other_weight(sights, load, gross, sack) { :repeat(:weights_differ) } else { verdict }
 }

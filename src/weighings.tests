@@ -79,6 +79,22 @@ test "a steady weight isn't passed over because one of its frames was lost" {
   expect after_holding(scale, []) == "weights_differ"
 }
 
+test "a flicker does no harm within 100 g, before the filling, or for two frames" {
+  (load, times, expected) = each(
+    (12_499, 20, "7: 12000"),
+    (12_501, 3, "weights_differ"),
+    (12_300, 20, "7: 12000"),
+    (12_298, 3, "weights_differ"),
+    (549, 20, "7: 12000"),
+    (551, 3, "weights_differ"),
+    (9_400, 2, "7: 12000"),
+  )
+
+  var scale = ready()
+  scale.flicker(load, times)
+  expect after_holding(scale, [12_400]) == expected
+}
+
 test "a half-updated display that looks like a number isn't believed" {
   var scale = ready()
   scale.hold(19_990)
