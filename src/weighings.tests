@@ -369,6 +369,16 @@ test "a sling may be zeroed away, if the empty sack is then weighed in it" {
   expect verdicts(scale) == expected
 }
 
+test "taking that sling down casts no doubt on the sacks that were weighed in it" {
+  var scale = Scale { ..ready(), sack: 0 }
+  scale.hold(2_000)
+  scale.press_zero(2_000)
+  for load in [2_000, 2_650] { scale.hold(load) }
+  scale.sack = 650
+  expect after_holding(scale, [2_650, 2_000, 14_650, 2_000])
+    == "zeroed, sack of 650, 7: 12000, still_hanging"
+}
+
 test "an empty sack's weight that's set after it was zeroed away isn't subtracted a second time" {
   var scale = Scale { ..ready(), sack: each(0, 900) }
   scale.hold(400)
