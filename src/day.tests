@@ -79,8 +79,8 @@ fn Scale.wobble(edit self, wobbles: [Wobble]) {
   }
 }
 
-fn act_out(acts: [Act]) -> (Scale, List<Sale>) {
-  var scale = Scale {}, sales = List<Sale>(), herder = 1, visit = 0
+fn act_out(acts: [Act], take scale: Scale = Scale {}) -> (Scale, List<Sale>) {
+  var sales = List<Sale>(), herder = 1, visit = 0
   scale.tag(herder)
   for act in acts {
     match act {
@@ -122,6 +122,25 @@ test "every sack of an undamaged day is on its herder's receipt, once" (acts: Li
   expect day.repeats == []
   expect totals(day) == expected.map(((_, herder), grams) => (herder, grams.sum()))
   expect day.receipts.map(receipt => receipt.weighings.map(one => one.grams())) == expected.values()
+}
+
+type SlingGrams = Int where 51 <= it <= 9_000
+
+test "every sack that's weighed in a zeroed sling is on a receipt, though the sling comes down" (
+  sling: SlingGrams,
+  is_sling_seen: Bool,
+  sack: EmptyGrams,
+  acts: List<Act>,
+) {
+  var opening = Scale { sack: each(0, sack + 1) }
+  if is_sling_seen { opening.hold(sling) }
+  opening.press_zero(sling)
+  opening.zero_point = 0  // From here on, a load is what's in the sling.
+
+  var (scale, sales) = act_out([Act.weigh_empty_sack(sack)] + acts, opening)
+  scale.hold(-sling)
+  counted = day_of(scale).receipts.flat_map(receipt => receipt.weighings)
+  expect counted.map(one => (one.herder, one.grams())) == sales.map(one => (one.herder, one.grams))
 }
 
 type GapSize = Int where 1 <= it <= 40 * frame_size
