@@ -60,6 +60,8 @@ mine, and the owner should check them.
   steady frame in that time is more than 50 g below it.
 - A load can be zeroed away unseen: in a gap of three frames, or when the scale hadn't just been seen
   empty. Such a zero is doubted in the same way if the scale rests an empty sack's weight below it.
+- Neither of those two is doubted once an empty sack of a new weight has been weighed on top of it,
+  unless it was found out first. So a zeroed sling can be taken down at the end of the day.
 - All that happens while the zero is doubted is one entry to repeat, which names each herder in that
   time.
 - Damaged bytes and half-updated frames are counted in the report, and don't by themselves change the

@@ -2,7 +2,7 @@
 // has already taken that sack off every weight that it shows.
 
 import ./frames { SackGrams }
-import ./timeline { GrossGrams, Sight, View, bare_grams, frames_to_settle, has_emptied }
+import ./timeline { GrossGrams, Reading, Sight, View, bare_grams, frames_to_settle, has_emptied }
 
 // Each of these spec functions describes the scale after the first `seen` sights.
 
@@ -152,6 +152,21 @@ fn Zero.load(self) -> Int {
 
 fn Zero.is_moved_by(self, view: View) -> Bool { view is :zeroing and @load().abs() > bare_grams }
 
+// Whether the scale has just taken the load that was steady as its new empty sack. A sack that's
+// weighed on top of this zero isn't part of it.
+fn Zero.has_learned_sack(self, reading: Reading) -> Bool {
+  reading.sack != @sack
+    and @last_steady > bare_grams
+    and (@last_steady - reading.sack).abs() <= bare_grams
+}
+
+// The same, if the sack still reads its own weight, which shows that it wasn't zeroed away since.
+fn Zero.sees_sack_weighed(self, view: View) -> Bool {
+  view is :steady(reading)
+    and @has_learned_sack(reading)
+    and (reading.gross - reading.sack).abs() <= bare_grams
+}
+
 fn Zero.see(edit self, view: View) {
   if @is_moved_by(view) or (view is :zeroing and @may_hide_sack()) {
     @hidden += @load()
@@ -162,10 +177,7 @@ fn Zero.see(edit self, view: View) {
 
   match view {
     :steady(reading) => {
-      // An empty sack that's weighed on top of this zero isn't part of it.
-      was_weighed = @last_steady > bare_grams and (@last_steady - reading.sack).abs() <= bare_grams
-      if reading.sack != @sack and was_weighed { @hidden = 0 }
-
+      if @has_learned_sack(reading) { @hidden = 0 }
       @last_shown = reading.gross
       @last_steady = reading.gross
       @sack = reading.sack
@@ -245,6 +257,8 @@ pub fn find_doubted(sights: [Sight]) -> List<Bool> {
     if is_moved or (suspect is none and may_be_blind_zeroing(sights, at)) {
       suspect = Suspect { since: at, was_seen_loaded: is_moved and zero.load() > 0 }
     }
+
+    if suspect?.is_false == false and zero.sees_sack_weighed(sight.view) { suspect = none }
 
     if edit suspect is some(open) and not open.is_false and open.is_found_out(sights, at) {
       open.is_false = true
