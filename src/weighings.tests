@@ -420,6 +420,26 @@ test "an empty sack that was zeroed away in lost frames is found out when it com
   expect after_holding(scale, [0, 9_400]) == "zeroed, 7: 9000"
 }
 
+test "an empty sack that was zeroed away before the stream began is found out when it comes off" {
+  var scale = Scale { zero_point: 400 }
+  scale.tag(7)
+  for load in each([400, 12_400, 400, 0], [400, 0, 400, 12_400, 400, 0]) { scale.hold(load) }
+  scale.press_zero(0)
+  expect after_holding(scale, [0, 9_400]) == "zeroed, 7: 9000"
+}
+
+test "a full sack that was zeroed away unseen isn't a second sack when someone leans on it" {
+  var scale = ready()
+  scale.hold(12_400)
+  (swings, lost_marks) = each((1, 0), (0, 3))
+  scale.swing(List.filled(swings, 0))
+  scale.press_zero(12_400)
+  scale.lose(lost_marks)
+  for load in [12_400, 14_000, 12_400, 0] { scale.hold(load) }
+  scale.press_zero(0)
+  expect after_holding(scale, [0, 9_400]) == "zeroed, 7: 9000"
+}
+
 test "after a gap, a lifted hook or a glimpse below zero casts no doubt on other sacks" {
   var scale = ready()
   scale.garble(3, is_steady: true)
