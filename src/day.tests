@@ -234,3 +234,53 @@ test "every five moves after an empty sack is hung give true weights" {
   for _ in 0..5 { moves.push(choices[each(0..4)]) }
   expect_true_weights(150, is_net: true, moves)
 }
+
+// The test below zeroes a load away where no frame shows it.
+
+type Unseen = before_stream | wholly_lost | marks_lost | swinging_through_zero
+type Leeway = Int where -50 <= it <= 50
+type HeavyGrams = Int where 1_001 <= it <= 50_000
+
+// Any other load can't be told from a lifted hook when it comes off.
+type ZeroedLoad = empty_sack(Leeway) | heavy(HeavyGrams)
+
+test "a load that was zeroed away unseen cheats nobody, if the hook is ever bare" (
+  sack: EmptyGrams,
+  is_net: Bool,
+  zeroed: ZeroedLoad,
+  added: List<u16>,
+  bare_after: u8,
+) {
+  load = match zeroed {
+    :empty_sack(leeway) => max(sack + leeway, 51)
+    :heavy(grams) => Int(grams)
+  }
+
+  unseen = each(Unseen.all)
+  var scale = Scale { sack: 0, is_net }
+  if unseen is not :before_stream {
+    scale.hold(sack)
+    scale.sack = sack
+    scale.weigh(sack)
+    scale.hold(load)
+  }
+
+  if unseen is :swinging_through_zero { scale.swing([0]) }
+  scale.sack = sack
+  scale.press_zero(load)
+  scale.lose([3, 6, 3, 0][Int(unseen)])
+
+  scale.tag(7)
+  for index in 0..=added.size {
+    if index == Int(bare_after) % (added.size + 1) { scale.hold(0) }
+    scale.hold(load)
+    if added.get(index) is some(grams) { scale.hold(load + Int(grams)) }
+  }
+
+  // Nothing that was added is a sack, but the one after the zero is put right is.
+  scale.hold(0)
+  scale.press_zero(0)
+  scale.hold(0)
+  scale.weigh(sack + 9_000)
+  expect totals(day_of(scale)) == [(7, 9_000)]
+}
