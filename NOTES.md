@@ -22,8 +22,8 @@ mine, and the owner should check them.
 - **Was it drift that was zeroed away, or a sack?** They look alike until the sack comes off. From
   50 g under the empty sack's weight upward, it's taken for a sack. So if that much really was drift,
   or a swinging load was misread by that much, the rest of the day may have to be repeated. In the
-  other direction, a zeroed sack is still subtracted twice if it weighs 50 g or less, or was zeroed
-  before the stream began. So is a lighter or unseen one that isn't found out, as described below.
+  other direction, a zeroed sack is still subtracted twice if it weighs 50 g or less. So is a lighter
+  or unseen one that isn't found out, as described below.
   If the scale sent its zero point, nothing would have to be inferred.
 
 ## Rules that must always hold
@@ -58,8 +58,9 @@ mine, and the owner should check them.
   right, or when an empty sack of a new weight is weighed on top of it.
 - A zero that was set under a lighter load is doubted too, from then until it's next moved, if any
   steady frame in that time is more than 50 g below it.
-- A load can be zeroed away unseen: in a gap of three frames, or when the scale hadn't just been seen
-  empty. Such a zero is doubted in the same way if the scale rests an empty sack's weight below it.
+- A load can be zeroed away unseen: before the stream first shows an empty sack's weight, in a gap of
+  three frames, or when the scale hadn't just been seen empty. Such a zero is doubted in the same way
+  if the scale rests an empty sack's weight below it, or more than 1 kg.
 - Neither of those two is doubted once an empty sack of a new weight has been weighed on top of it,
   unless it was found out first. So a zeroed sling can be taken down at the end of the day.
 - All that happens while the zero is doubted is one entry to repeat, which names each herder in that

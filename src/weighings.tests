@@ -12,9 +12,12 @@ fn verdicts(scale: Scale) -> Text {
   words.join(", ")
 }
 
-// An empty scale in herder 7's turn, which knows of a 400 g sack.
+// An empty scale in herder 7's turn. It has weighed a 400 g sack, too briefly to make a load.
 fn ready() -> Scale {
-  var scale = Scale { is_net: each(true, false) }
+  var scale = Scale { sack: 0, is_net: each(true, false) }
+  scale.hold(400, 1)
+  scale.sack = 400
+  scale.hold(400, 1)
   scale.tag(7)
   scale.hold(0)
   scale
@@ -446,6 +449,22 @@ test "after a gap, a lifted hook or a glimpse below zero casts no doubt on other
   for load in [0, 12_400, 0, each(-349, -451), 0] { scale.hold(load) }
   scale.hold(-400, 2)
   expect after_holding(scale, [0, 9_400]) == "unreadable, 7: 12000, below_zero, 7: 9000"
+}
+
+test "a lifted hook takes the scale at most 1 kg below zero" {
+  var scale = ready()
+  (lowest, expected) = each((-1_000, "unreadable, 7: 12000, below_zero"), (-1_001, "zeroed"))
+  scale.garble(3, is_steady: true)
+  expect after_holding(scale, [0, 12_400, 0, lowest]) == expected
+}
+
+test "a sack that's zeroed away as its weight is set, in lost frames, is found out" {
+  var scale = Scale { ..ready(), sack: 0 }
+  scale.hold(400)
+  scale.sack = 400
+  scale.press_zero(400)
+  scale.lose(3)
+  expect after_holding(scale, [400, 12_400, 400]) == "zeroed"
 }
 
 test "a false zero casts no doubt on the sacks before it" {

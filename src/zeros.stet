@@ -4,6 +4,9 @@
 import ./frames { SackGrams }
 import ./timeline { GrossGrams, Reading, Sight, View, bare_grams, frames_to_settle, has_emptied }
 
+// Lifting the hook can't take the scale further below zero than this.
+const max_hook_grams = 1_000
+
 // Each of these spec functions describes the scale after the first `seen` sights.
 
 spec fn shown_after(sights: [Sight], seen: Int) -> Int {
@@ -201,7 +204,9 @@ fn ends_run(sights: [Sight], at: Size, passes: fn(View) -> Bool) -> Bool {
 }
 
 // Whether a load could have been zeroed away here without any frame showing it.
-fn may_be_blind_zeroing(sights: [Sight], at: Size) -> Bool {
+fn Zero.may_have_moved_unseen(self, sights: [Sight], at: Size) -> Bool {
+  // An empty sack's weight that appears from nowhere may have been set before the stream began.
+  if sights[at].view is :steady(reading) { return @sack == 0 and reading.sack > 0 }
   if sights[at].view is not :zeroing { return ends_run(sights, at, view => view is :unknown) }
   is_first_mark = at == 0 or sights[at - 1].view is not :zeroing
   is_first_mark and not has_emptied(sights, at)
@@ -209,17 +214,19 @@ fn may_be_blind_zeroing(sights: [Sight], at: Size) -> Bool {
 
 fn is_below_zero(view: View) -> Bool { view is :steady(reading) and reading.gross < -bare_grams }
 
-fn lacks_empty_sack(view: View) -> Bool {
-  view is :steady(reading) and (reading.gross + reading.sack).abs() <= bare_grams
+// Whether the scale is below zero by just the empty sack's weight, or by more than any hook's.
+fn lacks_load(view: View) -> Bool {
+  :steady(reading) = view else return false
+  (reading.gross + reading.sack).abs() <= bare_grams or reading.gross < -max_hook_grams
 }
 
 // A zero that may yet turn out to be false.
 type Suspect { since: Size, was_seen_loaded: Bool, is_false: Bool = false }
 
 // When what was zeroed away comes off, the scale reads below zero. If no load was seen, that's
-// likelier to be drift or a lifted hook, unless it's just the empty sack's weight.
+// likelier to be drift or a lifted hook, unless its weight says otherwise.
 fn Suspect.is_found_out(self, sights: [Sight], at: Size) -> Bool {
-  is_below_zero(sights[at].view) and (@was_seen_loaded or ends_run(sights, at, lacks_empty_sack))
+  is_below_zero(sights[at].view) and (@was_seen_loaded or ends_run(sights, at, lacks_load))
 }
 
 // Says for each sight whether the scale's zero can't be trusted there.
@@ -254,7 +261,7 @@ pub fn find_doubted(sights: [Sight]) -> List<Bool> {
     }
 
     is_moved = zero.is_moved_by(sight.view)
-    if is_moved or (suspect is none and may_be_blind_zeroing(sights, at)) {
+    if is_moved or (suspect is none and zero.may_have_moved_unseen(sights, at)) {
       suspect = Suspect { since: at, was_seen_loaded: is_moved and zero.load() > 0 }
     }
 
