@@ -38,6 +38,19 @@ test "a weighing to repeat names each herder who may own it" {
   expect day_of(scale).repeats == [Repeat { when, herders: [7, 8], reason: :tag_changed }]
 }
 
+test "a herder who comes back after a lost tag gets a new receipt" {
+  var scale = Scale {}
+  scale.tag(7)
+  scale.weigh(12_400)
+  scale.tag(8)
+  scale.weigh(9_400)
+  scale.lose(7)
+  scale.tag(7)
+  scale.hold(0)
+  scale.weigh(5_400)
+  expect totals(day_of(scale)) == [(7, 12_000), (7, 5_000)]
+}
+
 test "a gap is listed where it begins" {
   var scale = Scale {}
   scale.hold(0, 9)

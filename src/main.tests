@@ -119,6 +119,23 @@ test "a tag that the decoders disagree on earns nobody a sack, and 4 outranks 1"
   })
 }
 
+test "a visit that's lost in a gap isn't put down to the herder before it" with scenarios {
+  var scale = Scale {}
+  for herder in [7, 8] {
+    scale.tag(herder)
+    for load in [12_400, 0] { scale.hold(load) }
+  }
+
+  scale.lose(7)
+  scale.hold(0, each(0, 3))
+  scale.tag(9)
+  scale.hold(0)
+  input = scale.bytes()
+  with_tool(() => {
+    expect run_command("", input: input).stdout.contains("  herder 7 or an unknown herder, after")
+  })
+}
+
 test "sacks are numbered through the whole day" with scenarios {
   var scale = Scale {}
   for herder in [7, 8, 9] {
