@@ -199,6 +199,28 @@ test "damage never invents, doubles or misplaces a sack, or loses one without a 
   expect counted.size == sales.size or not day.repeats.is_empty()
 }
 
+// This leaves out the three empty frames that end the day.
+fn bytes_sent_by(acts: [Act]) -> Int { (act_out(acts).0.sent.size - 3) * frame_size }
+
+test "a herder whose sack is lost to damage is named in a repeat, if only as unknown" (
+  before: List<Act>,
+  lost: List<Act>,
+  after: List<Act>,
+  damages: Damages,
+) {
+  (scale, sales) = act_out(before + lost + after)
+  var bytes = scale.bytes()
+  for at in bytes_sent_by(before)..bytes_sent_by(before + lost) { bytes[at] = 0 }
+
+  day = account_for(timeline.read(damaged(bytes, damages)).0)
+  counted = day.receipts.flat_map(receipt => receipt.weighings)
+  for herder in 1..=3 {
+    if counted.count(one => one.herder == herder) < sales.count(one => one.herder == herder) {
+      expect day.repeats.any(repeat => repeat.herders.has(herder) or repeat.herders.is_empty())
+    }
+  }
+}
+
 // The tests below press zero at any moment, whatever is on the hook.
 
 type Hook = bare | empty_sack | small_sale | large_sale
