@@ -39,6 +39,7 @@ mine, and the owner should check them.
   herder who comes back after another gets a new one. A visit with no counted sack gets none.
 - A sack is to be repeated if it hangs through a change of tag, or comes before the first tag or
   after a lost one.
+- A repeat names each herder whose turn it may have been. One whose tag is missing is "unknown".
 - A sack is to be repeated if it never settles, is no heavier than the empty sack, or is still
   hanging when the stream ends, or if the scale settles more than 50 g below zero before it's empty.
 - A knock on the hook, or a gap, of one or two frames isn't a load.

@@ -12,7 +12,7 @@ pub data When { sacks_before: Size, byte: Size }
 
 pub data Repeat {
   when: When,
-  herders: List<Herder>,  // All whose turn it was while it hung.
+  herders: List<Herder?>,  // All whose turn it was while it hung, with none for a missing tag.
   reason: Reason,
 }
 
@@ -20,9 +20,9 @@ pub data EmptySack { when: When, grams: Int }
 
 pub data Day { receipts: List<Receipt>, repeats: List<Repeat>, empty_sacks: List<EmptySack> }
 
-fn herders_during(sights: [Sight], load: Load) -> List<Herder> {
+fn herders_during(sights: [Sight], load: Load) -> List<Herder?> {
   hanging = weighings.while_hanging(sights, load)
-  Set.of(sights[hanging.start..hanging.end].filter_map(sight => sight.visit.herder)).keys()
+  Set.of(sights[hanging.start..hanging.end].map(sight => sight.visit.herder)).keys()
 }
 
 // Whether the scale returned to empty at some time between two weighings, and hadn't just been

@@ -216,7 +216,7 @@ test "a herder whose sack is lost to damage is named in a repeat, if only as unk
   counted = day.receipts.flat_map(receipt => receipt.weighings)
   for herder in 1..=3 {
     if counted.count(one => one.herder == herder) < sales.count(one => one.herder == herder) {
-      expect day.repeats.any(repeat => repeat.herders.has(herder) or repeat.herders.is_empty())
+      expect day.repeats.any(repeat => repeat.herders.has(herder) or repeat.herders.has(none))
     }
   }
 }

@@ -102,7 +102,7 @@ test "a tag that the decoders disagree on earns nobody a sack, and 4 outranks 1"
   for herder in [7, 8] { scale.tag(herder) }
 
   // Unless the hook is then seen bare, the sack may have been hanging before the tag.
-  (bare_frames, owner) = each((0, "herder 7"), (3, "unknown herder"))
+  (bare_frames, owner) = each((0, "herder 7 or an unknown herder"), (3, "unknown herder"))
   scale.hold(0, bare_frames)
   for load in [12_400, 0] { scale.hold(load) }
   input = scale.bytes()

@@ -23,12 +23,17 @@ fn when_text(when: When) -> Text {
   "{place} (byte {when.byte})"
 }
 
+fn owner_text(repeat: Repeat) -> Text {
+  numbers = repeat.herders.filter_map(herder => herder.map(number => "{number}"))
+  if numbers.is_empty() { return "unknown herder" }
+  known = "herder {numbers.join(" or ")}"
+  if repeat.herders.has(none) { "{known} or an unknown herder" } else { known }
+}
+
 fn repeats_text(repeats: [Repeat]) -> Text {
   var text = "Weighings to repeat\n"
   for repeat in repeats {
-    numbers = repeat.herders.map(herder => "{herder}").join(" or ")
-    owner = if repeat.herders.is_empty() { "unknown herder" } else { "herder {numbers}" }
-    text.add("  {owner}, {when_text(repeat.when)}: {repeat.reason.text}\n")
+    text.add("  {owner_text(repeat)}, {when_text(repeat.when)}: {repeat.reason.text}\n")
   }
 
   text

@@ -141,14 +141,24 @@ spec fn Recorder.has_read(self, bytes: [u8], disagreements: [Size], end: Int) ->
 
 // Records the frames that are missing before byte `at`. Their counter shows those that left no
 // trace, and the damaged bytes show a gap so long that the counter went all the way around.
-fn Recorder.add_gap(edit self, at: Size, skipped_counts: Int) {
+fn Recorder.add_gap(edit self, at: Size, skipped_counts: Int, was_tag_lost: Bool) {
   claim (old @sights).is_prefix_of(@sights)
   claim every added in (old @sights).size..@sights.size { @sights[added].view is :unknown }
+
+  claim @visit.herder == if was_tag_lost { none } else { old @visit.herder }
 
   lost = max(skipped_counts, (at - @previous_end) / frame_size)
 
   // The rules treat every gap that's long enough to hide a weighing alike.
   for _ in 0..min(lost, frames_to_settle) {
+    @sights.push(Sight { at: @previous_end, visit: @visit, view: :unknown })
+  }
+
+  if not was_tag_lost { return }
+  @begin_visit(none)
+
+  // A sack that's hidden in the gap may have come before the lost tag, or after it.
+  if lost >= frames_to_settle {
     @sights.push(Sight { at: @previous_end, visit: @visit, view: :unknown })
   }
 }
@@ -166,15 +176,13 @@ fn Recorder.add(edit self, at: Size, frame: Frame) {
   }
 
   skipped_counts = @previous.map(last => (frame.frame_count - last.frame_count - 1).floor_mod(128))
-  @add_gap(at, skipped_counts else 0)
+  own_tags = if frame.body is :tag(_) { 1 } else { 0 }
+  was_tag_lost = @previous is some(last) and (last.tag_count + own_tags) % 128 != frame.tag_count
+  @add_gap(at, skipped_counts else 0, was_tag_lost)
 
   match frame.body {
     :tag(herder) => if @visit.herder != herder { @begin_visit(herder) }
-    :display(display) => {
-      was_tag_lost = @previous is some(last) and last.tag_count != frame.tag_count
-      if was_tag_lost { @begin_visit(none) }
-      @sights.push(Sight { at, visit: @visit, view: view_of(display) })
-    }
+    :display(display) => @sights.push(Sight { at, visit: @visit, view: view_of(display) })
   }
 
   @previous = frame
@@ -211,6 +219,6 @@ pub fn read(bytes: [u8]) -> (List<Sight>, stream.Summary) {
     proof tag_lasts_without_frames(bytes, summary.disagreements, read_to, at)
   }
 
-  recorder.add_gap(bytes.size, 0)
+  recorder.add_gap(bytes.size, 0, was_tag_lost: false)
   (take recorder.sights, summary)
 }
