@@ -5,11 +5,15 @@ SPEC.md gives no frame format and no figures, and there's no real scale to try. 
 mine, and the owner should check them.
 
 - **What does a frame look like?** legacy/scale_frame.h defines it. Besides the segments and the
-  marks, a frame has two counters, so that a lost frame or a lost herder tag can be noticed.
+  marks, a frame has two counters, so that a lost frame or a lost herder tag can be noticed. They only
+  count to 128. So if 128, 129 or 130 frames vanish (13 seconds), or any multiple of 128 more, that
+  looks like at most two, and a sack can be lost without a word. A stretch that's saved twice is paid
+  twice, with a repeat for lost frames at the join. A longer counter, or a clock, would settle both.
 - **When has the scale settled, or returned to empty?** It has settled after three frames in a row
   that are marked steady and show the same weights. It's empty after three in a row that are marked
-  steady and within 50 g of a bare hook. So two sacks of nearly the same weight, swapped so quickly
-  that the hook never rests, look like one sack swinging, and count once.
+  steady and within 50 g of a bare hook. So two sacks that are swapped so quickly that the hook never
+  rests look like one sack swinging, and count once, if they weigh nearly the same or one of them is
+  never steady.
 - **Which reading counts, if a sack settles more than once?** The last, if they're all within 100 g
   of each other. Otherwise the weighing is to be repeated. So it is if three frames in a row are each
   lost, or steady more than 100 g from that reading, as when the last digit flickers. That leaves out
@@ -17,14 +21,22 @@ mine, and the owner should check them.
 - **What if the empty sack was never weighed?** It can't be subtracted, so the weighing is to be
   repeated.
 - **How heavy can an empty sack be?** Whatever the scale takes as one, up to the 9,999 g that it can
-  show. A full sack that's taken as the empty one by mistake isn't counted. The report lists it under
-  "Empty sacks weighed", and each receipt shows what was subtracted.
+  show. So if a full sack of 9,400 g is taken as the empty one by mistake, it isn't counted, each
+  later sack is paid 9,000 g short, and nothing is listed to repeat. Each receipt shows what was
+  subtracted, and the report lists the sack under "Empty sacks weighed" unless more was put in it.
+  With a figure for the heaviest empty sack, those could be repeated instead.
 - **Was it drift that was zeroed away, or a sack?** They look alike until the sack comes off. From
   50 g under the empty sack's weight upward, it's taken for a sack. So if that much really was drift,
-  or a swinging load was misread by that much, the rest of the day may have to be repeated. In the
-  other direction, a zeroed sack is still subtracted twice if it weighs 50 g or less. So is a lighter
-  or unseen one that isn't found out, as described below.
+  or a swinging load was misread by that much, the rest of the day may have to be repeated. Weighing
+  an empty sack of the same weight again doesn't end that. In the other direction, a zeroed sack is
+  still subtracted twice if it weighs 50 g or less. So is a lighter or unseen one that isn't found
+  out, as described below: one that never comes off, say, or is zeroed again first.
   If the scale sent its zero point, nothing would have to be inferred.
+- **How far below zero can lifting the hook take the scale?** I guess 1 kg. So a load of up to 1 kg
+  that's zeroed away unseen isn't found out, unless it's the empty sack's weight. In the other
+  direction, a hook that's lifted by just that weight, or a heavier sling that's taken down, can send
+  all since the first unseen zeroing that was possible to be repeated. That's the whole day, unless
+  the stream shows the empty sack being weighed, so it's best to begin each day with that.
 
 ## Rules that must always hold
 1. A sack counts once until the scale has returned to empty, however much it swings.
@@ -46,15 +58,14 @@ mine, and the owner should check them.
 - Three frames in a row that are lost, or steady but unreadable, are listed as a weighing to repeat,
   even on a bare hook. So is a shorter gap that may have been a return to empty. A half-updated frame
   that isn't marked steady is just part of the swing.
-- Frames that are missing from the very start or end of the stream can't be noticed, and nor can an
-  exact multiple of 128 that vanish without leaving a byte.
+- Frames that are missing from the very start or end of the stream can't be noticed.
 - A load that settles within 50 g of the empty sack's weight is an empty sack. If it's then filled
   where it hangs, it's weighed as usual. The empty sack that's subtracted is the one that the scale
   showed when the load last settled.
 - Zeroing the scale when it isn't empty is listed as a weighing to repeat, even if only one frame
-  showed the load. What it hides is the last weight shown, or for a load that's swaying, its last
-  steady weight if that's more. Such zeroings add up. Zeroing a bare hook adds nothing, unless the
-  zero already hides a sack.
+  showed the load. What it hides is the last weight shown. If that's over 50 g, and the last steady
+  weight is more, it's that. So a load that's zeroed just as it swings through zero counts as unseen.
+  Such zeroings add up. Zeroing a bare hook adds nothing, unless the zero already hides a sack.
 - The zero is doubted while it hides as much as the empty sack, less 50 g. That ends when it's put
   right, or when an empty sack of a new weight is weighed on top of it.
 - A zero that was set under a lighter load is doubted too, from then until it's next moved, if any

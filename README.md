@@ -61,7 +61,8 @@ the code that words the report.
 - **A sack goes on the receipt of the latest tag** before those frames, and no frame's counter showed
   a lost tag in between. Refusing a sack that hung through an earlier or later tag is only tested.
 - **The empty sack is subtracted exactly once,** whether or not the scale had already subtracted it.
-  Nothing is counted while the zeroings that were seen hide as much as the empty sack, less 50 g.
+  Nothing is counted while the zeroings that were seen hide as much as the empty sack, less 50 g,
+  going by the weights shown just before them.
 - **A sack counts once until the scale has returned to empty.** Between any two weighings on the
   receipts, three frames in a row were steady within 50 g of a zero that hid no such weight.
 - **Pressing zero cheats nobody:** each weighing is the cashmere that was really on the hook, and the
@@ -72,6 +73,8 @@ the code that words the report.
 - **Each receipt's total is the sum of its weighings,** and each counted weighing is on one receipt.
 - **Whatever hangs for three frames is part of a load,** and there are as many weighings, repeats and
   empty sacks as there are loads.
+- **No cashmere is passed off as an empty sack** if it was steady for three frames in a row, more
+  than 150 g over the empty sack's weight.
 - **Every good sack is on a receipt.** A sack is good if, from one return to empty to the next:
   - it's one known herder's turn;
   - no three frames in a row are lost, unreadable or empty, and none are lost, unreadable or steady
@@ -88,9 +91,9 @@ a repeat, telling an empty sack from a repeat, that a sack which is filled where
 counted, where one receipt ends and the next begins, the printed text, the exit codes, and all of
 the C code.
 
-The tests act out generated days, whole, damaged, and with zero pressed at any moment, and compare
-the receipts with what really happened. They also run the built program on 24 hours of frames
-(13 MB), which takes under a second.
+The tests act out generated days, whole, damaged, in a sling, and with zero pressed at any moment or
+unseen, and compare the receipts with what really happened. They also run the built program on 24
+hours of frames (13 MB), which takes under a second.
 
 That the two decoders agree is checked on every valid frame of every run. The C code runs in a
 sandbox, with no access to your files.
