@@ -100,6 +100,7 @@ pub fn find_loads(sights: [Sight]) -> List<Load> {
   var loads = List<Load>(), at: Size = 0
   spec var last_end = 0
   while at < sights.size {
+    // Each search for a load begins where the scale last returned to empty.
     invariant 0 <= last_end <= at and (at >= sights.size or is_fresh_start(sights, last_end))
 
     if doubted[at] or begins_load(sights, at) {

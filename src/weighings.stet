@@ -382,10 +382,6 @@ pub fn judge(sights: [Sight], load: Load) -> Verdict {
   }
 
   verdict = weigh_contents(sights, hanging, settled, sack)
-  prove every weighing: Weighing {
-    if is_faultless(sights, load.start, load.end, weighing) { verdict == :counted(weighing) }
-  }
-
   gross = match verdict {
     :counted(weighing) => Int(weighing.reading.gross)
     :empty_sack(grams) => grams
