@@ -73,8 +73,6 @@ the code that words the report.
 - **Each receipt's total is the sum of its weighings,** and each counted weighing is on one receipt.
 - **Whatever hangs for three frames is part of a load,** and there are as many weighings, repeats and
   empty sacks as there are loads.
-- **No cashmere is passed off as an empty sack** if it was steady for three frames in a row, more
-  than 150 g over the empty sack's weight.
 - **Every good sack is on a receipt.** A sack is good if, from one return to empty to the next:
   - it's one known herder's turn;
   - no three frames in a row are lost, unreadable or empty, and none are lost, unreadable or steady

@@ -347,7 +347,8 @@ pub fn judge(sights: [Sight], load: Load) -> Verdict {
 
   // No cashmere that hung steady is passed off as an empty sack.
   claim if result is :empty_sack(grams) {
-    not may_show_other_weight(sights, load.start, load.end, grams)
+    -50 <= grams - reading_at(sights, load.end - 1).sack <= 50
+      and not may_show_other_weight(sights, load.start, load.end, grams)
   }
 
   claim every weighing: Weighing {
