@@ -37,11 +37,20 @@ It prints this. A sack's line is the weight on the hook, less the empty sack.
       damaged bytes: 0
       disagreements with the old decoder: 0
 
+With `--hex`, the stream is read as text, so that it can be quoted in a fault report:
+
+    od -An -v -tx1 tmp/morning.bin > tmp/morning.hex
+    tmp/main --hex tmp/morning.hex
+
+Each byte is two adjacent hex digits, in either case. Spaces, tabs and line ends (LF or CRLF) between
+bytes are ignored, as is everything from `#` to the end of its line. Anything else, or a lone digit,
+gives no report, and an error that names the first bad line.
+
 | Exit code | Meaning |
 |-|-|
 | 0 | There's nothing to repeat. |
 | 1 | Some weighings are to be repeated. The receipts leave them out. |
-| 2 | The command line is wrong, or the stream couldn't be read. |
+| 2 | The command line is wrong, or the stream or its hex couldn't be read. |
 | 3 | The report couldn't be written. |
 | 4 | The decoders disagreed. The report is printed without those frames. |
 
@@ -86,8 +95,8 @@ the code that words the report.
 These are only tested: the checksums, noticing lost frames, finding out afterward that a lighter or
 unseen sack was zeroed away, listing each zeroing under a load, the reason and the herders given for
 a repeat, telling an empty sack from a repeat, that a sack which is filled where it hangs gets
-counted, where one receipt ends and the next begins, the printed text, the exit codes, and all of
-the C code.
+counted, where one receipt ends and the next begins, reading hex, the printed text, the exit codes,
+and all of the C code.
 
 The tests act out generated days, whole, damaged, in a sling, and with zero pressed at any moment or
 unseen, and compare the receipts with what really happened. They also run the built program on 24

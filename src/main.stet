@@ -1,12 +1,16 @@
-// cashmere-scale [FILE]
+// cashmere-scale [--hex] [FILE]
 import cli
 import io
 import ./audit
+import ./hex
 import ./report
 
 // Prints the receipts and the weighings to repeat for a day's stream from the hanging scale, which
 // is in FILE or on standard input.
-data Options { file: cli.File? }
+data Options {
+  file: cli.File?,
+  hex: Bool,  // read the stream as text, with two hex digits for each byte
+}
 
 Options is cli.Cli { file as "FILE" }
 
@@ -15,11 +19,14 @@ const exit_unreadable_input = 2
 const exit_lost_output = 3
 const exit_decoders_disagree = 4
 
-fn read_input(file: cli.File?) -> List<u8> { io.reader_or_stdin(file?.path()).read_all() }
+fn read_input(options: Options) -> List<u8> {
+  input = io.reader_or_stdin(options.file?.path()).read_all()
+  if options.hex { hex.decode(input) } else { input }
+}
 
 fn main() -> u8 {
   options = cli.read<Options>("cashmere-scale") catch e { return cli.report(e) }
-  bytes = read_input(options.file) catch e {
+  bytes = read_input(options) catch e {
     return io.report(exit_unreadable_input, "cashmere-scale: {e}")
   }
 

@@ -1,4 +1,5 @@
 // These tests run the real main, with the real C code, on a simulated machine.
+import codec
 import server/scenarios { CommandResult, run_command, start_command }
 import ./fake_scale { Scale }
 import ./frames { Frame }
@@ -146,5 +147,29 @@ test "sacks are numbered through the whole day" with scenarios {
   input = scale.bytes()
   with_tool(() => {
     expect run_command("", input: input).stdout.contains("Receipt for herder 9\n  sack 3 ")
+  })
+}
+
+test "a stream in hex gives the report and exit code of its bytes" with scenarios {
+  var scale = Scale {}
+  scale.tag(7)
+  for load in [12_400, 0, each(0, 9_400)] { scale.hold(load) }
+  input = scale.bytes()
+  text = "# A fault report\r\n{codec.hex(input)}\r\n"
+  with_tool(() => {
+    expected = run_command("", input: input)
+    expect expected.stdout.starts_with("Receipt for herder 7")
+    expect run_command("--hex", input: text) == expected
+
+    scenarios.write_file("fault.txt", text)
+    expect run_command("--hex fault.txt") == expected
+  })
+}
+
+test "bad hex exits with 2, names its line and prints no report" with scenarios {
+  stderr = "cashmere-scale: line 3: expected two hex digits for each byte\n"
+  with_tool(() => {
+    expect run_command("--hex", input: "# a stream that was cut short\nF1 00 00\nF1 0\n")
+      == CommandResult { exit_code: 2, stderr }
   })
 }

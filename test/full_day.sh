@@ -26,3 +26,6 @@ awk 'BEGIN {
 grep '^  total:' report | diff expected -
 grep -qx '  valid frames: 865470' report
 grep -qx '  half-updated or unreadable: 14400' report
+
+od -An -v -tx1 day.bin | "$PROGRAM" --hex > hex_report
+cmp report hex_report
