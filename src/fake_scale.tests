@@ -47,6 +47,13 @@ pub fn Scale.press_zero(edit self, load: Int) {
   }
 }
 
+// Holds a load steady, before and after the scale takes what it reads as the empty sack.
+pub fn Scale.tare(edit self, load: Int) {
+  @hold(load)
+  @sack = load - @zero_point
+  @hold(load)
+}
+
 // Drops the latest frames, as if they had never arrived.
 pub fn Scale.lose(edit self, count: Int) { @sent.truncate(@sent.size - count) }
 

@@ -173,3 +173,66 @@ test "bad hex exits with 2, names its line and prints no report" with scenarios 
       == CommandResult { exit_code: 2, stderr }
   })
 }
+
+// What the tool prints above "Stream", on a day that has something to repeat.
+fn expect_report(scale: Scale, expected: Str) {
+  input = scale.bytes()
+  with_tool(() => {
+    result = run_command("", input: input)
+    expect result.stdout.cut_text("\n\nStream\n").0 == expected
+    expect result.exit_code == 1
+  })
+}
+
+test "nobody is paid short when a full sack is taken as the empty one" with scenarios {
+  var scale = Scale {}
+  scale.tag(7)
+  scale.hold(0)
+  scale.tare(9_400)
+  for load in [0, 12_400, 0, 7_000, 0] { scale.hold(load) }
+  scale.tare(400)
+  scale.hold(0)
+  scale.tag(8)
+  for load in [8_400, 0] { scale.hold(load) }
+  expected = """
+    Receipt for herder 8
+      sack 1      8400 g -   400 g =  8000 g
+      total: 8000 g in 1 sack
+
+    Weighings to repeat
+      herder 7, before any sack (byte 60): the empty sack was over 2000 g
+      herder 7, before any sack (byte 195): the empty sack was over 2000 g
+      herder 7, before any sack (byte 285): the empty sack was over 2000 g
+
+    Empty sacks weighed
+      400 g, before any sack (byte 375)
+    """
+  expect_report(scale, expected)
+}
+
+test "the scale's figure for the empty sack may be 2,000 g, but not 2,001 g" with scenarios {
+  var scale = Scale {}
+  for load in [0, 2_030] { scale.hold(load) }
+  scale.sack = 2_000
+  for load in [2_030, 0] { scale.hold(load) }
+  scale.tag(7)
+  for load in [12_400, 0, 1_990] { scale.hold(load) }
+  scale.sack = 2_001
+  for load in [1_990, 0, 12_400, 0] { scale.hold(load) }
+  scale.swing([8_300, 6_900, 7_800])
+  scale.hold(0)
+  expected = """
+    Receipt for herder 7
+      sack 1     12400 g -  2000 g = 10400 g
+      total: 10400 g in 1 sack
+
+    Weighings to repeat
+      herder 7, after sack 1 (byte 285): the empty sack was over 2000 g
+      herder 7, after sack 1 (byte 420): the empty sack was over 2000 g
+      herder 7, after sack 1 (byte 510): it never settled
+
+    Empty sacks weighed
+      2030 g, before any sack (byte 45)
+    """
+  expect_report(scale, expected)
+}
