@@ -48,6 +48,14 @@ spec fn is_good_sack(sights: [Sight], start: Int, end: Int, weighing: Weighing) 
     and every at in start..end { zeros.is_sound(sights, at) }
 }
 
+// Whether a load that was hung from `start` to `position` is listed for its heavy empty sack.
+spec fn lists_heavy_tare(sights: [Sight], repeats: [Repeat], start: Int, position: Int) -> Bool {
+  any repeat in repeats {
+    repeat.reason == :heavy_tare
+      and any at in start..=position { sights.get(at)?.at == repeat.when.byte }
+  }
+}
+
 pub spec fn on_receipts(day: Day) -> [Weighing] {
   day.receipts.flat_map(receipt => receipt.weighings)
 }
@@ -67,9 +75,19 @@ pub fn account_for(sights: [Sight]) -> Day {
   // A sack that settled several times counts at its last weight, and only if all were within 100 g.
   claim every weighing in on_receipts(result) { is_last_settled(sights, weighing) }
 
-  // Every good sack is on a receipt.
+  // No receipt subtracts more than an empty sack can weigh, and no heavier load passes for one.
+  claim every weighing in on_receipts(result) { weighing.reading.gross - weighing.grams() <= 2_000 }
+  claim every empty in result.empty_sacks { empty.grams <= 2_000 + 50 }
+
+  // Every good sack is on a receipt, or is listed to repeat if its empty sack was too heavy.
   claim every start: Size, end: Size, weighing: Weighing {
-    if is_good_sack(sights, start, end, weighing) { on_receipts(result).has(weighing) }
+    if is_good_sack(sights, start, end, weighing) {
+      if weighing.reading.sack <= 2_000 {
+        on_receipts(result).has(weighing)
+      } else {
+        lists_heavy_tare(sights, result.repeats, start, weighing.position)
+      }
+    }
   }
 
   // No load is left out.

@@ -28,6 +28,7 @@ pub table Reason | text: Str {
   no_tag         | "no herder's tag was read for it"
   no_empty_sack  | "no empty sack had been weighed"
   too_light      | "it weighed no more than the empty sack"
+  heavy_tare     | "the empty sack was over 2000 g"
 }
 
 pub type Verdict = counted(Weighing) | repeat(Reason) | empty_sack(Int)
