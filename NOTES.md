@@ -20,11 +20,6 @@ mine, and the owner should check them.
   weights of at most 150 g over the empty sack's.
 - **What if the empty sack was never weighed?** It can't be subtracted, so the weighing is to be
   repeated.
-- **How heavy can an empty sack be?** Whatever the scale takes as one, up to the 9,999 g that it can
-  show. So if a full sack of 9,400 g is taken as the empty one by mistake, it isn't counted, each
-  later sack is paid 9,000 g short, and nothing is listed to repeat. Each receipt shows what was
-  subtracted, and the report lists the sack under "Empty sacks weighed" unless more was put in it.
-  With a figure for the heaviest empty sack, those could be repeated instead.
 - **Was it drift that was zeroed away, or a sack?** They look alike until the sack comes off. From
   50 g under the empty sack's weight upward, it's taken for a sack. So if that much really was drift,
   or a swinging load was misread by that much, the rest of the day may have to be repeated. Weighing
@@ -45,6 +40,8 @@ mine, and the owner should check them.
 4. An unreadable digit is never guessed.
 5. A sack never goes on another herder's receipt.
 6. Every valid frame is compared with the old decoder, and one that they disagree on isn't used.
+7. No receipt subtracts an empty sack of over 2,000 g, and each sack that's refused for that is listed
+   to repeat.
 
 ## Other rules
 - A herder's tag comes before their sacks. Reading the same tag again continues the receipt, but a
@@ -62,6 +59,9 @@ mine, and the owner should check them.
 - A load that settles within 50 g of the empty sack's weight is an empty sack. If it's then filled
   where it hangs, it's weighed as usual. The empty sack that's subtracted is the one that the scale
   showed when the load last settled.
+- If that figure is over 2,000 g, a load that would have been counted, or repeated as no heavier than
+  the empty sack, is repeated as "the empty sack was over 2000 g". So is an empty sack, going by the
+  figure once it's off the hook. Every other reason to repeat comes first.
 - Zeroing the scale when it isn't empty is listed as a weighing to repeat, even if only one frame
   showed the load. What it hides is the last weight shown. If that's over 50 g, and the last steady
   weight is more, it's that. So a load that's zeroed just as it swings through zero counts as unseen.

@@ -48,11 +48,18 @@ spec fn is_good_sack(sights: [Sight], start: Int, end: Int, weighing: Weighing) 
     and every at in start..end { zeros.is_sound(sights, at) }
 }
 
-// Whether a load that was hung from `start` to `position` is listed for its heavy empty sack.
-spec fn lists_heavy_tare(sights: [Sight], repeats: [Repeat], start: Int, position: Int) -> Bool {
+// Whether a sack that was hung from `start` on is counted, or else listed for its heavy empty sack.
+spec fn is_dealt_with(
+  sights: [Sight],
+  counted: [Weighing],
+  repeats: [Repeat],
+  start: Int,
+  weighing: Weighing,
+) -> Bool {
+  if weighing.reading.sack <= 2_000 { return counted.has(weighing) }
   any repeat in repeats {
     repeat.reason == :heavy_tare
-      and any at in start..=position { sights.get(at)?.at == repeat.when.byte }
+      and any at in start..=weighing.position { sights.get(at)?.at == repeat.when.byte }
   }
 }
 
@@ -82,11 +89,7 @@ pub fn account_for(sights: [Sight]) -> Day {
   // Every good sack is on a receipt, or is listed to repeat if its empty sack was too heavy.
   claim every start: Size, end: Size, weighing: Weighing {
     if is_good_sack(sights, start, end, weighing) {
-      if weighing.reading.sack <= 2_000 {
-        on_receipts(result).has(weighing)
-      } else {
-        lists_heavy_tare(sights, result.repeats, start, weighing.position)
-      }
+      is_dealt_with(sights, on_receipts(result), result.repeats, start, weighing)
     }
   }
 
@@ -111,7 +114,7 @@ pub fn account_for(sights: [Sight]) -> Day {
       every done in 0..index {
         if is_good_sack(sights, start, end, weighing)
             and found[done].start <= weighing.position < found[done].end {
-          counted.has(weighing)
+          is_dealt_with(sights, counted, repeats, start, weighing)
         }
       }
     }
@@ -131,7 +134,8 @@ pub fn account_for(sights: [Sight]) -> Day {
 
   prove every start: Size, end: Size, weighing: Weighing {
     if is_good_sack(sights, start, end, weighing) {
-      loads.hangs_at(sights, weighing.position) and counted.has(weighing)
+      loads.hangs_at(sights, weighing.position)
+        and is_dealt_with(sights, counted, repeats, start, weighing)
     }
   }
 

@@ -10,6 +10,9 @@ pub const frames_to_settle = 3
 // A hook is bare if it reads within this many grams of zero.
 pub const bare_grams = 50
 
+// No empty sack weighs more than this.
+pub const max_sack_grams = 2_000
+
 // The weight of all that's on the hook, including the sack.
 pub type GrossGrams = Int where -99_999 <= it <= 109_998
 

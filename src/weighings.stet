@@ -123,7 +123,7 @@ pub spec fn is_last_settled(sights: [Sight], weighing: Weighing) -> Bool {
 }
 
 // Whether there's no reason to repeat a sack that hung from `start`, last settled as `weighing`,
-// and was off the hook for the three frames before `end`.
+// and was off the hook for the three frames before `end`, unless its empty sack is too heavy.
 pub spec fn is_faultless(sights: [Sight], start: Int, end: Int, weighing: Weighing) -> Bool {
   off = end - 3
   0 <= start <= weighing.position
@@ -271,6 +271,9 @@ spec fn is_plain_sack(sights: [Sight], part: Load, weighing: Weighing) -> Bool {
     }
 }
 
+// Whether the scale's figure for the empty sack must have come from a full one.
+fn is_heavy_tare(sack: Int) -> Bool { sack > timeline.max_sack_grams }
+
 // Weighs the sack that hung throughout `part`.
 fn weigh(sights: [Sight], part: Load) -> Verdict {
   require part.end <= sights.size
@@ -302,7 +305,10 @@ fn weigh(sights: [Sight], part: Load) -> Verdict {
   herder = visit.herder else return :repeat(:no_tag)
 
   if last.reading.sack == 0 { return :repeat(:no_empty_sack) }
-  if last.reading.gross <= last.reading.sack { return :repeat(:too_light) }
+  if last.reading.gross <= last.reading.sack {
+    return :repeat(if is_heavy_tare(last.reading.sack) { :heavy_tare } else { :too_light })
+  }
+
   :counted(Weighing { position: last.position, visit: visit.number, herder, reading: last.reading })
 }
 
@@ -340,6 +346,7 @@ pub fn judge(sights: [Sight], load: Load) -> Verdict {
       and has_emptied(sights, load.end)
       and not load.is_zero_doubted
       and 0 < weighing.reading.sack < weighing.reading.gross
+      and weighing.reading.sack <= 2_000
   }
 
   claim if result is :counted(weighing) {
@@ -349,12 +356,14 @@ pub fn judge(sights: [Sight], load: Load) -> Verdict {
   // No cashmere that hung steady is passed off as an empty sack.
   claim if result is :empty_sack(grams) {
     -50 <= grams - reading_at(sights, load.end - 1).sack <= 50
+      and reading_at(sights, load.end - 1).sack <= 2_000
       and not may_show_other_weight(sights, load.start, load.end, grams)
   }
 
   claim every weighing: Weighing {
     if is_faultless(sights, load.start, load.end, weighing) and not load.is_zero_doubted {
-      result == :counted(weighing)
+      result
+        == if weighing.reading.sack <= 2_000 { :counted(weighing) } else { :repeat(:heavy_tare) }
     }
   }
 
@@ -384,12 +393,13 @@ pub fn judge(sights: [Sight], load: Load) -> Verdict {
   }
 
   verdict = weigh_contents(sights, hanging, settled, sack)
-  gross = match verdict {
-    :counted(weighing) => Int(weighing.reading.gross)
-    :empty_sack(grams) => grams
+  (gross, tare) = match verdict {
+    :counted(weighing) => (Int(weighing.reading.gross), weighing.reading.sack)
+    :empty_sack(grams) => (grams, sack)
     :repeat(_) => return verdict
   }
 
   // A weight whose last digit flickers never settles, but it isn't part of a swing either.
-  if may_have_other_weight(sights, load, gross, sack) { :repeat(:weights_differ) } else { verdict }
+  if may_have_other_weight(sights, load, gross, sack) { return :repeat(:weights_differ) }
+  if is_heavy_tare(tare) { :repeat(:heavy_tare) } else { verdict }
 }

@@ -236,6 +236,31 @@ test "an empty sack's weight that's set while the full one hangs is subtracted o
   expect after_holding(scale, [12_400]) == "7: 11750"
 }
 
+test "a heavy empty sack refuses what would have been counted, an empty sack or too light" {
+  sack = each(2_001, 9_999)
+  expect after_holding(Scale { ..ready(), sack }, [each(12_400, sack, 400)]) == "heavy_tare"
+}
+
+test "every other reason to repeat comes before a heavy empty sack" {
+  var scale = Scale { ..ready(), sack: 3_000 }
+  expect after_holding(scale, [12_400, 9_400]) == "weights_differ"
+  expect after_holding(scale, [12_400, -51]) == "below_zero"
+  expect after_holding(Scale { sack: 3_000 }, [each(12_400, 400)]) == "no_tag"
+
+  scale.flicker(9_400)
+  expect after_holding(scale, [each(12_400, 3_000)]) == "weights_differ"
+  scale.tag(8)
+  expect after_holding(scale, [9_400]) == "tag_changed"
+}
+
+test "a sack is judged by the empty sack that would be subtracted, and not by a later one" {
+  (sack, later, expected) = each((400, 5_000, "7: 12000"), (5_000, 400, "heavy_tare"))
+  var scale = Scale { ..ready(), sack }
+  scale.hold(12_400)
+  scale.sack = later
+  expect after_holding(scale, []) == expected
+}
+
 test "zeroing an empty scale changes nothing" {
   var scale = ready()
   scale.hold(40)
