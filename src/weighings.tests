@@ -417,6 +417,26 @@ test "an empty sack's weight that's set after it was zeroed away isn't subtracte
   expect verdicts(scale) == "zeroed, zeroed"
 }
 
+test "taking a full sack as the empty one doesn't clear a zero that hides a sack" {
+  var scale = ready()
+  scale.hold(400)
+  scale.press_zero(400)
+  scale.tare(400 + each(2_001, 9_400))
+  for load in [400, 12_400, 400] { scale.hold(load) }
+  scale.sack = 400
+  for load in [400, 12_400, 400] { scale.hold(load) }
+  expect verdicts(scale) == "zeroed"
+}
+
+test "nor does it keep a lighter sack that was zeroed away from being found out" {
+  var scale = ready()
+  scale.hold(150)
+  scale.press_zero(150)
+  scale.tare(9_400)
+  scale.sack = 400
+  expect after_holding(scale, [150, 12_150, 150]) == "zeroed"
+}
+
 test "a sack that's lighter than the known one is found out when it comes off" {
   var scale = Scale { ..ready(), sack: 900 }
   sack = each(51, 150, 400)
