@@ -87,6 +87,14 @@ pub spec fn is_sound(sights: [Sight], at: Int) -> Bool {
     }
 }
 
+// Whether a steady frame has neither a new zero, nor a new figure that an empty sack could weigh.
+spec fn brings_no_remedy(sights: [Sight], at: Int) -> Bool {
+  0 < at < sights.size
+    and sights[at - 1].view is not :zeroing
+    and sights[at].view is :steady(reading)
+    and (reading.sack == sack_after(sights, at) or reading.sack > 2_000)
+}
+
 // Zeroing a scale that's empty never hides anything.
 pub proof fn bare_zeroings_hide_nothing(sights: [Sight], seen: Int) {
   require 0 <= seen <= sights.size
@@ -238,6 +246,11 @@ pub fn find_doubted(sights: [Sight]) -> List<Bool> {
 
   claim every at in 0..sights.size {
     if is_sound(sights, at) { not result[at] }
+  }
+
+  // No load ends a doubt by hanging there, or by being taken as an empty sack of over 2,000 g.
+  claim every at in 1..sights.size {
+    if result[at - 1] and brings_no_remedy(sights, at) { result[at] }
   }
 
   var doubted = List<Bool>(), zero = Zero {}, suspect: Suspect? = none
