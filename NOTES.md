@@ -75,6 +75,8 @@ mine, and the owner should check them.
   if the scale rests an empty sack's weight below it, or more than 1 kg.
 - Neither of those two is doubted once an empty sack of a new weight has been weighed on top of it,
   unless it was found out first. So a zeroed sling can be taken down at the end of the day.
+- Taking a load of over 2,000 g as the empty sack ends no doubt. A zero that hides a sack is still
+  judged by the figure before it.
 - All that happens while the zero is doubted is one entry to repeat, which names each herder in that
   time.
 - Damaged bytes and half-updated frames are counted in the report, and don't by themselves change the

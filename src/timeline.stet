@@ -11,7 +11,7 @@ pub const frames_to_settle = 3
 pub const bare_grams = 50
 
 // No empty sack weighs more than this.
-pub const max_sack_grams = 2_000
+const max_sack_grams = 2_000
 
 // The weight of all that's on the hook, including the sack.
 pub type GrossGrams = Int where -99_999 <= it <= 109_998
@@ -53,6 +53,9 @@ pub fn has_emptied(sights: [Sight], end: Int) -> Bool {
   frames_to_settle <= end <= sights.size
     and sights[end - frames_to_settle..end].all(sight => is_empty(sight.view))
 }
+
+// Whether the scale's figure for the empty sack must have come from a full one.
+pub fn is_heavy_tare(sack: SackGrams) -> Bool { sack > max_sack_grams }
 
 // A reading always includes the sack, whichever way the scale showed it, so that the sack is
 // subtracted in one place only.

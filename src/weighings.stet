@@ -271,9 +271,6 @@ spec fn is_plain_sack(sights: [Sight], part: Load, weighing: Weighing) -> Bool {
     }
 }
 
-// Whether the scale's figure for the empty sack must have come from a full one.
-fn is_heavy_tare(sack: Int) -> Bool { sack > timeline.max_sack_grams }
-
 // Weighs the sack that hung throughout `part`.
 fn weigh(sights: [Sight], part: Load) -> Verdict {
   require part.end <= sights.size
@@ -306,7 +303,7 @@ fn weigh(sights: [Sight], part: Load) -> Verdict {
 
   if last.reading.sack == 0 { return :repeat(:no_empty_sack) }
   if last.reading.gross <= last.reading.sack {
-    return :repeat(if is_heavy_tare(last.reading.sack) { :heavy_tare } else { :too_light })
+    return :repeat(if timeline.is_heavy_tare(last.reading.sack) { :heavy_tare } else { :too_light })
   }
 
   :counted(Weighing { position: last.position, visit: visit.number, herder, reading: last.reading })
@@ -401,5 +398,5 @@ pub fn judge(sights: [Sight], load: Load) -> Verdict {
 
   // A weight whose last digit flickers never settles, but it isn't part of a swing either.
   if may_have_other_weight(sights, load, gross, sack) { return :repeat(:weights_differ) }
-  if is_heavy_tare(tare) { :repeat(:heavy_tare) } else { verdict }
+  if timeline.is_heavy_tare(tare) { :repeat(:heavy_tare) } else { verdict }
 }

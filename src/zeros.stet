@@ -38,6 +38,15 @@ pub spec fn could_be_sack(grams: Int, sack: Int) -> Bool {
   grams > 50 and sack > 0 and grams >= sack - 50
 }
 
+// The empty sack that the zero is judged by.
+spec fn judging_sack_after(sights: [Sight], seen: Int) -> Int {
+  sight = sights.get(seen - 1) else return 0
+  earlier = judging_sack_after(sights, seen - 1)
+  :steady(reading) = sight.view else return earlier
+  is_doubted = could_be_sack(zeroed_away(sights, seen - 1), earlier)
+  if is_doubted and reading.sack > 2_000 { earlier } else { reading.sack }
+}
+
 // How many grams have been zeroed away, as NOTES.md adds them up.
 pub spec fn zeroed_away(sights: [Sight], seen: Int) -> Int {
   claim result == 0 or result > 50
@@ -47,17 +56,15 @@ pub spec fn zeroed_away(sights: [Sight], seen: Int) -> Int {
   shown = shown_after(sights, seen - 1)
   steady = steady_after(sights, seen - 1)
   sack = sack_after(sights, seen - 1)
+  is_doubted = could_be_sack(earlier, judging_sack_after(sights, seen - 1))
   match sight.view {
-    :zeroing if shown < -50 or shown > 50 or could_be_sack(earlier, sack) => {
+    :zeroing if shown < -50 or shown > 50 or is_doubted => {
       total = earlier + if shown > 50 { max(shown, steady) } else { shown }
       if total > 50 { total } else { 0 }
     }
-    :steady(reading) if reading.sack != sack and steady > 50 => if -50
-        <= steady - reading.sack
-        <= 50 {
-      0
-    } else {
-      earlier
+    :steady(reading) if reading.sack != sack and reading.sack <= 2_000 => {
+      was_weighed = steady > 50 and -50 <= steady - reading.sack <= 50
+      if was_weighed { 0 } else { earlier }
     }
     else => earlier
   }
@@ -65,7 +72,7 @@ pub spec fn zeroed_away(sights: [Sight], seen: Int) -> Int {
 
 // Whether the sight at `at` was measured from a zero that could hold the empty sack.
 pub spec fn hides_sack(sights: [Sight], at: Int) -> Bool {
-  could_be_sack(zeroed_away(sights, at + 1), sack_after(sights, at + 1))
+  could_be_sack(zeroed_away(sights, at + 1), judging_sack_after(sights, at + 1))
 }
 
 // How many times the scale has been zeroed when it didn't show a bare hook.
@@ -134,6 +141,7 @@ proof fn follows_true_zero(sights: [Sight], hook: [Int], sack: Int, seen: Int) {
   claim zeroed_away(sights, seen) == true_zero(sights, hook, seen)
   claim zeroed_away(sights, seen) == 0
     or (zeroed_away(sights, seen) >= sack and sack_after(sights, seen) == sack)
+  claim judging_sack_after(sights, seen) == sack_after(sights, seen)
 
   if seen > 0 { follows_true_zero(sights, hook, sack, seen - 1) }
 }
@@ -154,6 +162,10 @@ type Zero {
   last_shown: GrossGrams = 0,
   last_steady: GrossGrams = 0,
   sack: SackGrams = 0,
+
+  // What `hidden` is compared with. It's `sack`, except that a heavy tare mustn't end a doubt by
+  // making the hidden sack look like drift.
+  judging_sack: SackGrams = 0,
 }
 
 // What a zeroing would take away now. Pressing the button can make a load sway, and read light.
@@ -167,6 +179,7 @@ fn Zero.is_moved_by(self, view: View) -> Bool { view is :zeroing and @load().abs
 // weighed on top of this zero isn't part of it.
 fn Zero.has_learned_sack(self, reading: Reading) -> Bool {
   reading.sack != @sack
+    and not timeline.is_heavy_tare(reading.sack)
     and @last_steady > bare_grams
     and (@last_steady - reading.sack).abs() <= bare_grams
 }
@@ -192,6 +205,7 @@ fn Zero.see(edit self, view: View) {
       @last_shown = reading.gross
       @last_steady = reading.gross
       @sack = reading.sack
+      if not (timeline.is_heavy_tare(@sack) and @may_hide_sack()) { @judging_sack = @sack }
     }
     :moving(gross) => @last_shown = gross else @last_shown
     :zeroing => {
@@ -203,7 +217,9 @@ fn Zero.see(edit self, view: View) {
 }
 
 // Anything lighter than the empty sack is taken to be the scale's drift.
-fn Zero.may_hide_sack(self) -> Bool { @hidden > 0 and @sack > 0 and @hidden >= @sack - bare_grams }
+fn Zero.may_hide_sack(self) -> Bool {
+  @hidden > 0 and @judging_sack > 0 and @hidden >= @judging_sack - bare_grams
+}
 
 // Whether enough frames in a row, ending with the one at `at`, pass the test.
 fn ends_run(sights: [Sight], at: Size, passes: fn(View) -> Bool) -> Bool {
@@ -257,6 +273,7 @@ pub fn find_doubted(sights: [Sight]) -> List<Bool> {
   for at, sight in sights {
     invariant doubted.size == at
     invariant zero.hidden == zeroed_away(sights, at) and zero.sack == sack_after(sights, at)
+    invariant zero.judging_sack == judging_sack_after(sights, at)
     invariant zero.last_shown == shown_after(sights, at)
     invariant zero.last_steady == steady_after(sights, at)
 
@@ -272,6 +289,12 @@ pub fn find_doubted(sights: [Sight]) -> List<Bool> {
           and moves_after(sights, below + 1) == moves_after(sights, at)
       }
     }
+
+    invariant if at > 0 and doubted[at - 1] and sights[at - 1].view is not :zeroing {
+      zero.may_hide_sack() or suspect?.is_false == true
+    }
+
+    invariant zero.judging_sack == zero.sack or zero.sack > 2_000
 
     is_moved = zero.is_moved_by(sight.view)
     if is_moved or (suspect is none and zero.may_have_moved_unseen(sights, at)) {
