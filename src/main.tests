@@ -236,3 +236,108 @@ test "the scale's figure for the empty sack may be 2,000 g, but not 2,001 g" wit
     """
   expect_report(scale, expected)
 }
+
+const zeroed = "the scale was zeroed while it wasn't empty; repeat all until it was put right"
+
+// After herder 7's sack, the hook is lifted by just the empty sack's weight.
+fn with_doubted_zero() -> Scale {
+  var scale = Scale {}
+  scale.tag(7)
+  for load in [0, 12_400, 0, -400, 0] { scale.hold(load) }
+  scale
+}
+
+test "clearing the tare and weighing an empty sack lets the day go on" with scenarios {
+  var scale = with_doubted_zero()
+  scale.press_zero(0)
+  scale.hold(0)
+  scale.sack = 0
+  scale.hold(0)
+  scale.tare(400)
+  scale.hold(0)
+  scale.tag(8)
+  for load in [9_400, 0] { scale.hold(load) }
+  expected = """
+    Receipt for herder 8
+      sack 1      9400 g -   400 g =  9000 g
+      total: 9000 g in 1 sack
+
+    Weighings to repeat
+      herder 7, before any sack (byte 15): {zeroed}
+    """
+  expect_report(scale, expected)
+}
+
+test "an empty sack of a new weight ends a doubt, and zeroing it begins another" with scenarios {
+  var scale = with_doubted_zero()
+  scale.tare(650)
+  scale.hold(0)
+  scale.tag(8)
+  for load in [9_400, 0, 650] { scale.hold(load) }
+  scale.press_zero(650)
+  for load in [650, 9_400, 650] { scale.hold(load) }
+  expected = """
+    Receipt for herder 8
+      sack 1      9400 g -   650 g =  8750 g
+      total: 8750 g in 1 sack
+
+    Weighings to repeat
+      herder 7, before any sack (byte 15): {zeroed}
+      herder 8, after sack 1 (byte 480): {zeroed}
+    """
+  expect_report(scale, expected)
+}
+
+test "merely hanging an empty sack ends no doubt" with scenarios {
+  var scale = with_doubted_zero()
+  scale.press_zero(0)
+  for load in [0, 400, 0] { scale.hold(load) }
+  scale.tag(8)
+  for load in [9_400, 0] { scale.hold(load) }
+  expect_report(scale, "Weighings to repeat\n  herder 7 or 8, before any sack (byte 15): {zeroed}")
+}
+
+test "nor does taking a full sack as the empty one, or a figure with no load" with scenarios {
+  var scale = with_doubted_zero()
+  scale.tare(9_400)
+  scale.hold(0)
+  scale.sack = 400
+  scale.hold(0)
+  scale.tag(8)
+  for load in [8_400, 0] { scale.hold(load) }
+  expect_report(scale, "Weighings to repeat\n  herder 7 or 8, before any sack (byte 15): {zeroed}")
+}
+
+test "wool that was zeroed away before the empty sack was weighed may fall off" with scenarios {
+  var scale = Scale {}
+  for load in [0, 60] { scale.hold(load) }
+  scale.press_zero(60)
+  scale.hold(60)
+  scale.sack = 0
+  scale.hold(60)
+  scale.tare(460)
+  scale.hold(60)
+  scale.tag(7)
+  for load in [12_460, 60, 0] { scale.hold(load) }
+  scale.press_zero(0)
+  scale.hold(0)
+  scale.tag(8)
+  for load in [9_400, 0] { scale.hold(load) }
+  expected = """
+    Receipt for herder 7
+      sack 1     12400 g -   400 g = 12000 g
+      total: 12000 g in 1 sack
+
+    Receipt for herder 8
+      sack 2      9400 g -   400 g =  9000 g
+      total: 9000 g in 1 sack
+
+    Weighings to repeat
+      unknown herder, before any sack (byte 45): {zeroed}
+      herder 7, after sack 1 (byte 465): {zeroed}
+
+    Empty sacks weighed
+      400 g, before any sack (byte 225)
+    """
+  expect_report(scale, expected)
+}
