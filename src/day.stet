@@ -171,6 +171,25 @@ pub proof fn pays_for_no_sack_twice(
   }
 }
 
+// Once an empty sack has been weighed afresh and the scale has returned to empty, nothing that came
+// before keeps a faultless sack off its receipt.
+pub proof fn recovers_from_any_zero(
+  sights: [Sight],
+  weighed_at: Int,
+  start: Size,
+  end: Size,
+  weighing: Weighing,
+) {
+  require zeros.weighs_sack_afresh(sights, weighed_at), zeros.is_untroubled_from(sights, weighed_at)
+  require weighed_at < start, has_emptied(sights, start)
+  require every at in start + 1..end { not has_emptied(sights, at) }
+  require weighings.is_faultless(sights, start, end, weighing), weighing.reading.sack <= 2_000
+  claim if account_for(sights) returns day { on_receipts(day).has(weighing) }
+
+  zeros.fresh_sack_ends_doubt(sights, weighed_at, end)
+  prove is_good_sack(sights, start, end, weighing)
+}
+
 // The conditions above can be met: the plainest weighing is a good sack on a true scale.
 pub proof fn plain_sack_is_good(sights: [Sight], weighing: Weighing) {
   require sights.size == 6, weighing.position == 0, was_seen(sights, weighing)

@@ -319,3 +319,39 @@ test "a load that was zeroed away unseen cheats nobody, if the hook is ever bare
   scale.weigh(sack + 9_000)
   expect totals(day_of(scale)) == [(7, 9_000)]
 }
+
+// The test below does anything at all to the scale, and then weighs an empty sack afresh.
+
+type AnyLoad = Int where -2_000 <= it <= 13_000
+
+type Trouble =
+  | hold(AnyLoad, FrameCount)
+  | swing(AnyLoad)
+  | zero(AnyLoad)
+  | lift_by_empty_sack
+  | set_figure(frames.SackGrams)
+  | gap(FrameCount)
+
+test "every sack is on its receipt once an empty sack is weighed afresh, whatever came before" (
+  troubles: List<Trouble>,
+  sack: EmptyGrams,
+  acts: List<Act>,
+) {
+  var opening = Scale {}
+  for trouble in troubles {
+    match trouble {
+      :hold(load, times) => opening.hold(load, times)
+      :swing(load) => opening.swing([load])
+      :zero(load) => opening.press_zero(load)
+      :lift_by_empty_sack => opening.hold(opening.zero_point - opening.sack)
+      :set_figure(grams) => opening.sack = grams
+      :gap(count) => opening.garble(count, is_steady: true)
+    }
+  }
+
+  opening.zero_point = 0  // From here on, a load is what's on top of the last zero.
+  opening.sack = each(0, sack + 1)
+  (scale, sales) = act_out([Act.weigh_empty_sack(sack)] + acts, opening)
+  counted = day_of(scale).receipts.flat_map(receipt => receipt.weighings)
+  expect counted.map(one => (one.herder, one.grams())) == sales.map(one => (one.herder, one.grams))
+}

@@ -75,21 +75,34 @@ pub spec fn hides_sack(sights: [Sight], at: Int) -> Bool {
   could_be_sack(zeroed_away(sights, at + 1), judging_sack_after(sights, at + 1))
 }
 
-// How many times the scale has been zeroed when it didn't show a bare hook.
-spec fn moves_after(sights: [Sight], seen: Int) -> Int {
-  sight = sights.get(seen - 1) else return 0
-  is_move = sight.view is :zeroing and not (-50 <= shown_after(sights, seen - 1) <= 50)
-  moves_after(sights, seen - 1) + if is_move { 1 } else { 0 }
+// Whether the scale's figure changed at `at` to that of an empty sack which was hanging steady.
+pub spec fn weighs_sack_afresh(sights: [Sight], at: Int) -> Bool {
+  earlier = steady_after(sights, at)
+  sights.get(at)?.view is some(:steady(reading))
+    and reading.sack != sack_after(sights, at)
+    and reading.sack <= 2_000
+    and (earlier > 50 and -50 <= earlier - reading.sack <= 50)
+    and (reading.gross > 50 and -50 <= reading.gross - reading.sack <= 50)
 }
 
-// Whether the zero at `at` hides no sack, and the scale was never steady more than 50 g below it.
+// How many times the scale has been zeroed when it didn't show a bare hook, or an empty sack has
+// been weighed afresh.
+spec fn restarts_after(sights: [Sight], seen: Int) -> Int {
+  sight = sights.get(seen - 1) else return 0
+  is_move = sight.view is :zeroing and not (-50 <= shown_after(sights, seen - 1) <= 50)
+  restarts_after(sights, seen - 1)
+    + if is_move or weighs_sack_afresh(sights, seen - 1) { 1 } else { 0 }
+}
+
+// Whether the zero at `at` hides no sack, and the scale was never steady more than 50 g below it
+// between the restarts on either side.
 pub spec fn is_sound(sights: [Sight], at: Int) -> Bool {
   0 <= at < sights.size
     and sights[at].view is not :zeroing
     and not hides_sack(sights, at)
     and every other in 0..sights.size {
       if sights[other].view is :steady(reading) and reading.gross < -50 {
-        moves_after(sights, other + 1) != moves_after(sights, at + 1)
+        restarts_after(sights, other + 1) != restarts_after(sights, at + 1)
       }
     }
 }
@@ -114,6 +127,35 @@ pub proof fn bare_zeroings_hide_nothing(sights: [Sight], seen: Int) {
   claim zeroed_away(sights, seen) == 0
 
   if seen > 0 { bare_zeroings_hide_nothing(sights, seen - 1) }
+}
+
+// Whether the scale is never zeroed from `start` on, or steady more than 50 g below zero.
+pub spec fn is_untroubled_from(sights: [Sight], start: Int) -> Bool {
+  0 <= start and every at in start..sights.size {
+    sights[at].view is not :zeroing
+      and if sights[at].view is :steady(reading) { reading.gross >= -50 }
+  }
+}
+
+proof fn restarts_only_grow(sights: [Sight], seen: Int) {
+  require 0 <= seen <= sights.size
+  claim every earlier in 0..=seen {
+    restarts_after(sights, earlier) <= restarts_after(sights, seen)
+  }
+
+  if seen > 0 { restarts_only_grow(sights, seen - 1) }
+}
+
+// Weighing an empty sack afresh ends any doubt, whatever came before it.
+pub proof fn fresh_sack_ends_doubt(sights: [Sight], weighed_at: Int, end: Int) {
+  require weighs_sack_afresh(sights, weighed_at), is_untroubled_from(sights, weighed_at)
+  require weighed_at < end <= sights.size
+  claim zeroed_away(sights, end) == 0
+  claim restarts_after(sights, end) > restarts_after(sights, weighed_at)
+  claim every at in weighed_at..end { is_sound(sights, at) }
+
+  restarts_only_grow(sights, weighed_at)
+  if end > weighed_at + 1 { fresh_sack_ends_doubt(sights, weighed_at, end - 1) }
 }
 
 // What was really on the hook at the latest zeroing. `hook` has the true load at each sight.
@@ -279,14 +321,14 @@ pub fn find_doubted(sights: [Sight]) -> List<Bool> {
 
     invariant if suspect is some(open) {
       open.since < at and every earlier in open.since..at {
-        moves_after(sights, earlier + 1) == moves_after(sights, at)
+        restarts_after(sights, earlier + 1) == restarts_after(sights, at)
       }
     }
 
     invariant if suspect?.is_false == true {
       any below in 0..at {
         is_below_zero(sights[below].view)
-          and moves_after(sights, below + 1) == moves_after(sights, at)
+          and restarts_after(sights, below + 1) == restarts_after(sights, at)
       }
     }
 
