@@ -42,6 +42,8 @@ mine, and the owner should check them.
 6. Every valid frame is compared with the old decoder, and one that they disagree on isn't used.
 7. No receipt subtracts an empty sack of over 2,000 g, and each sack that's refused for that is listed
    to repeat.
+8. Once an empty sack has been weighed afresh and the scale has returned to empty, no earlier trouble
+   with the zero keeps a later good sack off its receipt.
 
 ## Other rules
 - A herder's tag comes before their sacks. Reading the same tag again continues the receipt, but a
@@ -73,11 +75,14 @@ mine, and the owner should check them.
 - A load can be zeroed away unseen: before the stream first shows an empty sack's weight, in a gap of
   three frames, or when the scale hadn't just been seen empty. Such a zero is doubted in the same way
   if the scale rests an empty sack's weight below it, or more than 1 kg.
-- Neither of those two is doubted once an empty sack of a new weight has been weighed on top of it,
-  unless it was found out first. So a zeroed sling can be taken down at the end of the day.
-- Taking a load of over 2,000 g as the empty sack ends no doubt. A zero that hides a sack is still
-  judged by the figure before it.
+- Weighing an empty sack afresh ends any doubt, even of a zero that was found out, and that zero
+  can't be found out later. So a zeroed sling can be taken down at the end of the day. Afresh means
+  that the scale's figure changes, from 0000 or anything else, to at most 2,000 g, and that the steady
+  frames just before and just after the change each show a load of over 50 g, within 50 g of the new
+  figure. The load may sway between those two frames.
+- Merely hanging an empty sack ends no doubt, and nor does taking one of over 2,000 g. A zero that
+  hides a sack is then still judged by the figure before it.
 - All that happens while the zero is doubted is one entry to repeat, which names each herder in that
-  time.
+  time. It lasts until the scale next returns to empty, so it may take in the empty sack that ends it.
 - Damaged bytes and half-updated frames are counted in the report, and don't by themselves change the
   exit code.

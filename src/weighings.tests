@@ -576,3 +576,47 @@ test "zeroing as a sack swings through zero isn't a return to empty" {
   scale.hold(12_400)
   expect verdicts(scale) == "zeroed"
 }
+
+// The hook was lifted after a gap, so its zero has been found out.
+fn found_out() -> Scale {
+  var scale = ready()
+  scale.garble(3, is_steady: true)
+  for load in [0, -400, 0] { scale.hold(load) }
+  scale
+}
+
+test "a sack is weighed afresh if it's over 50 g and within 50 g of its figure, before and after" {
+  (before, sack, after, is_afresh) = each(
+    (600, 650, 700, true),
+    (700, 650, 600, true),
+    (599, 650, 650, false),
+    (701, 650, 650, false),
+    (650, 650, 599, false),
+    (650, 650, 701, false),
+    (51, 1, 51, true),
+    (50, 60, 60, false),
+    (60, 60, 50, false),
+    (2_050, 2_000, 2_050, true),
+    (2_000, 2_001, 2_000, false),
+    (400, 400, 400, false),
+  )
+
+  var scale = found_out()
+  scale.hold(before)
+  scale.sack = sack
+  expect after_holding(scale, [after, 0, 9_000 + sack])
+    == if is_afresh { "zeroed, 7: 9000" } else { "zeroed" }
+}
+
+test "a doubted zero's entry takes in the fresh sack, even if it's filled where it hangs" {
+  var scale = found_out()
+  scale.tare(650)
+  expect after_holding(scale, [12_650, 0, 9_650]) == "zeroed, 7: 9000"
+}
+
+test "lifting the hook again doesn't bring back a doubt that has ended" {
+  var scale = found_out()
+  scale.tare(650)
+  expect after_holding(scale, [0, 12_650, 0, each(-650, -1_001), 0, 9_650])
+    == "zeroed, 7: 12000, below_zero, 7: 9000"
+}

@@ -295,6 +295,12 @@ fn Suspect.is_found_out(self, sights: [Sight], at: Size) -> Bool {
   is_below_zero(sights[at].view) and (@was_seen_loaded or ends_run(sights, at, lacks_load))
 }
 
+// Weighing an empty sack clears a zero. One that was found out needs the sack to be seen hanging
+// afterward, since a very light one's weight is also within reach of a bare hook.
+fn Suspect.is_cleared(self, zero: Zero, view: View) -> Bool {
+  zero.sees_sack_weighed(view) and not (@is_false and timeline.is_empty(view))
+}
+
 // Says for each sight whether the scale's zero can't be trusted there.
 pub fn find_doubted(sights: [Sight]) -> List<Bool> {
   claim result.size == sights.size
@@ -343,7 +349,7 @@ pub fn find_doubted(sights: [Sight]) -> List<Bool> {
       suspect = Suspect { since: at, was_seen_loaded: is_moved and zero.load() > 0 }
     }
 
-    if suspect?.is_false == false and zero.sees_sack_weighed(sight.view) { suspect = none }
+    if suspect is some(open) and open.is_cleared(zero, sight.view) { suspect = none }
 
     if edit suspect is some(open) and not open.is_false and open.is_found_out(sights, at) {
       open.is_false = true
