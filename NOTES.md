@@ -1,37 +1,7 @@
 # Notes
 
 ## Open questions
-SPEC.md gives no frame format and no figures, and there's no real scale to try. These answers are
-mine, and the owner should check them.
-
-- **What does a frame look like?** legacy/scale_frame.h defines it. Besides the segments and the
-  marks, a frame has two counters, so that a lost frame or a lost herder tag can be noticed. They only
-  count to 128. So if 128, 129 or 130 frames vanish (13 seconds), or any multiple of 128 more, that
-  looks like at most two, and a sack can be lost without a word. A stretch that's saved twice is paid
-  twice, with a repeat for lost frames at the join. A longer counter, or a clock, would settle both.
-- **When has the scale settled, or returned to empty?** It has settled after three frames in a row
-  that are marked steady and show the same weights. It's empty after three in a row that are marked
-  steady and within 50 g of a bare hook. So two sacks that are swapped so quickly that the hook never
-  rests look like one sack swinging, and count once, if they weigh nearly the same or one of them is
-  never steady.
-- **Which reading counts, if a sack settles more than once?** The last, if they're all within 100 g
-  of each other. Otherwise the weighing is to be repeated. So it is if three frames in a row are each
-  lost, or steady more than 100 g from that reading, as when the last digit flickers. That leaves out
-  weights of at most 150 g over the empty sack's.
-- **What if the empty sack was never weighed?** It can't be subtracted, so the weighing is to be
-  repeated.
-- **Was it drift that was zeroed away, or a sack?** They look alike until the sack comes off. From
-  50 g under the empty sack's weight upward, it's taken for a sack. So if that much really was drift,
-  or a swinging load was misread by that much, the rest of the day may have to be repeated. Weighing
-  an empty sack of the same weight again doesn't end that. In the other direction, a zeroed sack is
-  still subtracted twice if it weighs 50 g or less. So is a lighter or unseen one that isn't found
-  out, as described below: one that never comes off, say, or is zeroed again first.
-  If the scale sent its zero point, nothing would have to be inferred.
-- **How far below zero can lifting the hook take the scale?** I guess 1 kg. So a load of up to 1 kg
-  that's zeroed away unseen isn't found out, unless it's the empty sack's weight. In the other
-  direction, a hook that's lifted by just that weight, or a heavier sling that's taken down, can send
-  all since the first unseen zeroing that was possible to be repeated. That's the whole day, unless
-  the stream shows the empty sack being weighed, so it's best to begin each day with that.
+None.
 
 ## Rules that must always hold
 1. A sack counts once until the scale has returned to empty, however much it swings.
@@ -46,6 +16,15 @@ mine, and the owner should check them.
    with the zero keeps a later good sack off its receipt.
 
 ## Other rules
+- The frame format, in legacy/scale_frame.h, can't change. Its counters only count to 128, so if 128,
+  129 or 130 frames vanish, or any multiple of 128 more, that looks like at most two.
+- The scale has settled after three frames in a row that are marked steady and show the same weights.
+  It's empty after three in a row that are marked steady and within 50 g of a bare hook.
+- A sack that settles more than once counts at its last reading, if they're all within 100 g of each
+  other. Otherwise it's to be repeated. So it is if three frames in a row are each lost, or steady
+  more than 100 g from that reading, as when the last digit flickers. That leaves out weights of at
+  most 150 g over the empty sack's.
+- A sack is to be repeated if no empty sack had been weighed.
 - A herder's tag comes before their sacks. Reading the same tag again continues the receipt, but a
   herder who comes back after another gets a new one. A visit with no counted sack gets none.
 - A sack is to be repeated if it hangs through a change of tag, or comes before the first tag or
@@ -69,7 +48,8 @@ mine, and the owner should check them.
   weight is more, it's that. So a load that's zeroed just as it swings through zero counts as unseen.
   Such zeroings add up. Zeroing a bare hook adds nothing, unless the zero already hides a sack.
 - The zero is doubted while it hides as much as the empty sack, less 50 g. That ends when it's put
-  right, or when an empty sack of a new weight is weighed on top of it.
+  right, or when a steady load on top of it becomes the new empty sack, even if that comes straight
+  off. It lapses while the tare is cleared.
 - A zero that was set under a lighter load is doubted too, from then until it's next moved, if any
   steady frame in that time is more than 50 g below it.
 - A load can be zeroed away unseen: before the stream first shows an empty sack's weight, in a gap of

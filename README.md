@@ -54,6 +54,25 @@ gives no report, and an error that names the first bad line.
 | 3 | The report couldn't be written. |
 | 4 | The decoders disagreed. The report is printed without those frames. |
 
+## At the scale
+**Clear the tare and weigh an empty sack at the start of each day, and after pressing zero.** Let the
+sack hang steady, press tare, and let it hang steady again. Then take it off, and let the hook rest.
+
+If the zero is in doubt, all that's weighed is listed to repeat. Weighing an empty sack afresh in that
+way ends the doubt, and the sacks after it count again. Merely hanging one doesn't.
+
+No empty sack weighs over 2,000 g. While the scale's figure for it is higher, as it is if you press
+tare under a full sack, sacks are listed to repeat. Clear the tare, and weigh an empty sack.
+
+### What it can't tell
+- A full sack of up to 2,000 g can still be taken as the empty one. Later sacks are then paid short,
+  so look at what each receipt subtracts.
+- A dropout of about 13 seconds, or a multiple of that, can go unnoticed, and a stretch that's saved
+  twice is paid twice.
+- Two sacks that are swapped without the hook resting can count once.
+- A sack that's zeroed away isn't always found out, and drift, wool or a lifted hook can send good
+  weighings to be repeated.
+
 ## What's proved
 These hold for every stream on which the program finishes, up to the receipts as they're handed to
 the code that words the report.
@@ -72,6 +91,8 @@ the code that words the report.
 - **The empty sack is subtracted exactly once,** whether or not the scale had already subtracted it.
   Nothing is counted while the zeroings that were seen hide as much as the empty sack, less 50 g,
   going by the weights shown just before them.
+- **No receipt subtracts an empty sack of over 2,000 g.** A sack that's good in every other way, as
+  described below, is then listed to repeat for that reason.
 - **A sack counts once until the scale has returned to empty.** Between any two weighings on the
   receipts, three frames in a row were steady within 50 g of a zero that hid no such weight.
 - **Pressing zero cheats nobody:** each weighing is the cashmere that was really on the hook, and the
@@ -86,21 +107,24 @@ the code that words the report.
   - it's one known herder's turn;
   - no three frames in a row are lost, unreadable or empty, and none are lost, unreadable or steady
     at another weight;
-  - it settles, always within 100 g, and more than 50 g above an empty sack that the scale still
-    shows afterward;
+  - it settles, always within 100 g, and more than 50 g above an empty sack of at most 2,000 g that
+    the scale still shows afterward;
   - the scale isn't zeroed, its zero hides no sack, and it's never steady more than 50 g below that
-    zero, whether then, earlier or later.
+    zero, whether then, earlier or later, unless an empty sack is weighed afresh in between.
+- **Weighing an empty sack afresh ends any doubt about the zero,** whatever came before. Once the
+  scale has returned to empty, each sack that meets the first three of those conditions is on a
+  receipt, if the scale isn't zeroed again or steady more than 50 g below zero.
 
 ## What's only tested or checked
 These are only tested: the checksums, noticing lost frames, finding out afterward that a lighter or
-unseen sack was zeroed away, listing each zeroing under a load, the reason and the herders given for
-a repeat, telling an empty sack from a repeat, that a sack which is filled where it hangs gets
+unseen sack was zeroed away, listing each zeroing under a load, the herders and any other reason given
+for a repeat, telling an empty sack from a repeat, that a sack which is filled where it hangs gets
 counted, where one receipt ends and the next begins, reading hex, the printed text, the exit codes,
 and all of the C code.
 
-The tests act out generated days, whole, damaged, in a sling, and with zero pressed at any moment or
-unseen, and compare the receipts with what really happened. They also run the built program on 24
-hours of frames (13 MB), which takes under a second.
+The tests act out generated days, whole, damaged, in a sling, after any trouble, and with zero pressed
+at any moment or unseen, and compare the receipts with what really happened. They also run the built
+program on 24 hours of frames (13 MB), which takes under a second, and on the same in hex.
 
 That the two decoders agree is checked on every valid frame of every run. The C code runs in a
 sandbox, with no access to your files.
