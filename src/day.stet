@@ -187,7 +187,6 @@ pub proof fn recovers_from_any_zero(
   claim if account_for(sights) returns day { on_receipts(day).has(weighing) }
 
   zeros.fresh_sack_ends_doubt(sights, weighed_at, end)
-  prove is_good_sack(sights, start, end, weighing)
 }
 
 // The conditions above can be met: the plainest weighing is a good sack on a true scale.

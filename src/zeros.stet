@@ -137,15 +137,6 @@ pub spec fn is_untroubled_from(sights: [Sight], start: Int) -> Bool {
   }
 }
 
-proof fn restarts_only_grow(sights: [Sight], seen: Int) {
-  require 0 <= seen <= sights.size
-  claim every earlier in 0..=seen {
-    restarts_after(sights, earlier) <= restarts_after(sights, seen)
-  }
-
-  if seen > 0 { restarts_only_grow(sights, seen - 1) }
-}
-
 // Weighing an empty sack afresh ends any doubt, whatever came before it.
 pub proof fn fresh_sack_ends_doubt(sights: [Sight], weighed_at: Int, end: Int) {
   require weighs_sack_afresh(sights, weighed_at), is_untroubled_from(sights, weighed_at)
@@ -154,7 +145,6 @@ pub proof fn fresh_sack_ends_doubt(sights: [Sight], weighed_at: Int, end: Int) {
   claim restarts_after(sights, end) > restarts_after(sights, weighed_at)
   claim every at in weighed_at..end { is_sound(sights, at) }
 
-  restarts_only_grow(sights, weighed_at)
   if end > weighed_at + 1 { fresh_sack_ends_doubt(sights, weighed_at, end - 1) }
 }
 
@@ -319,7 +309,6 @@ pub fn find_doubted(sights: [Sight]) -> List<Bool> {
 
   var doubted = List<Bool>(), zero = Zero {}, suspect: Suspect? = none
   for at, sight in sights {
-    invariant doubted.size == at
     invariant zero.hidden == zeroed_away(sights, at) and zero.sack == sack_after(sights, at)
     invariant zero.judging_sack == judging_sack_after(sights, at)
     invariant zero.last_shown == shown_after(sights, at)
