@@ -1,19 +1,27 @@
 # Notes
 
 ## Open questions
-None.
+- Should `empty G` be refused where a load of about G or more had been zeroed away? With no tare, or
+  one over 2,000 g, a zeroed load that never leaves the hook may not be doubted, so later repeats show
+  what hung on top of it. That's right for a sling. If it was the sack itself, `empty` subtracts that
+  a second time. The stream can't tell them apart, so the buyer's ruling stands, as the ticket says.
+  The zeroing is listed as a repeat of its own, and README.md warns of it.
 
 ## Rules that must always hold
 1. A sack counts once until the scale has returned to empty, however much it swings.
-2. The empty sack's weight is subtracted exactly once.
-3. Each receipt equals the sum of its weighings in grams.
+2. The empty sack's weight is subtracted exactly once, on each paid line.
+3. Each receipt equals the sum of its weighings in grams, and the total after the rulings equals the
+   sum of the receipts.
 4. An unreadable digit is never guessed.
-5. A sack never goes on another herder's receipt.
+5. A sack never leaves its tag's herder or its receipt, except by a ruling on that very sack.
 6. Every valid frame is compared with the old decoder, and one that they disagree on isn't used.
 7. No receipt subtracts an empty sack of over 2,000 g, and each sack that's refused for that is listed
-   to repeat.
+   to repeat until it's ruled on.
 8. Once an empty sack has been weighed afresh and the scale has returned to empty, no earlier trouble
    with the zero keeps a later good sack off its receipt.
+9. Every sack and repeat ends in exactly one place: on one receipt, struck, or still to repeat.
+10. The order of the rulings never changes the report.
+11. No ruling changes or invents a weight on the hook.
 
 ## Other rules
 - The frame format, in legacy/scale_frame.h, can't change. Its counters only count to 128, so if 128,
@@ -26,7 +34,8 @@ None.
   most 150 g over the empty sack's.
 - A sack is to be repeated if no empty sack had been weighed.
 - A herder's tag comes before their sacks. Reading the same tag again continues the receipt, but a
-  herder who comes back after another gets a new one. A visit with no counted sack gets none.
+  herder who comes back after another gets a new one, unless `--rulings` is given. A visit with no
+  counted sack gets none.
 - A sack is to be repeated if it hangs through a change of tag, or comes before the first tag or
   after a lost one.
 - A repeat names each herder whose turn it may have been. One whose tag is missing is "unknown".
@@ -66,3 +75,13 @@ None.
   time. It lasts until the scale next returns to empty, so it may take in the empty sack that ends it.
 - Damaged bytes and half-updated frames are counted in the report, and don't by themselves change the
   exit code.
+- A repeat for its tag or its empty sack shows no weight if it was also steady at another weight, or no
+  heavier than the empty sack. A figure over 2,000 g counts as none there, so a load that settles at
+  that figure isn't an empty sack that may then be filled, or change hands before it is.
+- A repeat's tag is at fault if it was missing, or changed while the sack hung. Its empty sack is at
+  fault if the figure when it last settled was 0000 or over 2,000 g, or if that's the printed reason.
+- In the rulings, a comment may hold any bytes. Elsewhere a lone CR or a byte-order mark makes its line
+  bad. A repeat that lacks a `herder` or an `empty` makes its one line bad.
+- Of several bad lines, the error names the first that's misworded, or else the first that doesn't fit
+  the day or an earlier line, or else the first that lacks its partner. Bad rulings give exit code 2
+  even if the decoders disagreed, since there's no report.
