@@ -26,7 +26,7 @@ It prints this. A sack's line is the weight on the hook, less the empty sack.
       total: 7250 g in 1 sack
 
     Weighings to repeat
-      herder 2077, after sack 2 (byte 1590): it never settled
+      repeat 1: herder 2077, after sack 2 (byte 1590): it never settled
 
     Empty sacks weighed
       400 g, before any sack (byte 300)

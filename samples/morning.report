@@ -8,7 +8,7 @@ Receipt for herder 2077
   total: 7250 g in 1 sack
 
 Weighings to repeat
-  herder 2077, after sack 2 (byte 1590): it never settled
+  repeat 1: herder 2077, after sack 2 (byte 1590): it never settled
 
 Empty sacks weighed
   400 g, before any sack (byte 300)

@@ -11,6 +11,7 @@ import ./zeros { hides_sack }
 pub data When { sacks_before: Size, byte: Size }
 
 pub data Repeat {
+  number: Size,  // Repeats are numbered from 1 through the day.
   when: When,
   herders: List<Herder?>,  // All whose turn it was while it hung, with none for a missing tag.
   reason: Reason,
@@ -126,8 +127,10 @@ pub fn account_for(sights: [Sight]) -> Day {
         counted.push(weighing)
         spec emptied_at = load.end
       }
-      :repeat(reason) =>
-        repeats.push(Repeat { when, herders: herders_during(sights, load), reason })
+      :repeat(reason) => {
+        herders = herders_during(sights, load)
+        repeats.push(Repeat { number: repeats.size + 1, when, herders, reason })
+      }
       :empty_sack(grams) => empty_sacks.push(EmptySack { when, grams })
     }
   }

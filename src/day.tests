@@ -35,7 +35,8 @@ test "a weighing to repeat names each herder who may own it" {
   scale.tag(9)
   scale.hold(0)
   when = When { sacks_before: 0, byte: 15 }
-  expect day_of(scale).repeats == [Repeat { when, herders: [7, 8], reason: :tag_changed }]
+  expect day_of(scale).repeats
+    == [Repeat { number: 1, when, herders: [7, 8], reason: :tag_changed }]
 }
 
 test "a herder who comes back after a lost tag gets a new receipt" {

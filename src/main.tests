@@ -49,8 +49,8 @@ test "a day's report has its receipts, repeats and empty sacks, and a repeat exi
       total: 99999 g in 1 sack
 
     Weighings to repeat
-      unknown herder, before any sack (byte 90): no herder's tag was read for it
-      herder 7 or 8, after sack 2 (byte 375): the herder's tag changed while it hung
+      repeat 1: unknown herder, before any sack (byte 90): no herder's tag was read for it
+      repeat 2: herder 7 or 8, after sack 2 (byte 375): the herder's tag changed while it hung
 
     Empty sacks weighed
       400 g, before any sack (byte 0)
@@ -116,7 +116,7 @@ test "a tag that the decoders disagree on earns nobody a sack, and 4 outranks 1"
   with_tool(() => {
     result = run_command("", input: input)
     expect result.exit_code == 4
-    expect result.stdout.starts_with("Weighings to repeat\n  {owner}, ")
+    expect result.stdout.starts_with("Weighings to repeat\n  repeat 1: {owner}, ")
   })
 }
 
@@ -133,7 +133,8 @@ test "a visit that's lost in a gap isn't put down to the herder before it" with 
   scale.hold(0)
   input = scale.bytes()
   with_tool(() => {
-    expect run_command("", input: input).stdout.contains("  herder 7 or an unknown herder, after")
+    result = run_command("", input: input)
+    expect result.stdout.contains("  repeat 1: herder 7 or an unknown herder, after")
   })
 }
 
@@ -200,9 +201,9 @@ test "nobody is paid short when a full sack is taken as the empty one" with scen
       total: 8000 g in 1 sack
 
     Weighings to repeat
-      herder 7, before any sack (byte 60): the empty sack was over 2000 g
-      herder 7, before any sack (byte 195): the empty sack was over 2000 g
-      herder 7, before any sack (byte 285): the empty sack was over 2000 g
+      repeat 1: herder 7, before any sack (byte 60): the empty sack was over 2000 g
+      repeat 2: herder 7, before any sack (byte 195): the empty sack was over 2000 g
+      repeat 3: herder 7, before any sack (byte 285): the empty sack was over 2000 g
 
     Empty sacks weighed
       400 g, before any sack (byte 375)
@@ -227,9 +228,9 @@ test "the scale's figure for the empty sack may be 2,000 g, but not 2,001 g" wit
       total: 10400 g in 1 sack
 
     Weighings to repeat
-      herder 7, after sack 1 (byte 285): the empty sack was over 2000 g
-      herder 7, after sack 1 (byte 420): the empty sack was over 2000 g
-      herder 7, after sack 1 (byte 510): it never settled
+      repeat 1: herder 7, after sack 1 (byte 285): the empty sack was over 2000 g
+      repeat 2: herder 7, after sack 1 (byte 420): the empty sack was over 2000 g
+      repeat 3: herder 7, after sack 1 (byte 510): it never settled
 
     Empty sacks weighed
       2030 g, before any sack (byte 45)
@@ -263,7 +264,7 @@ test "clearing the tare and weighing an empty sack lets the day go on" with scen
       total: 9000 g in 1 sack
 
     Weighings to repeat
-      herder 7, before any sack (byte 15): {zeroed}
+      repeat 1: herder 7, before any sack (byte 15): {zeroed}
     """
   expect_report(scale, expected)
 }
@@ -282,8 +283,8 @@ test "an empty sack of a new weight ends a doubt, and zeroing it begins another"
       total: 8750 g in 1 sack
 
     Weighings to repeat
-      herder 7, before any sack (byte 15): {zeroed}
-      herder 8, after sack 1 (byte 480): {zeroed}
+      repeat 1: herder 7, before any sack (byte 15): {zeroed}
+      repeat 2: herder 8, after sack 1 (byte 480): {zeroed}
     """
   expect_report(scale, expected)
 }
@@ -294,7 +295,8 @@ test "merely hanging an empty sack ends no doubt" with scenarios {
   for load in [0, 400, 0] { scale.hold(load) }
   scale.tag(8)
   for load in [9_400, 0] { scale.hold(load) }
-  expect_report(scale, "Weighings to repeat\n  herder 7 or 8, before any sack (byte 15): {zeroed}")
+  expected = "Weighings to repeat\n  repeat 1: herder 7 or 8, before any sack (byte 15): {zeroed}"
+  expect_report(scale, expected)
 }
 
 test "nor does taking a full sack as the empty one, or a figure with no load" with scenarios {
@@ -305,7 +307,8 @@ test "nor does taking a full sack as the empty one, or a figure with no load" wi
   scale.hold(0)
   scale.tag(8)
   for load in [8_400, 0] { scale.hold(load) }
-  expect_report(scale, "Weighings to repeat\n  herder 7 or 8, before any sack (byte 15): {zeroed}")
+  expected = "Weighings to repeat\n  repeat 1: herder 7 or 8, before any sack (byte 15): {zeroed}"
+  expect_report(scale, expected)
 }
 
 test "wool that was zeroed away before the empty sack was weighed may fall off" with scenarios {
@@ -333,8 +336,8 @@ test "wool that was zeroed away before the empty sack was weighed may fall off" 
       total: 9000 g in 1 sack
 
     Weighings to repeat
-      unknown herder, before any sack (byte 45): {zeroed}
-      herder 7, after sack 1 (byte 465): {zeroed}
+      repeat 1: unknown herder, before any sack (byte 45): {zeroed}
+      repeat 2: herder 7, after sack 1 (byte 465): {zeroed}
 
     Empty sacks weighed
       400 g, before any sack (byte 225)

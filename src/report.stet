@@ -33,7 +33,8 @@ fn owner_text(repeat: Repeat) -> Text {
 fn repeats_text(repeats: [Repeat]) -> Text {
   var text = "Weighings to repeat\n"
   for repeat in repeats {
-    text.add("  {owner_text(repeat)}, {when_text(repeat.when)}: {repeat.reason.text}\n")
+    text.add("  repeat {repeat.number}: {owner_text(repeat)}, {when_text(repeat.when)}: ")
+    text.add("{repeat.reason.text}\n")
   }
 
   text
