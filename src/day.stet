@@ -4,7 +4,7 @@ import ./frames { Herder }
 import ./loads { Load }
 import ./receipts { Receipt }
 import ./timeline { Sight, has_emptied }
-import ./weighings { Reason, Weighing, is_last_settled, was_seen }
+import ./weighings { Draft, Reason, Weighing, is_last_settled, was_seen }
 import ./zeros { hides_sack }
 
 // When a load was hung: after how many of the day's counted sacks, and where in the stream.
@@ -15,6 +15,7 @@ pub data Repeat {
   when: When,
   herders: List<Herder?>,  // All whose turn it was while it hung, with none for a missing tag.
   reason: Reason,
+  draft: Draft?,  // This is none if it has no weight that could be paid.
 }
 
 pub data EmptySack { when: When, grams: Int }
@@ -129,7 +130,8 @@ pub fn account_for(sights: [Sight]) -> Day {
       }
       :repeat(reason) => {
         herders = herders_during(sights, load)
-        repeats.push(Repeat { number: repeats.size + 1, when, herders, reason })
+        draft = weighings.salvage(sights, load, reason)
+        repeats.push(Repeat { number: repeats.size + 1, when, herders, reason, draft })
       }
       :empty_sack(grams) => empty_sacks.push(EmptySack { when, grams })
     }

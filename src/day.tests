@@ -35,8 +35,9 @@ test "a weighing to repeat names each herder who may own it" {
   scale.tag(9)
   scale.hold(0)
   when = When { sacks_before: 0, byte: 15 }
+  draft = Draft { position: 3, visit: 2, gross: 12_400, herder: none, sack: 400 }
   expect day_of(scale).repeats
-    == [Repeat { number: 1, when, herders: [7, 8], reason: :tag_changed }]
+    == [Repeat { number: 1, when, herders: [7, 8], reason: :tag_changed, draft }]
 }
 
 test "a herder who comes back after a lost tag gets a new receipt" {

@@ -49,8 +49,8 @@ test "a day's report has its receipts, repeats and empty sacks, and a repeat exi
       total: 99999 g in 1 sack
 
     Weighings to repeat
-      repeat 1: unknown herder, before any sack (byte 90): no herder's tag was read for it
-      repeat 2: herder 7 or 8, after sack 2 (byte 375): the herder's tag changed while it hung
+      repeat 1: unknown herder, before any sack (byte 90): no herder's tag was read for it; 5000 g on the hook
+      repeat 2: herder 7 or 8, after sack 2 (byte 375): the herder's tag changed while it hung; 8000 g on the hook
 
     Empty sacks weighed
       400 g, before any sack (byte 0)
@@ -201,9 +201,9 @@ test "nobody is paid short when a full sack is taken as the empty one" with scen
       total: 8000 g in 1 sack
 
     Weighings to repeat
-      repeat 1: herder 7, before any sack (byte 60): the empty sack was over 2000 g
-      repeat 2: herder 7, before any sack (byte 195): the empty sack was over 2000 g
-      repeat 3: herder 7, before any sack (byte 285): the empty sack was over 2000 g
+      repeat 1: herder 7, before any sack (byte 60): the empty sack was over 2000 g; 9400 g on the hook
+      repeat 2: herder 7, before any sack (byte 195): the empty sack was over 2000 g; 12400 g on the hook
+      repeat 3: herder 7, before any sack (byte 285): the empty sack was over 2000 g; 7000 g on the hook
 
     Empty sacks weighed
       400 g, before any sack (byte 375)
@@ -228,8 +228,8 @@ test "the scale's figure for the empty sack may be 2,000 g, but not 2,001 g" wit
       total: 10400 g in 1 sack
 
     Weighings to repeat
-      repeat 1: herder 7, after sack 1 (byte 285): the empty sack was over 2000 g
-      repeat 2: herder 7, after sack 1 (byte 420): the empty sack was over 2000 g
+      repeat 1: herder 7, after sack 1 (byte 285): the empty sack was over 2000 g; 1990 g on the hook
+      repeat 2: herder 7, after sack 1 (byte 420): the empty sack was over 2000 g; 12400 g on the hook
       repeat 3: herder 7, after sack 1 (byte 510): it never settled
 
     Empty sacks weighed

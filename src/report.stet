@@ -34,7 +34,9 @@ fn repeats_text(repeats: [Repeat]) -> Text {
   var text = "Weighings to repeat\n"
   for repeat in repeats {
     text.add("  repeat {repeat.number}: {owner_text(repeat)}, {when_text(repeat.when)}: ")
-    text.add("{repeat.reason.text}\n")
+    text.add(repeat.reason.text)
+    if repeat.draft is some(draft) { text.add("; {draft.gross} g on the hook") }
+    text.add("\n")
   }
 
   text

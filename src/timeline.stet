@@ -13,6 +13,8 @@ pub const bare_grams = 50
 // No empty sack weighs more than this.
 const max_sack_grams = 2_000
 
+pub type EmptyGrams = Int where 1 <= it <= max_sack_grams
+
 // The weight of all that's on the hook, including the sack.
 pub type GrossGrams = Int where -99_999 <= it <= 109_998
 

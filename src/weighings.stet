@@ -2,7 +2,9 @@
 
 import ./frames { Herder }
 import ./loads { Load }
-import ./timeline { Reading, Sight, View, bare_grams, frames_to_settle, has_emptied, is_empty }
+import ./timeline {
+  EmptyGrams, GrossGrams, Reading, Sight, View, bare_grams, frames_to_settle, has_emptied, is_empty,
+}
 
 // One sack may settle at weights that are up to this far apart.
 const max_settling_grams = 100
@@ -16,6 +18,15 @@ pub data Weighing {
 
 // The weight of the cashmere. This is the only place where the empty sack is subtracted.
 pub fn Weighing.grams(self) -> Int { @reading.gross - @reading.sack }
+
+// A weighing whose weight is good, though the buyer may have to supply the rest.
+pub data Draft {
+  position: Size,
+  visit: Size,
+  gross: GrossGrams,
+  herder: Herder?,    // This is none if its tag was at fault.
+  sack: EmptyGrams?,  // This is none if its empty sack was.
+}
 
 pub table Reason | text: Str {
   zeroed         | "the scale was zeroed while it wasn't empty; repeat all until it was put right"
@@ -271,6 +282,10 @@ spec fn is_plain_sack(sights: [Sight], part: Load, weighing: Weighing) -> Bool {
     }
 }
 
+fn has_tag_changed(sights: [Sight], part: Load, visit: timeline.Visit) -> Bool {
+  sights[part.start..part.end].any(sight => sight.visit != visit)
+}
+
 // Weighs the sack that hung throughout `part`.
 fn weigh(sights: [Sight], part: Load) -> Verdict {
   require part.end <= sights.size
@@ -295,10 +310,7 @@ fn weigh(sights: [Sight], part: Load) -> Verdict {
   if not is_one_weight(settled) { return :repeat(:weights_differ) }
 
   visit = sights[last.position].visit
-  if sights[part.start..part.end].any(sight => sight.visit != visit) {
-    return :repeat(:tag_changed)
-  }
-
+  if has_tag_changed(sights, part, visit) { return :repeat(:tag_changed) }
   herder = visit.herder else return :repeat(:no_tag)
 
   if last.reading.sack == 0 { return :repeat(:no_empty_sack) }
@@ -309,13 +321,16 @@ fn weigh(sights: [Sight], part: Load) -> Verdict {
   :counted(Weighing { position: last.position, visit: visit.number, herder, reading: last.reading })
 }
 
-// Weighs a load that may have begun as an empty sack, and may have been filled where it hung.
-fn weigh_contents(sights: [Sight], hanging: Load, settled: [Settled], sack: Int) -> Verdict {
-  empty = last_as_empty_sack(settled, sack) else return weigh(sights, hanging)
+// The part of a load in which its sack was full, or else what the empty sack weighed.
+type Contents = full(Load) | empty(Int)
+
+// A load may have begun as an empty sack, and may have been filled where it hung.
+fn contents(sights: [Sight], hanging: Load, settled: [Settled], sack: Int) -> Contents {
+  empty = last_as_empty_sack(settled, sack) else return :full(hanging)
   rest = Load { start: empty.position + frames_to_settle, end: hanging.end }
   filled_at = runs(sights, rest, view => may_hold_cashmere(view, sack)).first()
-    else return :empty_sack(empty.reading.gross)
-  weigh(sights, Load { start: filled_at, end: hanging.end })
+    else return :empty(empty.reading.gross)
+  :full(Load { start: filled_at, end: hanging.end })
 }
 
 // A weight that the sack could have had before it was filled doesn't count as another.
@@ -389,7 +404,11 @@ pub fn judge(sights: [Sight], load: Load) -> Verdict {
     }
   }
 
-  verdict = weigh_contents(sights, hanging, settled, sack)
+  verdict: Verdict = match contents(sights, hanging, settled, sack) {
+    :full(part) => weigh(sights, part)
+    :empty(grams) => :empty_sack(grams)
+  }
+
   (gross, tare) = match verdict {
     :counted(weighing) => (Int(weighing.reading.gross), weighing.reading.sack)
     :empty_sack(grams) => (grams, sack)
@@ -399,4 +418,32 @@ pub fn judge(sights: [Sight], load: Load) -> Verdict {
   // A weight whose last digit flickers never settles, but it isn't part of a swing either.
   if may_have_other_weight(sights, load, gross, sack) { return :repeat(:weights_differ) }
   if timeline.is_heavy_tare(tare) { :repeat(:heavy_tare) } else { verdict }
+}
+
+// What can be kept of a load that `judge` refused for this reason. It's none unless only the tag
+// and the empty sack are at fault. A figure that no empty sack could weigh is taken as none, so it
+// doesn't excuse an earlier weight as the sack's before it was filled.
+pub fn salvage(sights: [Sight], load: Load, reason: Reason) -> Draft? {
+  require load.end <= sights.size
+
+  if reason is not :tag_changed | :no_tag | :no_empty_sack | :heavy_tare { return none }
+  :steady(once_off) = sights[load.end - 1].view else panic("an empty scale is steady")
+  sack = EmptyGrams.of(once_off.sack) else 0
+  hanging = while_hanging(sights, load)
+  :full(part) = contents(sights, hanging, settled_readings(sights, hanging), sack) else return none
+
+  settled = settled_readings(sights, part)
+  Settled { position, reading } = try settled.last()
+  figure = EmptyGrams.of(reading.sack)
+  if not is_one_weight(settled) or reading.gross <= (figure else 0) { return none }
+  if may_have_other_weight(sights, load, reading.gross, sack) { return none }
+
+  visit = sights[position].visit
+  Draft {
+    position,
+    visit: visit.number,
+    gross: reading.gross,
+    herder: if has_tag_changed(sights, part, visit) { none } else { visit.herder },
+    sack: if reason is :heavy_tare { none } else { figure },
+  }
 }

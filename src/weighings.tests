@@ -620,3 +620,105 @@ test "lifting the hook again doesn't bring back a doubt that has ended" {
   expect after_holding(scale, [0, 12_650, 0, each(-650, -1_001), 0, 9_650])
     == "zeroed, 7: 12000, below_zero, 7: 9000"
 }
+
+// The one load's reason to be repeated and what's kept of it, once the scale is empty again.
+fn salvaged(take scale: Scale, held: [Int]) -> Text {
+  for load in held + [0] { scale.hold(load) }
+  (sights, _) = timeline.read(scale.bytes())
+  [load] = loads.find_loads(sights) else panic("expected one load")
+  :repeat(reason) = judge(sights, load) else panic("expected a repeat")
+  draft = salvage(sights, load, reason) else return reason.name
+  sack = draft.sack.map(grams => "{grams}") else "?"
+  herder = draft.herder.map(number => "{number}") else "?"
+  "{reason.name}: {draft.gross} - {sack} for {herder}"
+}
+
+test "a repeat keeps its last weight, and whichever of its tag and empty sack was good" {
+  (has_tag, sack, expected) = each(
+    (false, 400, "no_tag: 9400 - 400 for ?"),
+    (false, 2_000, "no_tag: 9400 - 2000 for ?"),
+    (false, 0, "no_tag: 9400 - ? for ?"),
+    (false, 2_001, "no_tag: 9400 - ? for ?"),
+    (false, 9_999, "no_tag: 9400 - ? for ?"),
+    (false, 9_400, "heavy_tare: 9400 - ? for ?"),
+    (true, 0, "no_empty_sack: 9400 - ? for 7"),
+    (true, 2_001, "heavy_tare: 9400 - ? for 7"),
+    (true, 9_999, "heavy_tare: 9400 - ? for 7"),
+  )
+
+  var scale = Scale { sack }
+  if has_tag { scale.tag(7) }
+  expect salvaged(scale, [9_500, 9_400]) == expected
+}
+
+test "a repeat has no weight if its reason hides another fault" {
+  expect salvaged(Scale {}, [300]) == "no_tag"
+
+  (sack, expected) = each((0, "no_empty_sack"), (9_000, "heavy_tare"))
+  var scale = Scale { ..ready(), sack }
+  scale.flicker(5_000)
+  expect salvaged(scale, [12_400]) == expected
+}
+
+test "a full sack that's taken as the empty one can't be filled, or change hands unnoticed" {
+  var scale = ready()
+  scale.tare(9_400)
+  expect salvaged(scale, [12_400]) == "heavy_tare"
+  scale.tag(8)
+  load = each(9_400, 9_480)
+  expect salvaged(scale, [load]) == "heavy_tare: {load} - ? for ?"
+}
+
+test "a real empty sack that's filled where it hangs keeps its full weight" {
+  expect salvaged(Scale {}, [400, 12_400]) == "no_tag: 12400 - 400 for ?"
+}
+
+test "a heavy figure that comes after the last settling is only at fault if it's the reason" {
+  (later, expected) =
+    each((9_400, "heavy_tare: 9400 - ? for ?"), (5_000, "no_tag: 9400 - 400 for ?"))
+  var scale = Scale {}
+  scale.hold(9_400)
+  scale.sack = later
+  expect salvaged(scale, []) == expected
+}
+
+type Choice = Int where 0 <= it <= 5
+type Step = hold(Choice) | weigh(Choice) | flicker(Choice) | set_figure(Choice) | tag(Choice)
+
+test "a repeat has a weight just if it would count with one tag and a possible figure" (
+  steps: List<Step>,
+) {
+  weights = [300, 400, 3_000, 9_400, 9_480, 12_400]
+  figures = [0, 400, 2_000, 2_001, 3_000, 9_400]
+  var scale = Scale { sack: each(0, 400, 9_400) }
+  for step in steps {
+    match step {
+      :hold(choice) => scale.hold(weights[choice])
+      :weigh(choice) => for load in [weights[choice], 0] { scale.hold(load) }
+      :flicker(choice) => scale.flicker(weights[choice], 3)
+      :set_figure(choice) => scale.sack = figures[choice]
+      :tag(herder) => scale.tag(herder)
+    }
+  }
+
+  scale.hold(0)
+  (sights, _) = timeline.read(scale.bytes())
+  var mended = copy sights
+  for edit sight in mended {
+    sight.visit = timeline.Visit { number: 1, herder: 7 }
+    if sight.view is :steady(reading) and not (1 <= reading.sack <= 2_000) {
+      sight.view = :steady(Reading { gross: reading.gross, sack: 1 })
+    }
+  }
+
+  for load in loads.find_loads(sights) {
+    :repeat(reason) = judge(sights, load) else continue
+    shown = salvage(sights, load, reason)?.gross
+    if reason is :tag_changed | :no_tag | :no_empty_sack | :heavy_tare
+        and judge(mended, load) is :counted(weighing) {
+      expect shown == weighing.reading.gross
+    } else {
+      expect shown is none
+    }
+  }
+}
