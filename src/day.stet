@@ -2,7 +2,7 @@
 
 import ./frames { Herder }
 import ./loads { Load }
-import ./receipts { Receipt }
+import ./receipts { Label, Line, Receipt }
 import ./timeline { Sight, has_emptied }
 import ./weighings { Draft, Reason, Weighing, is_last_settled, was_seen }
 import ./zeros { hides_sack }
@@ -11,7 +11,7 @@ import ./zeros { hides_sack }
 pub data When { sacks_before: Size, byte: Size }
 
 pub data Repeat {
-  number: Size,  // Repeats are numbered from 1 through the day.
+  label: Label,
   when: When,
   herders: List<Herder?>,  // All whose turn it was while it hung, with none for a missing tag.
   reason: Reason,
@@ -25,6 +25,13 @@ pub data Day { receipts: List<Receipt>, repeats: List<Repeat>, empty_sacks: List
 fn herders_during(sights: [Sight], load: Load) -> List<Herder?> {
   hanging = weighings.while_hanging(sights, load)
   Set.of(sights[hanging.start..hanging.end].map(sight => sight.visit.herder)).keys()
+}
+
+fn numbered(counted: [Weighing]) -> List<Line> {
+  List.filled_by(counted.size, index => Line {
+    label: Label { kind: :sack, number: index + 1 },
+    weighing: counted[index],
+  })
 }
 
 // Whether the scale returned to empty at some time between two weighings, and hadn't just been
@@ -66,7 +73,7 @@ spec fn is_dealt_with(
 }
 
 pub spec fn on_receipts(day: Day) -> [Weighing] {
-  day.receipts.flat_map(receipt => receipt.weighings)
+  day.receipts.flat_map(receipt => receipt.lines).map(line => line.weighing)
 }
 
 pub fn account_for(sights: [Sight]) -> Day {
@@ -129,9 +136,10 @@ pub fn account_for(sights: [Sight]) -> Day {
         spec emptied_at = load.end
       }
       :repeat(reason) => {
+        label = Label { kind: :repeat, number: repeats.size + 1 }
         herders = herders_during(sights, load)
         draft = weighings.salvage(sights, load, reason)
-        repeats.push(Repeat { number: repeats.size + 1, when, herders, reason, draft })
+        repeats.push(Repeat { label, when, herders, reason, draft })
       }
       :empty_sack(grams) => empty_sacks.push(EmptySack { when, grams })
     }
@@ -144,7 +152,7 @@ pub fn account_for(sights: [Sight]) -> Day {
     }
   }
 
-  Day { receipts: receipts.gather(counted), repeats, empty_sacks }
+  Day { receipts: receipts.by_visit(numbered(counted)), repeats, empty_sacks }
 }
 
 // Whenever zero is pressed, a herder is paid for just the cashmere that was on the hook.

@@ -7,6 +7,10 @@ fn totals(day: Day) -> List<(Herder, Int)> {
   day.receipts.map(receipt => (receipt.herder, receipt.total_grams))
 }
 
+fn paid_on(day: Day) -> List<Weighing> {
+  day.receipts.flat_map(receipt => receipt.lines).map(line => line.weighing)
+}
+
 fn Scale.weigh(edit self, load: Int) {
   @hold(load)
   @hold(0)
@@ -34,10 +38,11 @@ test "a weighing to repeat names each herder who may own it" {
   scale.hold(12_400)
   scale.tag(9)
   scale.hold(0)
+  label = Label { kind: :repeat, number: 1 }
   when = When { sacks_before: 0, byte: 15 }
   draft = Draft { position: 3, visit: 2, gross: 12_400, herder: none, sack: 400 }
   expect day_of(scale).repeats
-    == [Repeat { number: 1, when, herders: [7, 8], reason: :tag_changed, draft }]
+    == [Repeat { label, when, herders: [7, 8], reason: :tag_changed, draft }]
 }
 
 test "a herder who comes back after a lost tag gets a new receipt" {
@@ -136,7 +141,8 @@ test "every sack of an undamaged day is on its herder's receipt, once" (acts: Li
   day = day_of(scale)
   expect day.repeats == []
   expect totals(day) == expected.map(((_, herder), grams) => (herder, grams.sum()))
-  expect day.receipts.map(receipt => receipt.weighings.map(one => one.grams())) == expected.values()
+  expect day.receipts.map(receipt => receipt.lines.map(line => line.weighing.grams()))
+    == expected.values()
 }
 
 type SlingGrams = Int where 51 <= it <= 9_000
@@ -154,7 +160,7 @@ test "every sack that's weighed in a zeroed sling is on a receipt, though the sl
 
   var (scale, sales) = act_out([Act.weigh_empty_sack(sack)] + acts, opening)
   scale.hold(-sling)
-  counted = day_of(scale).receipts.flat_map(receipt => receipt.weighings)
+  counted = paid_on(day_of(scale))
   expect counted.map(one => (one.herder, one.grams())) == sales.map(one => (one.herder, one.grams))
 }
 
@@ -186,7 +192,7 @@ test "damage never invents, doubles or misplaces a sack, or loses one without a 
 ) {
   (scale, sales) = act_out(acts)
   day = account_for(timeline.read(damaged(scale.bytes(), damages)).0)
-  counted = day.receipts.flat_map(receipt => receipt.weighings)
+  counted = paid_on(day)
 
   var unclaimed = sales[..]
   for weighing in counted {
@@ -215,7 +221,7 @@ test "a herder whose sack is lost to damage is named in a repeat, if only as unk
   for at in bytes_sent_by(before)..bytes_sent_by(before + lost) { bytes[at] = 0 }
 
   day = account_for(timeline.read(damaged(bytes, damages)).0)
-  counted = day.receipts.flat_map(receipt => receipt.weighings)
+  counted = paid_on(day)
   for herder in 1..=3 {
     if counted.count(one => one.herder == herder) < sales.count(one => one.herder == herder) {
       expect day.repeats.any(repeat => repeat.herders.has(herder) or repeat.herders.has(none))
@@ -249,7 +255,7 @@ fn expect_true_weights(sack: EmptyGrams, is_net: Bool, moves: [Move]) {
   }
 
   (sights, _) = timeline.read(scale.bytes())
-  counted = account_for(sights).receipts.flat_map(receipt => receipt.weighings)
+  counted = paid_on(account_for(sights))
   for weighing in counted {
     expect weighing.grams() == load_by_frame[sights[weighing.position].at / frame_size] - sack
   }
@@ -354,6 +360,6 @@ test "every sack is on its receipt once an empty sack is weighed afresh, whateve
   opening.zero_point = 0  // From here on, a load is what's on top of the last zero.
   opening.sack = each(0, sack + 1)
   (scale, sales) = act_out([Act.weigh_empty_sack(sack)] + acts, opening)
-  counted = day_of(scale).receipts.flat_map(receipt => receipt.weighings)
+  counted = paid_on(day_of(scale))
   expect counted.map(one => (one.herder, one.grams())) == sales.map(one => (one.herder, one.grams))
 }

@@ -6,16 +6,16 @@ import ./stream { Summary }
 
 fn column(grams: Int) -> Text { "{grams} g".pad_start(8) }
 
-// Sacks are numbered through the whole day.
-fn receipt_text(receipt: Receipt, sacks_before: Int) -> Text {
+fn receipt_text(receipt: Receipt) -> Text {
   var text = "Receipt for herder {receipt.herder}\n"
-  for index, weighing in receipt.weighings {
-    label = "sack {sacks_before + index + 1}".pad_end(10)
+  for line in receipt.lines {
+    weighing = line.weighing
+    label = "{line.label}".pad_end(10)
     subtraction = "{column(weighing.reading.gross)} -{column(weighing.reading.sack)}"
     text.add("  {label}{subtraction} ={column(weighing.grams())}\n")
   }
 
-  text + "  total: {receipt.total_grams} g in {receipt.weighings.size.with_noun("sack", "sacks")}\n"
+  text + "  total: {receipt.total_grams} g in {receipt.lines.size.with_noun("sack", "sacks")}\n"
 }
 
 fn when_text(when: When) -> Text {
@@ -33,7 +33,7 @@ fn owner_text(repeat: Repeat) -> Text {
 fn repeats_text(repeats: [Repeat]) -> Text {
   var text = "Weighings to repeat\n"
   for repeat in repeats {
-    text.add("  repeat {repeat.number}: {owner_text(repeat)}, {when_text(repeat.when)}: ")
+    text.add("  {repeat.label}: {owner_text(repeat)}, {when_text(repeat.when)}: ")
     text.add(repeat.reason.text)
     if repeat.draft is some(draft) { text.add("; {draft.gross} g on the hook") }
     text.add("\n")
@@ -59,12 +59,8 @@ fn summary_text(summary: Summary) -> Text {
 }
 
 pub fn day_text(today: Day, summary: Summary) -> Text {
-  var sections = List<Text>(), sacks_before = 0
-  for receipt in today.receipts {
-    sections.push(receipt_text(receipt, sacks_before))
-    sacks_before += receipt.weighings.size
-  }
-
+  var sections = List<Text>()
+  for receipt in today.receipts { sections.push(receipt_text(receipt)) }
   if not today.repeats.is_empty() { sections.push(repeats_text(today.repeats)) }
   if not today.empty_sacks.is_empty() { sections.push(empty_sacks_text(today.empty_sacks)) }
   sections.push(summary_text(summary))
