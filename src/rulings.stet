@@ -13,6 +13,12 @@ pub table Problem | text: LogLine {
   bad_action      | "expected just one of `herder H`, `empty G` and `strike` after the number"
   bad_herder      | "a herder is a number from 0 to 999999999"
   bad_grams       | "an empty sack is a number of grams from 1 to 2000"
+  no_such_item    | "this day has no such sack or repeat"
+  already_ruled   | "it's already ruled on, and only a `herder` and an `empty` go together"
+  no_weight       | "a repeat without a weight can only be struck"
+  too_heavy       | "the empty sack must be less than the weight on the hook"
+  needs_herder    | "this repeat's tag was at fault, so it needs a `herder` ruling too"
+  needs_empty     | "this repeat's empty sack was at fault, so it needs an `empty` ruling too"
 }
 
 pub data BadLine { number: Int, problem: Problem }
