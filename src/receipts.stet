@@ -65,3 +65,8 @@ pub fn by_visit(lines: [Line]) -> List<Receipt> {
 
   receipts
 }
+
+// The receipts are in the order of their first lines.
+pub fn by_herder(lines: [Line]) -> List<Receipt> {
+  lines.group_by(line => line.weighing.herder).values().map(own => Receipt(own))
+}
