@@ -1,18 +1,23 @@
-// cashmere-scale [--hex] [FILE]
+// cashmere-scale [--hex] [--rulings FILE] [FILE]
 import cli
 import io
 import ./audit
+import ./closing { Revision }
+import ./day { Day }
 import ./hex
 import ./report
+import ./rulings
+import ./stream { Summary }
 
 // Prints the receipts and the weighings to repeat for a day's stream from the hanging scale, which
 // is in FILE or on standard input.
 data Options {
   file: cli.File?,
-  hex: Bool,  // read the stream as text, with two hex digits for each byte
+  hex: Bool,           // read the stream as text, with two hex digits for each byte
+  rulings: cli.File?,  // close the day by the buyer's rulings, which are in this file
 }
 
-Options is cli.Cli { file as "FILE" }
+Options is cli.Cli { file as "FILE", rulings as "--rulings FILE" }
 
 const exit_weighings_to_repeat = 1
 const exit_unreadable_input = 2
@@ -24,6 +29,16 @@ fn read_input(options: Options) -> List<u8> {
   if options.hex { hex.decode(input) } else { input }
 }
 
+// Returns the exit code.
+fn print_report(today: Day, revision: Revision?, summary: Summary) -> u8 {
+  io.write_stdout(report.day_text(today, revision, summary)) catch e {
+    return io.report(exit_lost_output, "cashmere-scale: the report is incomplete: {e}")
+  }
+
+  if not summary.disagreements.is_empty() { return exit_decoders_disagree }
+  if today.repeats.is_empty() { 0 } else { exit_weighings_to_repeat }
+}
+
 fn main() -> u8 {
   options = cli.read<Options>("cashmere-scale") catch e { return cli.report(e) }
   bytes = read_input(options) catch e {
@@ -31,10 +46,14 @@ fn main() -> u8 {
   }
 
   (today, summary) = audit.read_day(bytes)
-  io.write_stdout(report.day_text(today, summary)) catch e {
-    return io.report(exit_lost_output, "cashmere-scale: the report is incomplete: {e}")
+  file = options.rulings else return print_report(today, none, summary)
+  text = io.reader(file.path()).read_all() catch e {
+    return io.report(exit_unreadable_input, "cashmere-scale: {e}")
   }
 
-  if not summary.disagreements.is_empty() { return exit_decoders_disagree }
-  if today.repeats.is_empty() { 0 } else { exit_weighings_to_repeat }
+  (closed, revision) = closing.close(today, rulings.parse(text)) catch bad {
+    return io.report(exit_unreadable_input, "cashmere-scale: {file}: {bad}")
+  }
+
+  print_report(closed, revision, summary)
 }

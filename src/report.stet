@@ -1,10 +1,14 @@
 // Words the day's report.
 
+import ./closing { Change, Revision }
 import ./day { Day, EmptySack, Repeat, When }
 import ./receipts { Receipt }
 import ./stream { Summary }
+import ./weighings { Weighing }
 
 fn column(grams: Int) -> Text { "{grams} g".pad_start(8) }
+
+fn total_text(grams: Int, sacks: Int) -> Text { "{grams} g in {sacks.with_noun("sack", "sacks")}" }
 
 fn receipt_text(receipt: Receipt) -> Text {
   var text = "Receipt for herder {receipt.herder}\n"
@@ -15,7 +19,24 @@ fn receipt_text(receipt: Receipt) -> Text {
     text.add("  {label}{subtraction} ={column(weighing.grams())}\n")
   }
 
-  text + "  total: {receipt.total_grams} g in {receipt.lines.size.with_noun("sack", "sacks")}\n"
+  text + "  total: {total_text(receipt.total_grams, receipt.lines.size)}\n"
+}
+
+fn payment_text(weighing: Weighing) -> Text { "{weighing.grams()} g for herder {weighing.herder}" }
+
+fn change_text(change: Change) -> Text {
+  now = match change.now {
+    :paid(weighing) => payment_text(weighing)
+    :struck => "struck"
+  }
+
+  if change.was is some(weighing) { "was {payment_text(weighing)}, now {now}" } else { "now {now}" }
+}
+
+fn revision_text(revision: Revision) -> Text {
+  var text = "Rulings\n  before: {total_text(revision.before.grams, revision.before.sacks)}\n"
+  for change in revision.changes { text.add("  {change.label}: {change_text(change)}\n") }
+  text + "  after: {total_text(revision.after.grams, revision.after.sacks)}\n"
 }
 
 fn when_text(when: When) -> Text {
@@ -58,9 +79,10 @@ fn summary_text(summary: Summary) -> Text {
   text
 }
 
-pub fn day_text(today: Day, summary: Summary) -> Text {
+pub fn day_text(today: Day, revision: Revision?, summary: Summary) -> Text {
   var sections = List<Text>()
   for receipt in today.receipts { sections.push(receipt_text(receipt)) }
+  if revision is some(ruled) { sections.push(revision_text(ruled)) }
   if not today.repeats.is_empty() { sections.push(repeats_text(today.repeats)) }
   if not today.empty_sacks.is_empty() { sections.push(empty_sacks_text(today.empty_sacks)) }
   sections.push(summary_text(summary))
