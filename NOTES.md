@@ -85,3 +85,4 @@
 - Of several bad lines, the error names the first that's misworded, or else the first that doesn't fit
   the day or an earlier line, or else the first that lacks its partner. Bad rulings give exit code 2
   even if the decoders disagreed, since there's no report.
+- The totals under "Rulings" are worded as a receipt's is, so a large count reads "1,200 sacks".

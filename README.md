@@ -50,9 +50,66 @@ gives no report, and an error that names the first bad line.
 |-|-|
 | 0 | There's nothing to repeat. |
 | 1 | Some weighings are to be repeated. The receipts leave them out. |
-| 2 | The command line is wrong, or the stream or its hex couldn't be read. |
+| 2 | The command line is wrong, the stream, its hex or the rulings couldn't be read, or a ruling is bad. |
 | 3 | The report couldn't be written. |
 | 4 | The decoders disagreed. The report is printed without those frames. |
+
+## Closing the day
+First read the report without rulings:
+
+    tmp/act_out < samples/afternoon.txt > tmp/afternoon.bin
+    tmp/main tmp/afternoon.bin
+
+It pays herder 7 for sacks 1 and 2, and herder 8 for sack 3, and lists these. A repeat shows its weight
+if nothing but its tag or its empty sack is at fault.
+
+    Weighings to repeat
+      repeat 1: herder 7 or 8, after sack 2 (byte 1065): the herder's tag changed while it hung; 9400 g on the hook
+      repeat 2: herder 8, after sack 2 (byte 1530): it never settled
+
+Write your rulings by that report's numbers, which never shift. This is samples/afternoon.rulings:
+
+    sack 2 herder 8    # the tag was shown late
+    repeat 1 herder 8
+    repeat 2 strike    # weighed again as sack 3
+
+**A repeat that was weighed again must be struck. Paying it pays twice for one sack,** and the program
+can't tell.
+
+    tmp/main --rulings samples/afternoon.rulings tmp/afternoon.bin
+
+Each herder now gets one receipt for the whole day, even if the file is empty, and only the repeats with
+no ruling stay listed. The report begins:
+
+    Receipt for herder 7
+      sack 1     12400 g -   400 g = 12000 g
+      total: 12000 g in 1 sack
+
+    Receipt for herder 8
+      sack 2      7400 g -   400 g =  7000 g
+      repeat 1    9400 g -   400 g =  9000 g
+      sack 3      6400 g -   400 g =  6000 g
+      total: 22000 g in 3 sacks
+
+    Rulings
+      before: 25000 g in 3 sacks
+      sack 2: was 7000 g for herder 7, now 7000 g for herder 8
+      repeat 1: now 9000 g for herder 8
+      repeat 2: now struck
+      after: 34000 g in 4 sacks
+
+| After `sack N` or `repeat N` | Meaning |
+|-|-|
+| `herder H` | It belongs to that herder, from 0 to 999999999, whether or not their tag was read. |
+| `empty G` | Subtract G grams in place of the scale's figure. G is from 1 to 2000, and less than the weight on the hook. |
+| `strike` | It's neither paid nor to be repeated. |
+
+An item may have one ruling, or a `herder` and an `empty`. A repeat without a weight can only be struck.
+Any other needs `herder` to be paid if its tag was at fault, and `empty` if its empty sack was, whichever
+reason is printed.
+
+Words are lower case, and parted by spaces or tabs. Numbers are digits alone. Blank lines are ignored,
+as is everything from `#` on. A bad line gives no report, and an error that names it.
 
 ## At the scale
 **Clear the tare and weigh an empty sack at the start of each day, and after pressing zero.** Let the
@@ -72,6 +129,8 @@ tare under a full sack, sacks are listed to repeat. Clear the tare, and weigh an
 - Two sacks that are swapped without the hook resting can count once.
 - A sack that's zeroed away isn't always found out, and drift, wool or a lifted hook can send good
   weighings to be repeated.
+- A repeat's weight is what hung on top of the zero. If you pressed zero under its empty sack, in place
+  of tare, `empty` would subtract that sack a second time. Strike it, and weigh it again.
 
 ## What's proved
 These hold for every stream on which the program finishes, up to the receipts as they're handed to

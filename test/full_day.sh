@@ -29,3 +29,14 @@ grep -qx '  half-updated or unreadable: 14400' report
 
 od -An -v -tx1 day.bin | "$PROGRAM" --hex > hex_report
 cmp report hex_report
+
+# Every sack is moved to one of seven herders, and is paid 20 g more.
+awk 'BEGIN {
+  for (sack = 14400; sack >= 1; sack--) print "sack", sack, "herder", sack % 7
+  for (sack = 1; sack <= 14400; sack++) print "sack", sack, "empty 380"
+}' > rulings
+"$PROGRAM" --rulings rulings day.bin > closed
+before=$(awk '{ grams += $2 } END { print grams }' expected)
+grep -qx "  before: $before g in 14,400 sacks" closed
+grep -qx "  after: $((before + 20 * 14400)) g in 14,400 sacks" closed
+[ "$(grep -c '^Receipt' closed)" = 7 ]

@@ -28,6 +28,10 @@ diff "$project/samples/morning.report" out
 expect_exit 1 "$PROGRAM" < morning.bin
 diff "$project/samples/morning.report" out
 
+./act_out < "$project/samples/afternoon.txt" > afternoon.bin
+expect_exit 0 "$PROGRAM" --rulings "$project/samples/afternoon.rulings" afternoon.bin
+diff "$project/samples/afternoon.report" out
+
 expect_exit 2 "$PROGRAM" missing
 expect_text err 'no such file or folder'
 
