@@ -72,6 +72,13 @@ spec fn is_dealt_with(
   }
 }
 
+spec fn has_sound_draft(sights: [Sight], repeat: Repeat) -> Bool {
+  draft = repeat.draft else return true
+  repeat.reason is :tag_changed | :no_tag | :no_empty_sack | :heavy_tare
+    and draft.was_seen(sights)
+    and is_last_settled(sights, draft.position)
+}
+
 pub spec fn on_receipts(day: Day) -> [Weighing] {
   day.receipts.flat_map(receipt => receipt.lines).map(line => line.weighing)
 }
@@ -89,7 +96,10 @@ pub fn account_for(sights: [Sight]) -> Day {
   claim every weighing in on_receipts(result) { not hides_sack(sights, weighing.position) }
 
   // A sack that settled several times counts at its last weight, and only if all were within 100 g.
-  claim every weighing in on_receipts(result) { is_last_settled(sights, weighing) }
+  claim every weighing in on_receipts(result) { is_last_settled(sights, weighing.position) }
+
+  // The same goes for any weight that a repeat shows.
+  claim every repeat in result.repeats { has_sound_draft(sights, repeat) }
 
   // No receipt subtracts more than an empty sack can weigh, and no heavier load passes for one.
   claim every weighing in on_receipts(result) { weighing.reading.gross - weighing.grams() <= 2_000 }
@@ -131,7 +141,7 @@ pub fn account_for(sights: [Sight]) -> Day {
     when = When { sacks_before: counted.size, byte: sights[load.start].at }
     match weighings.judge(sights, load) {
       :counted(weighing) => {
-        proof weighings.final_weight_is_last(sights, load, weighing)
+        proof weighings.final_weight_is_last(sights, load, weighing.position)
         counted.push(weighing)
         spec emptied_at = load.end
       }
@@ -139,6 +149,10 @@ pub fn account_for(sights: [Sight]) -> Day {
         label = Label { kind: :repeat, number: repeats.size + 1 }
         herders = herders_during(sights, load)
         draft = weighings.salvage(sights, load, reason)
+        prove if draft is some(kept) { is_last_settled(sights, kept.position) } by {
+          weighings.final_weight_is_last(sights, load, draft?.position else 0)
+        }
+
         repeats.push(Repeat { label, when, herders, reason, draft })
       }
       :empty_sack(grams) => empty_sacks.push(EmptySack { when, grams })

@@ -42,6 +42,10 @@ pub table Reason | text: Str {
   heavy_tare     | "the empty sack was over 2000 g"
 }
 
+pub fn Reason.may_have_weight(self) -> Bool {
+  self is :tag_changed | :no_tag | :no_empty_sack | :heavy_tare
+}
+
 pub type Verdict = counted(Weighing) | repeat(Reason) | empty_sack(Int)
 
 // Whether three frames in a row were steady at this weighing's reading, in its herder's turn.
@@ -50,6 +54,16 @@ pub spec fn was_seen(sights: [Sight], weighing: Weighing) -> Bool {
     sights[at].view == :steady(weighing.reading)
       and sights[at].visit.number == weighing.visit
       and sights[at].visit.herder == weighing.herder
+  }
+}
+
+// The same of a draft's weight, and of its herder and its empty sack if it has them.
+pub spec fn Draft.was_seen(self, sights: [Sight]) -> Bool {
+  @position + 3 <= sights.size and every at in @position..@position + 3 {
+    sights[at].view is :steady(reading)
+      and reading.gross == @gross
+      and (if @sack is some(sack) { sack == reading.sack and sack < @gross })
+      and (@herder is none or sights[at].visit.herder == @herder)
   }
 }
 
@@ -123,12 +137,12 @@ spec fn is_final_weight(sights: [Sight], start: Int, end: Int, position: Int) ->
 }
 
 // Whether this is the last weight that its sack settled at between two returns to empty.
-pub spec fn is_last_settled(sights: [Sight], weighing: Weighing) -> Bool {
-  any start in 0..=weighing.position {
-    any end in weighing.position + 3..=sights.size {
+pub spec fn is_last_settled(sights: [Sight], position: Int) -> Bool {
+  any start in 0..=position {
+    any end in position + 3..=sights.size {
       loads.is_fresh_start(sights, start)
         and has_emptied(sights, end)
-        and is_final_weight(sights, start, end, weighing.position)
+        and is_final_weight(sights, start, end, position)
     }
   }
 }
@@ -158,15 +172,15 @@ pub spec fn is_faultless(sights: [Sight], start: Int, end: Int, weighing: Weighi
 }
 
 // Nothing settles between a return to empty and the start of the next load.
-pub proof fn final_weight_is_last(sights: [Sight], load: Load, weighing: Weighing) {
-  require load.start <= weighing.position, weighing.position + 3 <= load.end
+pub proof fn final_weight_is_last(sights: [Sight], load: Load, position: Int) {
+  require load.start <= position, position + 3 <= load.end
   require loads.is_first_hung(sights, load.start), has_emptied(sights, load.end)
-  require is_final_weight(sights, load.start, load.end, weighing.position)
-  claim is_last_settled(sights, weighing)
+  require is_final_weight(sights, load.start, load.end, position)
+  claim is_last_settled(sights, position)
 
   prove every start in 0..=load.start {
     if every at in start..load.start { not loads.hangs_at(sights, at) } {
-      is_final_weight(sights, start, load.end, weighing.position)
+      is_final_weight(sights, start, load.end, position)
     }
   }
 }
@@ -365,6 +379,8 @@ pub fn judge(sights: [Sight], load: Load) -> Verdict {
     is_final_weight(sights, load.start, load.end, weighing.position)
   }
 
+  claim if result is :repeat(reason) and reason.may_have_weight() { has_emptied(sights, load.end) }
+
   // No cashmere that hung steady is passed off as an empty sack.
   claim if result is :empty_sack(grams) {
     -50 <= grams - reading_at(sights, load.end - 1).sack <= 50
@@ -425,8 +441,19 @@ pub fn judge(sights: [Sight], load: Load) -> Verdict {
 // doesn't excuse an earlier weight as the sack's before it was filled.
 pub fn salvage(sights: [Sight], load: Load, reason: Reason) -> Draft? {
   require load.end <= sights.size
+  proved require if reason.may_have_weight() { has_emptied(sights, load.end) }
+  claim if result is some(draft) {
+    reason is :tag_changed | :no_tag | :no_empty_sack | :heavy_tare
+      and draft.was_seen(sights)
+      and load.start <= draft.position
+      and draft.position + 3 <= load.end
+  }
 
-  if reason is not :tag_changed | :no_tag | :no_empty_sack | :heavy_tare { return none }
+  claim if result is some(draft) {
+    is_final_weight(sights, load.start, load.end, draft.position)
+  }
+
+  if not reason.may_have_weight() { return none }
   :steady(once_off) = sights[load.end - 1].view else panic("an empty scale is steady")
   sack = EmptyGrams.of(once_off.sack) else 0
   hanging = while_hanging(sights, load)
@@ -437,6 +464,9 @@ pub fn salvage(sights: [Sight], load: Load, reason: Reason) -> Draft? {
   figure = EmptyGrams.of(reading.sack)
   if not is_one_weight(settled) or reading.gross <= (figure else 0) { return none }
   if may_have_other_weight(sights, load, reading.gross, sack) { return none }
+
+  prove held_no_cashmere(sights, load.start, part.start, once_off.sack)
+  prove stayed_at_one_weight(sights, part.start, position + 1)
 
   visit = sights[position].visit
   Draft {
