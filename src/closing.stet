@@ -1,9 +1,10 @@
 // Closes the day: applies the buyer's rulings, and gives each herder one receipt.
 
-import ./day { Day }
-import ./decisions { Item, Outcome }
-import ./receipts { Label, Line, Receipt }
+import ./day { Day, Repeat }
+import ./decisions { Item, Outcome, names, obeys, says }
+import ./receipts { Label, Line, Receipt, lines_on, times_paid }
 import ./rulings { Ruling }
+import ./timeline { EmptyGrams }
 import ./weighings { Draft, Weighing }
 
 pub data Total { grams: Int, sacks: Int }
@@ -23,15 +24,63 @@ fn sack_entry(line: Line) -> Entry {
   Entry { item, sacks_before: line.label.number - 1, paid: line.weighing }
 }
 
-fn repeat_entry(repeat: day.Repeat) -> Entry {
+fn repeat_entry(repeat: Repeat) -> Entry {
   item = Item { label: repeat.label, draft: repeat.draft }
   Entry { item, sacks_before: repeat.when.sacks_before, paid: none }
 }
 
+spec fn has_item(today: Day, label: Label) -> Bool {
+  1 <= label.number <= match label.kind {
+    :sack => lines_on(today.receipts).size
+    :repeat => today.repeats.size
+  }
+}
+
+// What the report without rulings knows of an item.
+spec fn draft_of(today: Day, label: Label) -> Draft? {
+  if label.kind is :repeat { return today.repeats.get(label.number - 1)?.draft }
+  sack = try lines_on(today.receipts).get(label.number - 1)?.weighing
+  Draft {
+    position: sack.position,
+    visit: sack.visit,
+    gross: sack.reading.gross,
+    herder: sack.herder,
+    sack: EmptyGrams.of(sack.reading.sack),
+  }
+}
+
+spec fn lists_each_item_once(entries: [Entry], today: Day) -> Bool {
+  entries.all_distinct(entry => entry.item.label)
+    and (every label: Label {
+      has_item(today, label) == any entry in entries { entry.item.label == label }
+    })
+    and every entry in entries {
+      entry.item.draft == draft_of(today, entry.item.label)
+        and entry.paid == match entry.item.label.kind {
+          :sack => lines_on(today.receipts).get(entry.item.label.number - 1)?.weighing
+          :repeat => none
+        }
+    }
+}
+
 // The sort is stable, so a repeat stays ahead of the sack that followed it.
 fn in_order_weighed(today: Day) -> List<Entry> {
+  proved require day.is_numbered(today)
+  claim lists_each_item_once(result, today)
+  claim every entry in result { entry.paid is none or entry.item.draft?.sack is not none }
+
   sacks = today.receipts.flat_map(receipt => receipt.lines).map(sack_entry)
-  (today.repeats.map(repeat_entry) + sacks).sorted_by(entry => entry.sacks_before)
+  entries = today.repeats.map(repeat_entry) + sacks
+  prove every label: Label {
+    if has_item(today, label) {
+      entries[
+        label.number - 1 + if label.kind is :sack { today.repeats.size } else { 0 }
+      ].item.label == label
+    }
+  }
+
+  prove lists_each_item_once(entries, today)
+  entries.sorted_by(entry => entry.sacks_before)
 }
 
 fn total_of(all: [Receipt]) -> Total {
@@ -41,25 +90,171 @@ fn total_of(all: [Receipt]) -> Total {
   }
 }
 
-fn apply(today: Day, entries: [Entry], outcomes: Map<Label, Outcome>) -> (Day, Revision) {
-  var lines = List<Line>(), changes = List<Change>()
-  for entry in entries {
-    label = entry.item.label
-    if outcomes.get(label) is some(now) {
-      changes.push(Change { label, was: entry.paid, now })
-      if now is :paid(weighing) { lines.push(Line { label, weighing }) }
-    } else if entry.paid is some(weighing) {
-      lines.push(Line { label, weighing })
-    }
+fn Entry.change(self, outcomes: Map<Label, Outcome>) -> Change? {
+  Change { label: @item.label, was: @paid, now: try outcomes.get(@item.label) }
+}
+
+fn Entry.line(self, outcomes: Map<Label, Outcome>) -> Line? {
+  weighing = match outcomes.get(@item.label) {
+    some(:paid(ruled)) => ruled
+    some(:struck) => return none
+    none => try @paid
   }
 
-  repeats = today.repeats.filter(repeat => not outcomes.has(repeat.label))
-  closed = Day { ..today, receipts: receipts.by_herder(lines), repeats }
-  (closed, Revision { before: total_of(today.receipts), changes, after: total_of(closed.receipts) })
+  Line { label: @item.label, weighing }
+}
+
+fn items_of(entries: [Entry]) -> Map<Label, Item> {
+  Map.of(entries, entry => (entry.item.label, entry.item))
+}
+
+fn paid_lines(entries: [Entry], outcomes: Map<Label, Outcome>) -> List<Line> {
+  proved require entries.all_distinct(entry => entry.item.label)
+  claim result == entries.filter_map(entry => entry.line(outcomes))
+  claim every label: Label {
+    times_paid(result, label) == Int(any entry in entries { entry.line(outcomes)?.label == label })
+  }
+
+  lines = entries.filter_map(entry => entry.line(outcomes))
+  prove lines.all_distinct(line => line.label)
+  prove every label: Label {
+    times_paid(lines, label) == Int(any line in lines { line.label == label })
+  } by {
+    distinct_lines_pay_once(lines, label)
+  }
+
+  lines
+}
+
+proof fn distinct_lines_pay_once(lines: [Line], label: Label) {
+  require lines.all_distinct(line => line.label)
+  claim times_paid(lines, label) == Int(any line in lines { line.label == label })
+
+  if lines.size > 0 { distinct_lines_pay_once(lines[..lines.size - 1], label) }
+}
+
+spec fn is_struck(revision: Revision, label: Label) -> Bool {
+  any change in revision.changes { change.label == label and change.now is :struck }
+}
+
+spec fn is_listed(today: Day, label: Label) -> Bool {
+  any repeat in today.repeats { repeat.label == label }
 }
 
 pub fn close(today: Day, lines: [Ruling?]) -> (Day, Revision) {
+  proved require day.is_numbered(today)
+  claim succeeds == decisions.are_good(items_of(in_order_weighed(today)), lines)
+
+  // Every sack and repeat ends in exactly one place, and nothing else appears.
+  claim if succeeds {
+    every label: Label {
+      times_paid(lines_on(result.0.receipts), label)
+          + Int(is_struck(result.1, label))
+          + Int(is_listed(result.0, label))
+        == Int(has_item(today, label))
+    }
+  }
+
+  // Only its own ruling strikes an item, or takes a repeat off the list.
+  claim if succeeds {
+    every label: Label { is_struck(result.1, label) == says(lines, label, :strike) }
+  }
+
+  claim if succeeds {
+    result.0.repeats == today.repeats.filter(repeat => not names(lines, repeat.label))
+  }
+
+  // A line keeps its weight on the hook, and its herder and empty sack unless they're ruled on.
+  claim if succeeds {
+    every line in lines_on(result.0.receipts) {
+      draft_of(today, line.label) is some(draft) and obeys(lines, line.label, draft, line.weighing)
+    }
+  }
+
+  claim if succeeds {
+    result.0.receipts.all_distinct(receipt => receipt.herder)
+      and result.1.before.grams == today.receipts.sum(receipt => receipt.total_grams)
+      and result.1.after.grams == result.0.receipts.sum(receipt => receipt.total_grams)
+  }
+
   entries = in_order_weighed(today)
-  items = Map.of(entries, entry => (entry.item.label, entry.item))
-  apply(today, entries, decisions.decide(items, lines))
+  items = items_of(entries)
+  prove every entry in entries { items.get(entry.item.label) == entry.item }
+  prove every label: Label { items.has(label) == has_item(today, label) }
+  outcomes = decisions.decide(items, lines)
+  prove every label: Label {
+    if outcomes.has(label) { has_item(today, label) }
+  }
+
+  prove every label: Label {
+    (outcomes.get(label) == :struck) == says(lines, label, :strike)
+  }
+
+  paid = paid_lines(entries, outcomes)
+  prove every label: Label {
+    times_paid(paid, label) == Int(
+      outcomes.get(label) is some(:paid(_))
+        or (has_item(today, label) and label.kind is :sack and not outcomes.has(label))
+    )
+  }
+
+  prove every line in paid {
+    draft_of(today, line.label) is some(draft) and obeys(lines, line.label, draft, line.weighing)
+  }
+
+  changes = entries.filter_map(entry => entry.change(outcomes))
+  repeats = today.repeats.filter(repeat => not outcomes.has(repeat.label))
+  closed = Day { ..today, receipts: receipts.by_herder(paid), repeats }
+  prove every label: Label {
+    is_listed(closed, label)
+      == (has_item(today, label)
+        and label.kind is :repeat
+        and not outcomes.has(today.repeats[label.number - 1].label))
+  }
+
+  revision = Revision {
+    before: total_of(today.receipts),
+    changes,
+    after: total_of(closed.receipts),
+  }
+
+  prove every label: Label {
+    is_struck(revision, label) == (outcomes.get(label) == :struck)
+  }
+
+  (closed, revision)
+}
+
+proof fn same_outcomes_agree(
+  entries: [Entry],
+  one: Map<Label, Outcome>,
+  other: Map<Label, Outcome>,
+) {
+  require every label: Label { one.get(label) == other.get(label) }
+  claim entries.filter_map(entry => entry.line(one))
+    == entries.filter_map(entry => entry.line(other))
+  claim entries.filter_map(entry => entry.change(one))
+    == entries.filter_map(entry => entry.change(other))
+
+  if entries.size > 0 { same_outcomes_agree(entries[..entries.size - 1], one, other) }
+}
+
+// The order of the rulings never changes what's reported.
+pub proof fn order_changes_nothing(today: Day, one: [Ruling?], other: [Ruling?]) {
+  require day.is_numbered(today), is_permutation(one, other)
+  claim if close(today, one) returns first and close(today, other) returns second {
+    first == second
+  }
+
+  if in_order_weighed(today) returns entries and items_of(entries) returns items {
+    decisions.order_decides_nothing(items, one, other)
+    if decisions.decide(items, one) returns these and decisions.decide(items, other) returns those {
+      same_outcomes_agree(entries, these, those)
+      filter_same(
+        today.repeats,
+        repeat => not these.has(repeat.label),
+        repeat => not those.has(repeat.label),
+      )
+    }
+  }
 }

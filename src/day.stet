@@ -2,7 +2,7 @@
 
 import ./frames { Herder }
 import ./loads { Load }
-import ./receipts { Label, Line, Receipt }
+import ./receipts { Label, Line, Receipt, lines_on }
 import ./timeline { Sight, has_emptied }
 import ./weighings { Draft, Reason, Weighing, is_last_settled, was_seen }
 import ./zeros { hides_sack }
@@ -80,7 +80,16 @@ spec fn has_sound_draft(sights: [Sight], repeat: Repeat) -> Bool {
 }
 
 pub spec fn on_receipts(day: Day) -> [Weighing] {
-  day.receipts.flat_map(receipt => receipt.lines).map(line => line.weighing)
+  lines_on(day.receipts).map(line => line.weighing)
+}
+
+pub spec fn is_numbered(day: Day) -> Bool {
+  (every index, line in lines_on(day.receipts) {
+    line.label.kind == :sack and line.label.number == index + 1
+  })
+    and every index, repeat in day.repeats {
+      repeat.label.kind == :repeat and repeat.label.number == index + 1
+    }
 }
 
 pub fn account_for(sights: [Sight]) -> Day {
@@ -111,6 +120,8 @@ pub fn account_for(sights: [Sight]) -> Day {
       is_dealt_with(sights, on_receipts(result), result.repeats, start, weighing)
     }
   }
+
+  claim is_numbered(result)
 
   // No load is left out.
   claim on_receipts(result).size + result.repeats.size + result.empty_sacks.size

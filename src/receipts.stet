@@ -44,9 +44,11 @@ fn Receipt.add(edit self, line: Line) {
   @total_grams += line.weighing.grams()
 }
 
+pub spec fn lines_on(receipts: [Receipt]) -> [Line] { receipts.flat_map(receipt => receipt.lines) }
+
 pub fn by_visit(lines: [Line]) -> List<Receipt> {
   // Every line is on exactly one receipt, in order.
-  claim result.flat_map(receipt => receipt.lines) == lines
+  claim lines_on(result) == lines
 
   claim every receipt in result {
     every line in receipt.lines { line.weighing.visit == receipt.lines[0].weighing.visit }
@@ -54,7 +56,7 @@ pub fn by_visit(lines: [Line]) -> List<Receipt> {
 
   var receipts = List<Receipt>()
   for at, line in lines {
-    invariant receipts.flat_map(receipt => receipt.lines) == lines[..at]
+    invariant lines_on(receipts) == lines[..at]
 
     if edit receipts.last() is some(open) and open.accepts(line) {
       open.add(line)
@@ -66,7 +68,27 @@ pub fn by_visit(lines: [Line]) -> List<Receipt> {
   receipts
 }
 
+pub spec fn times_paid(lines: [Line], label: Label) -> Int {
+  lines.sum(line => Int(line.label == label))
+}
+
 // The receipts are in the order of their first lines.
 pub fn by_herder(lines: [Line]) -> List<Receipt> {
-  lines.group_by(line => line.weighing.herder).values().map(own => Receipt(own))
+  claim result.all_distinct(receipt => receipt.herder)
+  claim every line in lines_on(result) { lines.has(line) }
+  claim every label: Label {
+    times_paid(lines_on(result), label) == times_paid(lines, label)
+  }
+
+  groups = lines.group_by(line => line.weighing.herder)
+  receipts = groups.values().map(own => Receipt(own))
+  prove every label: Label {
+    times_paid(lines_on(receipts), label) == times_paid(lines, label)
+  } by {
+    sum_by_groups(lines, line => line.weighing.herder, groups, line => Int(line.label == label))
+    flat_map_same(receipts, receipt => receipt.lines, groups.values(), own => own)
+    sum_by_pieces(lines_on(receipts), groups.values(), line => Int(line.label == label))
+  }
+
+  receipts
 }
