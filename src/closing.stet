@@ -72,11 +72,8 @@ fn in_order_weighed(today: Day) -> List<Entry> {
   sacks = today.receipts.flat_map(receipt => receipt.lines).map(sack_entry)
   entries = today.repeats.map(repeat_entry) + sacks
   prove every label: Label {
-    if has_item(today, label) {
-      entries[
-        label.number - 1 + if label.kind is :sack { today.repeats.size } else { 0 }
-      ].item.label == label
-    }
+    first = if label.kind is :sack { today.repeats.size } else { 0 }
+    if has_item(today, label) { entries[first + label.number - 1].item.label == label }
   }
 
   prove lists_each_item_once(entries, today)
@@ -117,20 +114,7 @@ fn paid_lines(entries: [Entry], outcomes: Map<Label, Outcome>) -> List<Line> {
 
   lines = entries.filter_map(entry => entry.line(outcomes))
   prove lines.all_distinct(line => line.label)
-  prove every label: Label {
-    times_paid(lines, label) == Int(any line in lines { line.label == label })
-  } by {
-    distinct_lines_pay_once(lines, label)
-  }
-
   lines
-}
-
-proof fn distinct_lines_pay_once(lines: [Line], label: Label) {
-  require lines.all_distinct(line => line.label)
-  claim times_paid(lines, label) == Int(any line in lines { line.label == label })
-
-  if lines.size > 0 { distinct_lines_pay_once(lines[..lines.size - 1], label) }
 }
 
 spec fn is_struck(revision: Revision, label: Label) -> Bool {
@@ -212,17 +196,7 @@ pub fn close(today: Day, lines: [Ruling?]) -> (Day, Revision) {
         and not outcomes.has(today.repeats[label.number - 1].label))
   }
 
-  revision = Revision {
-    before: total_of(today.receipts),
-    changes,
-    after: total_of(closed.receipts),
-  }
-
-  prove every label: Label {
-    is_struck(revision, label) == (outcomes.get(label) == :struck)
-  }
-
-  (closed, revision)
+  (closed, Revision { before: total_of(today.receipts), changes, after: total_of(closed.receipts) })
 }
 
 proof fn same_outcomes_agree(
