@@ -555,3 +555,22 @@ test "a disagreement still exits with 4, unless a bad ruling leaves no report" w
   Legacy.decode.answer_next([none, none, none])
   expect run_with_rulings(scale, text).exit_code == exit_code
 }
+
+// NOTES.md has a question on this: the same frames could be an empty sack that was zeroed away.
+test "a sack that's weighed in a zeroed sling, with no tare, can be paid" with scenarios {
+  var scale = Scale { sack: 0 }
+  scale.tag(7)
+  scale.hold(400)
+  scale.press_zero(400)
+  for load in [400, 12_800, 400] { scale.hold(load) }
+  expect run_with_rulings(scale, "repeat 2 empty 400").stdout.contains("12400 g -   400 g")
+
+  // Once what was zeroed comes off, the zero is found out, and there's no weight to pay.
+  scale.hold(0)
+  expect_refused(
+    scale,
+    "repeat 1 empty 400",
+    "line 1: a repeat without a weight can only be struck",
+  )
+  expect_refused(scale, "repeat 2 empty 400", "line 1: this day has no such sack or repeat")
+}
