@@ -134,7 +134,7 @@ tare under a full sack, sacks are listed to repeat. Clear the tare, and weigh an
 
 ## What's proved
 These hold for every stream on which the program finishes, up to the receipts as they're handed to
-the code that words the report.
+the code that words the report. The first list is about the day before any rulings.
 
 - **An unreadable digit is never guessed.** Any weight that's read from a frame is exactly the one
   that its segments and its sign show.
@@ -160,6 +160,9 @@ the code that words the report.
   and that each zeroing arrives straight after a steady frame of its load. NOTES.md says what can go
   wrong otherwise.
 - **Each receipt's total is the sum of its weighings,** and each counted weighing is on one receipt.
+- **A repeat's weight is the last that it settled at,** in the same sense as a weighing's, and only a
+  repeat for its tag or its empty sack has one. That each such repeat with no other fault has its
+  weight is only tested.
 - **Whatever hangs for three frames is part of a load,** and there are as many weighings, repeats and
   empty sacks as there are loads.
 - **Every good sack is on a receipt.** A sack is good if, from one return to empty to the next:
@@ -174,16 +177,31 @@ the code that words the report.
   scale has returned to empty, each sack that meets the first three of those conditions is on a
   receipt, if the scale isn't zeroed again or steady more than 50 g below zero.
 
+These are about closing the day, from the rulings as they've been read from their file.
+
+- **Every sack and repeat ends in exactly one place:** once on one receipt, struck, or still to repeat.
+  It's struck just if a ruling strikes it, and a repeat stays listed just if no ruling names it.
+- **No ruling changes or invents a weight on the hook.** Each paid line has its item's weight, and
+  subtracts one empty sack of 1 to 2,000 g. Its herder and its empty sack are those that were ruled for
+  it, or else those that it had.
+- **Each herder has at most one receipt,** which is the sum of its lines. The totals in grams before and
+  after are the sums of the receipts.
+- **Rulings are accepted just if they follow the rules** under "Closing the day". Working out whether a
+  repeat's tag or its empty sack was at fault is only tested.
+- **The order of the rulings changes nothing:** neither whether they're accepted, nor the closed day.
+
 ## What's only tested or checked
 These are only tested: the checksums, noticing lost frames, finding out afterward that a lighter or
 unseen sack was zeroed away, listing each zeroing under a load, the herders and any other reason given
 for a repeat, telling an empty sack from a repeat, that a sack which is filled where it hangs gets
-counted, where one receipt ends and the next begins, reading hex, the printed text, the exit codes,
-and all of the C code.
+counted, where one receipt ends and the next begins, reading hex, reading the rulings, which bad line
+is named, the order of a closed day's receipts and lines, the items and counts under "Rulings", the
+printed text, the exit codes, and all of the C code.
 
 The tests act out generated days, whole, damaged, in a sling, after any trouble, and with zero pressed
-at any moment or unseen, and compare the receipts with what really happened. They also run the built
-program on 24 hours of frames (13 MB), which takes under a second, and on the same in hex.
+at any moment or unseen, and compare the receipts with what really happened. They close generated
+days by shuffled rulings. They also run the built program on 24 hours of frames (13 MB), which takes
+under a second, on the same in hex, and with two rulings on every sack.
 
 That the two decoders agree is checked on every valid frame of every run. The C code runs in a
 sandbox, with no access to your files.
