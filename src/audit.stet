@@ -34,6 +34,7 @@ spec fn was_sent_three_times(bytes: [u8], summary: Summary, weighing: Weighing) 
 pub fn read_day(bytes: [u8]) -> (Day, Summary) {
   claim stream.all_compared(bytes, result.1.disagreements, 0, bytes.size)
   claim every weighing in on_receipts(result.0) { was_sent_three_times(bytes, result.1, weighing) }
+  claim day.is_numbered(result.0)
 
   // So all that account_for claims of the sights is true of the stream's frames.
   claim any timeline.read(given) returned seen {
