@@ -1,17 +1,17 @@
 # Notes
 
 ## Open questions
-- Should `empty G` be refused where a load of about G or more had been zeroed away? With no tare, or
-  one over 2,000 g, a zeroed load that never leaves the hook may not be doubted, so later repeats show
-  what hung on top of it. That's right for a sling. If it was the sack itself, `empty` subtracts that
-  a second time. The stream can't tell them apart, so the buyer's ruling stands, as the ticket says.
-  The zeroing is listed as a repeat of its own, and README.md warns of it.
+- Is it right that a total with `--damp` is the sum of its lines? The damp ticket also asks that the
+  total lose P percent, rounded like a line, and the two can differ. At 5%, two sacks with 5,010 g of
+  cashmere each lose 250 g, so their lines add up to 9,520 g, but 5% off 10,020 g leaves 9,519 g.
+  SPEC.md and rule 3 outrank the ticket, so the receipt says 9,520 g. The gap is at most 1 g for every
+  two sacks, rounded up, either way. To have both, some lines would have to be rounded the other way.
 
 ## Rules that must always hold
 1. A sack counts once until the scale has returned to empty, however much it swings.
 2. The empty sack's weight is subtracted exactly once, on each paid line.
-3. Each receipt equals the sum of its weighings in grams, and the total after the rulings equals the
-   sum of the receipts.
+3. Each receipt equals the sum of its weighings in grams, as its lines show them after any damp, and
+   the total after the rulings equals the sum of the receipts.
 4. An unreadable digit is never guessed.
 5. A sack never leaves its tag's herder or its receipt, except by a ruling on that very sack.
 6. Every valid frame is compared with the old decoder, and one that they disagree on isn't used.
@@ -22,6 +22,9 @@
 9. Every sack and repeat ends in exactly one place: on one receipt, struck, or still to repeat.
 10. The order of the rulings never changes the report.
 11. No ruling changes or invents a weight on the hook.
+12. Without `--damp`, nothing comes off for damp, and the report doesn't mention it.
+13. `--damp` never changes which sacks are paid, to whom, or which are to be repeated.
+14. Damp comes off once, and only from the cashmere.
 
 ## Other rules
 - The frame format, in legacy/scale_frame.h, can't change. Its counters only count to 128, so if 128,
@@ -80,9 +83,11 @@
   that figure isn't an empty sack that may then be filled, or change hands before it is.
 - A repeat's tag is at fault if it was missing, or changed while the sack hung. Its empty sack is at
   fault if the figure when it last settled was 0000 or over 2,000 g, or if that's the printed reason.
+- An `empty` ruling stands even where a load had been zeroed away.
 - In the rulings, a comment may hold any bytes. Elsewhere a lone CR or a byte-order mark makes its line
   bad. A repeat that lacks a `herder` or an `empty` makes its one line bad.
 - Of several bad lines, the error names the first that's misworded, or else the first that doesn't fit
   the day or an earlier line, or else the first that lacks its partner. Bad rulings give exit code 2
   even if the decoders disagreed, since there's no report.
 - The totals under "Rulings" are worded as a receipt's is, so a large count reads "1,200 sacks".
+- With `--damp`, `before` is the sum of the receipts that the same damp gives without rulings.

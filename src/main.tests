@@ -556,7 +556,7 @@ test "a disagreement still exits with 4, unless a bad ruling leaves no report" w
   expect run_with_rulings(scale, text).exit_code == exit_code
 }
 
-// NOTES.md has a question on this: the same frames could be an empty sack that was zeroed away.
+// The ruling stands, though the same frames could be an empty sack that was zeroed away.
 test "a sack that's weighed in a zeroed sling, with no tare, can be paid" with scenarios {
   var scale = Scale { sack: 0 }
   scale.tag(7)
