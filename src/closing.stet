@@ -188,7 +188,8 @@ pub fn close(today: Day, lines: [Ruling?]) -> (Day, Revision) {
 
   changes = entries.filter_map(entry => entry.change(outcomes))
   repeats = today.repeats.filter(repeat => not outcomes.has(repeat.label))
-  closed = Day { ..today, receipts: receipts.by_herder(paid), repeats }
+  closed =
+    Day { ..today, receipts: receipts.by_herder(paid), repeats }.with_damp(today.damp_percent)
   prove every label: Label {
     is_listed(closed, label)
       == (has_item(today, label)

@@ -1,5 +1,6 @@
 // This acts out a day on which the buyer rules on some loads, and compares the closed day with what
 // the buyer meant.
+import ./damp { Percent }
 import ./fake_scale { Scale }
 import ./timeline
 
@@ -12,6 +13,12 @@ type Wish = leave | strike | pay(FewHerders?, timeline.EmptyGrams?)
 data Hanging { herder: FewHerders, gross: FullGrams, fault: Fault, wish: Wish, ranks: (u8, u8) }
 
 data Paid { label: Text, herder: Int, gross: Int, sack: Int }
+
+// Rounds the herder's share, where the code rounds the deduction.
+fn less_damp(cashmere: Int, percent: Percent) -> Int {
+  hundredths = cashmere * (100 - percent)
+  hundredths / 100 + Int(hundredths % 100 >= 50)
+}
 
 fn Scale.hang(edit self, load: Hanging) {
   @sack = [400, 400, 0, 9_400, 0, 400][Int(load.fault)]
@@ -31,6 +38,7 @@ fn paid_on(receipt: Receipt) -> List<Paid> {
 
 test "a closed day is what the buyer meant, in whatever order it was written" (
   loads: List<Hanging>,
+  wet: Percent,
 ) {
   var scale = Scale {}, written = List<(u8, Text)>()
   var paid = List<Paid>(), ruled = List<Text>(), left = List<Text>()
@@ -62,7 +70,9 @@ test "a closed day is what the buyer meant, in whatever order it was written" (
   }
 
   text = written.sorted().map(((_, line)) => line).join("\n")
-  (closed, revision) = close(day.account_for(timeline.read(scale.bytes()).0), rulings.parse(text))
+  percent: Percent = each(0, wet)
+  today = day.account_for(timeline.read(scale.bytes()).0).with_damp(percent)
+  (closed, revision) = close(today, rulings.parse(text))
 
   herders = Set.of(paid.map(line => line.herder)).keys()
   expect closed.receipts.map(paid_on)
@@ -71,7 +81,13 @@ test "a closed day is what the buyer meant, in whatever order it was written" (
   expect revision.changes.map(change => "{change.label}") == ruled
 
   sacks = loads.filter(load => load.fault is :faultless)
-  expect revision.before == Total { grams: sacks.sum(load => load.gross - 400), sacks: sacks.size }
-  expect revision.after
-    == Total { grams: paid.sum(line => line.gross - line.sack), sacks: paid.size }
+  before = sacks.sum(load => less_damp(load.gross - 400, percent))
+  totals = herders.map(herder => {
+    own = paid.filter(line => line.herder == herder)
+    own.sum(line => less_damp(line.gross - line.sack, percent))
+  })
+
+  expect closed.receipts.map(receipt => receipt.total_grams) == totals
+  expect revision.before == Total { grams: before, sacks: sacks.size }
+  expect revision.after == Total { grams: totals.sum(), sacks: paid.size }
 }

@@ -1,5 +1,6 @@
 // Puts a whole day together: its receipts, and the weighings to repeat.
 
+import ./damp { Percent }
 import ./frames { Herder }
 import ./loads { Load }
 import ./receipts { Label, Line, Receipt, lines_on }
@@ -20,7 +21,18 @@ pub data Repeat {
 
 pub data EmptySack { when: When, grams: Int }
 
-pub data Day { receipts: List<Receipt>, repeats: List<Repeat>, empty_sacks: List<EmptySack> }
+pub data Day {
+  receipts: List<Receipt>,
+  repeats: List<Repeat>,
+  empty_sacks: List<EmptySack>,
+  damp_percent: Percent = 0,
+}
+
+// This replaces any earlier percentage, so damp can't come off twice.
+pub fn Day.with_damp(take self, damp_percent: Percent) -> Day {
+  reduced = @receipts.map(receipt => receipt.with_damp(damp_percent))
+  Day { ..self, receipts: reduced, damp_percent }
+}
 
 fn herders_during(sights: [Sight], load: Load) -> List<Herder?> {
   hanging = weighings.while_hanging(sights, load)

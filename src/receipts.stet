@@ -1,5 +1,6 @@
 // Gathers the weighings that are paid into receipts.
 
+import ./damp { Percent, deduction, paid_grams }
 import ./frames { Herder }
 import ./weighings { Weighing }
 
@@ -17,10 +18,15 @@ pub data Line { label: Label, weighing: Weighing }
 pub type Receipt {
   pub readonly herder: Herder,
   pub readonly lines: List<Line>,
+  pub readonly damp_percent: Percent = 0,
   pub readonly total_grams: Int,
 }
-  // Each receipt equals the sum of its weighings, with each empty sack subtracted once.
-  claim @total_grams == @lines.sum(line => line.weighing.reading.gross - line.weighing.reading.sack)
+  // Each receipt equals the sum of its weighings, with each empty sack and its damp subtracted
+  // once.
+  claim @total_grams == @lines.sum(line => {
+    reading = line.weighing.reading
+    reading.gross - reading.sack - deduction(line.weighing, @damp_percent)
+  })
 
   // A sack never goes on another herder's receipt.
   claim every line in @lines { line.weighing.herder == @herder }
@@ -41,7 +47,13 @@ fn Receipt.add(edit self, line: Line) {
   require @accepts(line)
 
   @lines.push(line)
-  @total_grams += line.weighing.grams()
+  @total_grams += paid_grams(line.weighing, @damp_percent)
+}
+
+// The total isn't rounded by itself, since it could then differ from the sum of the lines.
+pub fn Receipt.with_damp(take self, damp_percent: Percent) -> Receipt {
+  total_grams = @lines.sum(line => paid_grams(line.weighing, damp_percent))
+  Receipt { ..self, damp_percent, total_grams }
 }
 
 pub spec fn lines_on(receipts: [Receipt]) -> [Line] { receipts.flat_map(receipt => receipt.lines) }
