@@ -111,6 +111,27 @@ reason is printed.
 Words are lower case, and parted by spaces or tabs. Numbers are digits alone. Blank lines are ignored,
 as is everything from `#` on. A bad line gives no report, and an error that names it.
 
+## A wet day
+`--damp P` takes P percent off each paid line's cashmere, which is what's left after the empty sack. P is
+a whole number from 1 to 30, in digits alone. It works with or without `--hex` and `--rulings`.
+
+    tmp/main --damp 3 tmp/afternoon.bin
+
+Each line then shows its deduction after the empty sack:
+
+    Receipt for herder 7, less 3% for damp
+      sack 1     12400 g -   400 g -   360 g = 11640 g
+      sack 2      7400 g -   400 g -   210 g =  6790 g
+      total: 18430 g in 2 sacks
+
+A deduction is rounded to the nearest gram, and an exact half down, in the herder's favour. **The total is
+always the sum of the lines.** Taking P percent off the whole receipt at once can give a little more or
+less: up to 1 g for two sacks, and 5 g for ten.
+
+Every weight under "Rulings" has the damp taken off too. A paid repeat loses the same percentage as a
+sack, and a ruled empty sack comes off first. Nothing comes off the weights under "Weighings to repeat"
+and "Empty sacks weighed".
+
 ## At the scale
 **Clear the tare and weigh an empty sack at the start of each day, and after pressing zero.** Let the
 sack hang steady, press tare, and let it hang steady again. Then take it off, and let the hook rest.

@@ -6,10 +6,10 @@ import ./weighings { Weighing }
 pub type Percent = Int where 0 <= it <= 30
 
 // Rounds to the nearest gram, and an exact half down, in the herder's favour.
-pub fn deduction(weighing: Weighing, damp: Percent) -> Int {
-  (weighing.grams() * damp + 49).floor_div(100)
+pub fn deduction(weighing: Weighing, percent: Percent) -> Int {
+  (weighing.grams() * percent + 49).floor_div(100)
 }
 
-pub fn paid_grams(weighing: Weighing, damp: Percent) -> Int {
-  weighing.grams() - deduction(weighing, damp)
+pub fn paid_grams(weighing: Weighing, percent: Percent) -> Int {
+  weighing.grams() - deduction(weighing, percent)
 }

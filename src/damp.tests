@@ -1,8 +1,8 @@
 import ./timeline { EmptyGrams, GrossGrams, Reading }
 
-fn lost_and_paid(gross: GrossGrams, sack: EmptyGrams, damp: Percent) -> (Int, Int) {
+fn lost_and_paid(gross: GrossGrams, sack: EmptyGrams, percent: Percent) -> (Int, Int) {
   weighing = Weighing { position: 0, visit: 1, herder: 7, reading: Reading { gross, sack } }
-  (deduction(weighing, damp), paid_grams(weighing, damp))
+  (deduction(weighing, percent), paid_grams(weighing, percent))
 }
 
 test lost_and_paid {

@@ -1,13 +1,30 @@
-// cashmere-scale [--hex] [--rulings FILE] [FILE]
+// cashmere-scale [--hex] [--rulings FILE] [--damp P] [FILE]
 import cli
 import io
 import ./audit
 import ./closing { Revision }
+import ./damp { Percent }
 import ./day { Day }
 import ./hex
 import ./report
 import ./rulings
 import ./stream { Summary }
+
+// This isn't a plain number, since cli would then accept a sign.
+data DampOption { percent: Percent }
+
+DampOption is Shown {
+  fn text(self) -> Text { "{@percent}" }
+}
+
+DampOption is FromText {
+  misfit = "must be a whole number from 1 to 30"
+
+  fn read(text: Str) -> DampOption? {
+    percent = try Percent.of(try text.parse_digits(10))
+    if percent == 0 { none } else { DampOption { percent } }
+  }
+}
 
 // Prints the receipts and the weighings to repeat for a day's stream from the hanging scale, which
 // is in FILE or on standard input.
@@ -15,9 +32,12 @@ data Options {
   file: cli.File?,
   hex: Bool,           // read the stream as text, with two hex digits for each byte
   rulings: cli.File?,  // close the day by the buyer's rulings, which are in this file
+  damp: DampOption?,   // take P percent, from 1 to 30, off each sack's cashmere for damp
 }
 
-Options is cli.Cli { file as "FILE", rulings as "--rulings FILE" }
+Options is cli.Cli {
+  file as "FILE", rulings as "--rulings FILE", damp as "--damp P"
+}
 
 const exit_weighings_to_repeat = 1
 const exit_unreadable_input = 2
@@ -45,7 +65,8 @@ fn main() -> u8 {
     return io.report(exit_unreadable_input, "cashmere-scale: {e}")
   }
 
-  (today, summary) = audit.read_day(bytes)
+  (weighed, summary) = audit.read_day(bytes)
+  today = weighed.with_damp(options.damp?.percent else 0)
   file = options.rulings else return print_report(today, none, summary)
   text = io.reader(file.path()).read_all() catch e {
     return io.report(exit_unreadable_input, "cashmere-scale: {e}")

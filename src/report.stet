@@ -1,6 +1,7 @@
 // Words the day's report.
 
 import ./closing { Change, Revision }
+import ./damp { Percent, deduction, paid_grams }
 import ./day { Day, EmptySack, Repeat, When }
 import ./receipts { Receipt }
 import ./stream { Summary }
@@ -11,31 +12,40 @@ fn column(grams: Int) -> Text { "{grams} g".pad_start(8) }
 fn total_text(grams: Int, sacks: Int) -> Text { "{grams} g in {sacks.with_noun("sack", "sacks")}" }
 
 fn receipt_text(receipt: Receipt) -> Text {
-  var text = "Receipt for herder {receipt.herder}\n"
+  percent = receipt.damp_percent
+  terms = if percent > 0 { ", less {percent}% for damp" } else { "" }
+  var text = "Receipt for herder {receipt.herder}{terms}\n"
   for line in receipt.lines {
     weighing = line.weighing
     label = "{line.label}".pad_end(10)
-    subtraction = "{column(weighing.reading.gross)} -{column(weighing.reading.sack)}"
-    text.add("  {label}{subtraction} ={column(weighing.grams())}\n")
+    var subtraction = "{column(weighing.reading.gross)} -{column(weighing.reading.sack)}"
+    if percent > 0 { subtraction.add(" -{column(deduction(weighing, percent))}") }
+    text.add("  {label}{subtraction} ={column(paid_grams(weighing, percent))}\n")
   }
 
   text + "  total: {total_text(receipt.total_grams, receipt.lines.size)}\n"
 }
 
-fn payment_text(weighing: Weighing) -> Text { "{weighing.grams()} g for herder {weighing.herder}" }
+fn payment_text(weighing: Weighing, damp_percent: Percent) -> Text {
+  "{paid_grams(weighing, damp_percent)} g for herder {weighing.herder}"
+}
 
-fn change_text(change: Change) -> Text {
+fn change_text(change: Change, damp_percent: Percent) -> Text {
   now = match change.now {
-    :paid(weighing) => payment_text(weighing)
+    :paid(weighing) => payment_text(weighing, damp_percent)
     :struck => "struck"
   }
 
-  if change.was is some(weighing) { "was {payment_text(weighing)}, now {now}" } else { "now {now}" }
+  was = change.was else return "now {now}"
+  "was {payment_text(was, damp_percent)}, now {now}"
 }
 
-fn revision_text(revision: Revision) -> Text {
+fn revision_text(revision: Revision, damp_percent: Percent) -> Text {
   var text = "Rulings\n  before: {total_text(revision.before.grams, revision.before.sacks)}\n"
-  for change in revision.changes { text.add("  {change.label}: {change_text(change)}\n") }
+  for change in revision.changes {
+    text.add("  {change.label}: {change_text(change, damp_percent)}\n")
+  }
+
   text + "  after: {total_text(revision.after.grams, revision.after.sacks)}\n"
 }
 
@@ -82,7 +92,7 @@ fn summary_text(summary: Summary) -> Text {
 pub fn day_text(today: Day, revision: Revision?, summary: Summary) -> Text {
   var sections = List<Text>()
   for receipt in today.receipts { sections.push(receipt_text(receipt)) }
-  if revision is some(ruled) { sections.push(revision_text(ruled)) }
+  if revision is some(ruled) { sections.push(revision_text(ruled, today.damp_percent)) }
   if not today.repeats.is_empty() { sections.push(repeats_text(today.repeats)) }
   if not today.empty_sacks.is_empty() { sections.push(empty_sacks_text(today.empty_sacks)) }
   sections.push(summary_text(summary))

@@ -40,3 +40,12 @@ before=$(awk '{ grams += $2 } END { print grams }' expected)
 grep -qx "  before: $before g in 14,400 sacks" closed
 grep -qx "  after: $((before + 20 * 14400)) g in 14,400 sacks" closed
 [ "$(grep -c '^Receipt' closed)" = 7 ]
+
+# With damp, each line and each total is worked out again from the report without it.
+"$PROGRAM" --damp 7 --rulings rulings day.bin > damp
+awk '
+  / = / { paid = int(($9 * 93 + 50) / 100); total += paid; day += paid; print $2, $9 - paid, paid }
+  /total:/ { print total; total = 0 }
+  /after:/ { print day }
+' closed > expected_damp
+awk '/ = / { print $2, $9, $12 } /total:|after:/ { print $2 }' damp | diff expected_damp -
