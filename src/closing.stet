@@ -161,6 +161,8 @@ pub fn close(today: Day, lines: [Ruling?]) -> (Day, Revision) {
       and result.1.after.grams == result.0.receipts.sum(receipt => receipt.total_grams)
   }
 
+  claim if succeeds { result.0.has_damp(today.damp_percent) }
+
   entries = in_order_weighed(today)
   items = items_of(entries)
   prove every entry in entries { items.get(entry.item.label) == entry.item }
@@ -232,4 +234,19 @@ pub proof fn order_changes_nothing(today: Day, one: [Ruling?], other: [Ruling?])
       )
     }
   }
+}
+
+// Damp never changes which rulings are accepted, which sacks are paid and to whom, or which are to
+// be repeated.
+pub proof fn damp_changes_no_outcome(today: Day, wet: Day, lines: [Ruling?]) {
+  require day.is_numbered(today), day.is_numbered(wet), day.differ_only_in_damp(today, wet)
+  claim if in_order_weighed(today) returns these and in_order_weighed(wet) returns those {
+    decisions.are_good(items_of(these), lines) == decisions.are_good(items_of(those), lines)
+  }
+
+  claim if close(today, lines) returns first and close(wet, lines) returns second {
+    day.differ_only_in_damp(first.0, second.0) and first.1.changes == second.1.changes
+  }
+
+  flat_map_same(today.receipts, receipt => receipt.lines, wet.receipts, receipt => receipt.lines)
 }

@@ -28,9 +28,27 @@ pub data Day {
   damp_percent: Percent = 0,
 }
 
+pub spec fn Day.has_damp(self, percent: Percent) -> Bool {
+  @damp_percent == percent and every receipt in @receipts { receipt.damp_percent == percent }
+}
+
+pub spec fn differ_only_in_damp(one: Day, other: Day) -> Bool {
+  one.repeats == other.repeats
+    and one.empty_sacks == other.empty_sacks
+    and one.receipts.size == other.receipts.size
+    and every index, receipt in one.receipts {
+      receipt.herder == other.receipts[index].herder
+        and receipt.lines == other.receipts[index].lines
+    }
+}
+
 // This replaces any earlier percentage, so damp can't come off twice.
 pub fn Day.with_damp(take self, damp_percent: Percent) -> Day {
+  claim result.has_damp(damp_percent) and differ_only_in_damp(old self, result)
+  claim lines_on(result.receipts) == lines_on(old @receipts)
+
   reduced = @receipts.map(receipt => receipt.with_damp(damp_percent))
+  proof flat_map_same(reduced, receipt => receipt.lines, @receipts, receipt => receipt.lines)
   Day { ..self, receipts: reduced, damp_percent }
 }
 
@@ -134,6 +152,7 @@ pub fn account_for(sights: [Sight]) -> Day {
   }
 
   claim is_numbered(result)
+  claim result.has_damp(0)
 
   // No load is left out.
   claim on_receipts(result).size + result.repeats.size + result.empty_sacks.size

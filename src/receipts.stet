@@ -56,6 +56,26 @@ pub fn Receipt.with_damp(take self, damp_percent: Percent) -> Receipt {
   Receipt { ..self, damp_percent, total_grams }
 }
 
+// A total is within half a gram for each line of its cashmere less the exact percentage.
+pub proof fn total_is_near_percentage(receipt: Receipt) {
+  claim (
+    100 * receipt.total_grams - cashmere_in(receipt.lines) * (100 - receipt.damp_percent)
+  ).abs() <= 50 * receipt.lines.size
+
+  rounding_adds_up(receipt.lines, receipt.damp_percent)
+}
+
+spec fn cashmere_in(lines: [Line]) -> Int {
+  lines.sum(line => line.weighing.reading.gross - line.weighing.reading.sack)
+}
+
+proof fn rounding_adds_up(lines: [Line], percent: Percent) {
+  spec paid = lines.sum(line => paid_grams(line.weighing, percent))
+  claim (100 * paid - cashmere_in(lines) * (100 - percent)).abs() <= 50 * lines.size
+
+  if lines.size > 0 { rounding_adds_up(lines[..lines.size - 1], percent) }
+}
+
 pub spec fn lines_on(receipts: [Receipt]) -> [Line] { receipts.flat_map(receipt => receipt.lines) }
 
 pub fn by_visit(lines: [Line]) -> List<Receipt> {
@@ -65,6 +85,8 @@ pub fn by_visit(lines: [Line]) -> List<Receipt> {
   claim every receipt in result {
     every line in receipt.lines { line.weighing.visit == receipt.lines[0].weighing.visit }
   }
+
+  claim every receipt in result { receipt.damp_percent == 0 }
 
   var receipts = List<Receipt>()
   for at, line in lines {
