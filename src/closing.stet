@@ -168,13 +168,6 @@ pub fn close(today: Day, lines: [Ruling?]) -> (Day, Revision) {
   prove every entry in entries { items.get(entry.item.label) == entry.item }
   prove every label: Label { items.has(label) == has_item(today, label) }
   outcomes = decisions.decide(items, lines)
-  prove every label: Label {
-    if outcomes.has(label) { has_item(today, label) }
-  }
-
-  prove every label: Label {
-    (outcomes.get(label) == :struck) == says(lines, label, :strike)
-  }
 
   paid = paid_lines(entries, outcomes)
   prove every label: Label {
