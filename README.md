@@ -155,7 +155,7 @@ tare under a full sack, sacks are listed to repeat. Clear the tare, and weigh an
 
 ## What's proved
 These hold for every stream on which the program finishes, up to the receipts as they're handed to
-the code that words the report. The first list is about the day before any rulings.
+the code that words the report. The first list is about the day before any rulings or damp.
 
 - **An unreadable digit is never guessed.** Any weight that's read from a frame is exactly the one
   that its segments and its sign show.
@@ -211,18 +211,28 @@ These are about closing the day, from the rulings as they've been read from thei
   repeat's tag or its empty sack was at fault is only tested.
 - **The order of the rulings changes nothing:** neither whether they're accepted, nor the closed day.
 
+These are about damp, with or without rulings, from the percentage as it's been read.
+
+- **Damp comes off once, and only from the cashmere.** A line's deduction is P percent of what's left
+  after its empty sack, to the nearest gram, with an exact half rounded down. It never adds to a sack or
+  takes all of it. With no damp, nothing comes off.
+- **Each receipt is still the sum of its lines,** all at the day's one percentage. Its total is within
+  half a gram for each line of its cashmere less exactly P percent.
+- **Damp never changes which sacks are paid, to whom, or which are to be repeated,** nor which rulings
+  are accepted.
+
 ## What's only tested or checked
 These are only tested: the checksums, noticing lost frames, finding out afterward that a lighter or
 unseen sack was zeroed away, listing each zeroing under a load, the herders and any other reason given
 for a repeat, telling an empty sack from a repeat, that a sack which is filled where it hangs gets
 counted, where one receipt ends and the next begins, reading hex, reading the rulings, which bad line
-is named, the order of a closed day's receipts and lines, the items and counts under "Rulings", the
-printed text, the exit codes, and all of the C code.
+is named, the order of a closed day's receipts and lines, the items, their weights and the counts under
+"Rulings", reading `--damp` and passing it on, the printed text, the exit codes, and all of the C code.
 
 The tests act out generated days, whole, damaged, in a sling, after any trouble, and with zero pressed
 at any moment or unseen, and compare the receipts with what really happened. They close generated
-days by shuffled rulings. They also run the built program on 24 hours of frames (13 MB), which takes
-under a second, on the same in hex, and with two rulings on every sack.
+days by shuffled rulings, with and without damp. They also run the built program on 24 hours of frames
+(13 MB), which takes under a second, on the same in hex, with two rulings on every sack, and with damp.
 
 That the two decoders agree is checked on every valid frame of every run. The C code runs in a
 sandbox, with no access to your files.
