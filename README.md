@@ -154,49 +154,55 @@ tare under a full sack, sacks are listed to repeat. Clear the tare, and weigh an
   of tare, `empty` would subtract that sack a second time. Strike it, and weigh it again.
 
 ## What's proved
-These hold for every stream on which the program finishes, up to the receipts as they're handed to
-the code that words the report. The first list is about the day before any rulings or damp.
+These hold for every stream on which the program finishes. They're about the figures that it works
+out, since printing them is only tested. They go by what the scale showed, so the limits under "What it
+can't tell" still apply.
+
+Several rules rely on four steps that are only tested: recognizing that zero was pressed, working out
+the weight on a swinging hook, telling whether frames were lost, and telling whether a tag begins a
+new turn.
+
+These are about the day before any rulings or damp.
 
 - **An unreadable digit is never guessed.** Any weight that's read from a frame is exactly the one
-  that its segments and its sign show.
+  that its segments and its sign show. A half-updated digit that looks like another is read as that one.
 - **Every valid frame is compared with the old decoder,** wherever it begins. It's used if they
   agree, and otherwise it's listed and isn't used. Which bytes make a valid frame is only tested.
-- **A weighing is one that settled.** Three such frames, with no other readable one between them,
-  were steady at its weight. It's the last weight that the sack settled at before the scale was
-  empty, and all of them were within 100 g. Nor were three frames in a row steady further off, even
-  if they flickered. That leaves out weights from before it was filled, which were at most 150 g over
-  the empty sack's.
-- **A sack goes on the receipt of the latest tag** before those frames, and no frame's counter showed
+- **A sack is paid at the last weight that it settled at,** which takes three steady frames in a row.
+  All the weights that it settled at were within 100 g of each other, and no three frames in a row were
+  steady more than 100 g from the last. Weights of at most 150 g over the empty sack's are left out of
+  that, so that a sack can be filled where it hangs.
+- **A sack goes on the receipt of the latest tag** before it last settled, and no frame's counter showed
   a lost tag in between. Refusing a sack that hung through an earlier or later tag is only tested.
-- **The empty sack is subtracted exactly once,** whether or not the scale had already subtracted it.
-  Nothing is counted while the zeroings that were seen hide as much as the empty sack, less 50 g,
-  going by the weights shown just before them.
+- **The scale's figure for the empty sack is subtracted exactly once,** whether or not the scale had
+  already subtracted it. Nothing is counted while the zero is known to hide a sack, which means as much
+  as the empty sack, less 50 g. A lighter sack, or one that's zeroed away unseen, can still come off twice.
 - **No receipt subtracts an empty sack of over 2,000 g.** A sack that's good in every other way, as
   described below, is then listed to repeat for that reason.
 - **A sack counts once until the scale has returned to empty.** Between any two weighings on the
-  receipts, three frames in a row were steady within 50 g of a zero that hid no such weight.
-- **Pressing zero cheats nobody:** each weighing is the cashmere that was really on the hook, and the
-  hook was really bare between any two. This supposes that the scale starts at a true zero and
-  doesn't drift, that every load is in a sack of the one weight that it knows, which is over 50 g,
-  and that each zeroing arrives straight after a steady frame of its load. NOTES.md says what can go
-  wrong otherwise.
+  receipts, three frames in a row were steady within 50 g of a zero that wasn't known to hide a sack.
+- **On an ideal scale, pressing zero never makes a paid weight wrong.** Each is the cashmere that was
+  really on the hook, and the hook was really bare between any two. An ideal scale starts at a true zero,
+  doesn't drift, and is only zeroed straight after a steady frame of its load. From its first frame to its
+  last it shows one empty sack, of over 50 g, and every load is in a sack of that weight. So for a day on
+  which the tare is set or cleared, as "At the scale" advises, this is only tested.
 - **Each receipt's total is the sum of its weighings,** and each counted weighing is on one receipt.
-- **A repeat's weight is the last that it settled at,** in the same sense as a weighing's, and only a
+- **A repeat's weight is the last that it settled at,** in the same sense as a sack's, and only a
   repeat for its tag or its empty sack has one. That each such repeat with no other fault has its
   weight is only tested.
-- **Whatever hangs for three frames is part of a load,** and there are as many weighings, repeats and
-  empty sacks as there are loads.
+- **Whatever hangs for three frames is part of a load,** which lasts until the scale is next known to
+  be empty. There are as many weighings, repeats and empty sacks as there are loads.
 - **Every good sack is on a receipt.** A sack is good if, from one return to empty to the next:
   - it's one known herder's turn;
-  - no three frames in a row are lost, unreadable or empty, and none are lost, unreadable or steady
-    at another weight;
+  - no three frames in a row could have shown an empty hook or another steady weight, given that a lost
+    or unreadable frame could have shown anything;
   - it settles, always within 100 g, and more than 50 g above an empty sack of at most 2,000 g that
-    the scale still shows afterward;
+    the scale still shows once the hook has rested;
   - the scale isn't zeroed, its zero hides no sack, and it's never steady more than 50 g below that
     zero, whether then, earlier or later, unless an empty sack is weighed afresh in between.
 - **Weighing an empty sack afresh ends any doubt about the zero,** whatever came before. Once the
   scale has returned to empty, each sack that meets the first three of those conditions is on a
-  receipt, if the scale isn't zeroed again or steady more than 50 g below zero.
+  receipt, if for the rest of the day the scale isn't zeroed or steady more than 50 g below zero.
 
 These are about closing the day, from the rulings as they've been read from their file.
 
@@ -222,7 +228,7 @@ These are about damp, with or without rulings, from the percentage as it's been 
   are accepted.
 
 ## What's only tested or checked
-These are only tested: the checksums, noticing lost frames, finding out afterward that a lighter or
+These are only tested: the four steps above, the checksums, finding out afterward that a lighter or
 unseen sack was zeroed away, listing each zeroing under a load, the herders and any other reason given
 for a repeat, telling an empty sack from a repeat, that a sack which is filled where it hangs gets
 counted, where one receipt ends and the next begins, reading hex, reading the rulings, which bad line
