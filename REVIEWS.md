@@ -66,3 +66,68 @@ The limits under "What it can't tell" in README.md are as it says, and the owner
 under a full 1,900 g sack paid the next one 1,500 g short. A dropout of 129 frames, and a swap without a
 rest, each lost a sack. 128 frames that were saved twice paid twice. All of those exit with 0. An `empty`
 ruling on a zeroed sack, and an unseen zeroing, each paid 400 g short.
+
+## 2027-01-08, second review, at a8979ba
+Three more bugs, all rare. The code is the same, so those above still stand. I looked where that review
+didn't, and these found nothing wrong:
+- 100,000 frames with good checksums and odd bytes: the counts were right, and the decoders agreed;
+- 2,000 random days, each shown gross and then partly net, with other counters and across the 4,096th
+  frame, and then closed with a ruling on every repeat;
+- two days joined, a scale that restarts under a sack, and a stream that's piped a byte at a time;
+- odd file names, swapped arguments, closed input or output, a missing main.foreign, 16 runs at once,
+  and numbers of over 64 bits in rulings;
+- 120,000 herders with a sack each, and 430,000 herders on one load: at most 0.5 s.
+
+I also put each readable mix of old and new segments at each change of the display, in ten short days.
+Of those 1,941 runs, 25 changed a payment, all as in bug 2. Steps begin as in the review above.
+
+### Bugs
+1. **Pressing tare under a topped-up sack pays its earlier weight, with no warning.** A sack settles at
+   5,400 g, and is topped up to 9,400 g, where it's steady but flickers. Tare is pressed, and it comes off.
+   Give this to `--hex`:
+
+       f20001003030303030303030377505  # tag 7
+       f10101013f6d663f3f3f663f3f6b30  # steady at 5400 g, empty sack 0400
+       f10201013f6d663f3f3f663f3f5d28
+       f10301013f6d663f3f3f663f3f4f20
+       f10401013f6f663f3f3f663f3f2f4c  # steady at 9400 g
+       f10501013f6f66063f3f663f3f6010  # 9410 g
+       f10601013f6f663f3f3f663f3f0b5c  # 9400 g
+       f10701013f6f663f3f6f663f3f1568  # empty sack 9400
+       f10801013f3f3f3f3f6f663f3f1640  # steady at 0 g
+       f10901013f3f3f3f3f6f663f3f0448
+       f10a01013f3f3f3f3f6f663f3f3250
+
+   It should be a repeat, as it is if tare isn't pressed, since three frames in a row were steady more than
+   100 g from the settled weight (NOTES.md). It prints `5400 g -   400 g =  5000 g`, which is 4,000 g short,
+   and exits with 0. README.md calls that rule proved, but for weights of at most 150 g over "the empty
+   sack's". That only holds here if the empty sack means the 9,400 g, and not the 400 g on the receipt.
+2. **One half-updated frame as tare is pressed can cost the rest of the day's receipts.** Act out
+   `swing 900, zero 0, tare 0, hold 400, tare 400, hold 0, hold 12400, hold 0, tag 8, hold 9400, hold 0`.
+   The hook is knocked as it's zeroed, and the buyer does just what README.md advises. Replace the frame at
+   byte 930 with `f13e01053f3f3f3f3f3f7f3f3f3500`, in which 0000 on its way to 0400 reads 0800.
+
+   It should pay 12,000 g and 9,000 g, as it does if that digit is whole or unreadable, since SPEC.md rejects
+   half-updated digits and weighing an empty sack afresh ends any doubt (rule 8). There are no receipts. Both
+   sacks are in one repeat with no weight, so no ruling can pay them. It's the same if that frame has the new
+   weight and the old 0000. NOTES.md's wording of "afresh", by single frames, doesn't allow for such a frame.
+3. **A repeat can leave out a herder who may own the sack.** NOTES.md says that it names each herder whose
+   turn it may have been, and each in the time that a zero is doubted. Each of these should name herder 8:
+   - `hold 12400, zero 12400, tag 8, hold 12400`, where the stream ends, names only herder 7.
+   - `hold 12400, tag 8, tag 7, hold 12400, hold 0` says that the tag changed, but names only herder 7.
+
+### For the owner to decide
+I saw each of these happen. The first seems likelier than any of the bugs.
+
+- **Tare on a nearly bare hook makes the sacks themselves count as cashmere.** `hold 10, tare 10,
+  hold 12410, hold 10` subtracts 10 g and pays 12,400 g for 12,000 g, with exit code 0. At exactly 0 g, the
+  same press gives "no empty sack had been weighed". Should a figure of up to 50 g, a bare hook, do so too?
+- **Numbers do shift if the stream grows after the rulings are written.** After `hold 60, zero 60, hold 60,
+  hold 12460, hold 60`, sack 1 is herder 7's. Add `hold 0, zero 0, tare 0, hold 400, tare 400, hold 0, tag 8,
+  hold 9400, hold 0`, and `sack 1 strike` strikes herder 8's. README.md says that the numbers "never shift",
+  and doesn't say to wait until the day is all saved.
+- **Clearing the tare can keep an unseen zeroing from being found out.** Take a stream that begins with the
+  empty sack zeroed away: just `tag 7, tare 400, hold 0, hold 12000, hold 0, tare 0, hold -400`. It pays
+  11,600 g, which is 400 g short. Without the `tare 0`, that sack is a repeat.
+- **Filling a sack where it hangs is stricter than README.md's 150 g suggests.** `hold 460, hold 12460,
+  hold 0` and `hold 400, hold 500, hold 12400, hold 0` are each a repeat with no weight.
