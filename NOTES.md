@@ -1,12 +1,5 @@
 # Notes
 
-## Open questions
-- Is it right that a total with `--damp` is the sum of its lines? The damp ticket also asks that the
-  total lose P percent, rounded like a line, and the two can differ. At 5%, two sacks with 5,010 g of
-  cashmere each lose 250 g, so their lines add up to 9,520 g, but 5% off 10,020 g leaves 9,519 g.
-  SPEC.md and rule 3 outrank the ticket, so the receipt says 9,520 g. The gap is at most 1 g for every
-  two sacks, rounded up, either way. To have both, some lines would have to be rounded the other way.
-
 ## Rules that must always hold
 1. A sack counts once until the scale has returned to empty, however much it swings.
 2. The empty sack's weight is subtracted exactly once, on each paid line.

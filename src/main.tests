@@ -699,7 +699,7 @@ test "a ruled empty sack comes off first, and a deduction of 0 g is shown" with 
   expect_damp(scale, "1", expected, ruled: "sack 1 empty 1350\n")
 }
 
-// Taking 5% off the totals themselves would leave 9,519 g and 9,521 g. See NOTES.md.
+// Taking 5% off the totals themselves would leave 9,519 g and 9,521 g.
 test "a total is the sum of its lines, whichever way they were rounded" with scenarios {
   (gross, lost) = each((5_410, 250), (5_411, 251))
   expected = """
