@@ -729,3 +729,36 @@ test "damp comes off once if it's given twice" with scenarios {
     expect run_command("--damp 5 --damp 3", input: input) == run_command("--damp 3", input: input)
   })
 }
+
+// The tests below press or clear the tare at awkward moments.
+
+test "a tare of up to 50 g is no empty sack, though a ruling may give one as light" with scenarios {
+  var scale = Scale {}
+  scale.tag(7)
+  for (bare, load) in [(10, 12_410), (50, 9_450)] {
+    scale.tare(bare)
+    scale.hold(load)
+    scale.hold(bare)
+  }
+
+  scale.tare(51)
+  for load in [0, 7_051, 0] { scale.hold(load) }
+  expected = """
+    Receipt for herder 7
+      repeat 2    9450 g -    40 g =  9410 g
+      sack 1      7051 g -    51 g =  7000 g
+      total: 16410 g in 2 sacks
+
+    Rulings
+      before: 7000 g in 1 sack
+      repeat 2: now 9410 g for herder 7
+      after: 16410 g in 2 sacks
+
+    Weighings to repeat
+      repeat 1: herder 7, before any sack (byte 105): no empty sack had been weighed; 12410 g on the hook
+
+    Empty sacks weighed
+      51 g, before any sack (byte 375)
+    """
+  expect_closed(scale, "repeat 2 empty 40\n", expected, exit_code: 1)
+}
