@@ -36,6 +36,12 @@ pub fn read_day(bytes: [u8]) -> (Day, Summary) {
   claim every weighing in on_receipts(result.0) { was_sent_three_times(bytes, result.1, weighing) }
   claim day.is_numbered(result.0)
 
+  // A bare hook is never subtracted as an empty sack, nor kept for a repeat that may yet be paid.
+  claim every weighing in on_receipts(result.0) { weighing.reading.gross - weighing.grams() > 50 }
+  claim every repeat in result.0.repeats {
+    if repeat.draft?.sack is some(sack) { sack > 50 }
+  }
+
   // So all that account_for claims of the sights is true of the stream's frames.
   claim any timeline.read(given) returned seen {
     given == bytes and result.0 == day.account_for(seen.0)
