@@ -18,6 +18,7 @@
 12. Without `--damp`, nothing comes off for damp, and the report doesn't mention it.
 13. `--damp` never changes which sacks are paid, to whom, or which are to be repeated.
 14. Damp comes off once, and only from the cashmere.
+15. No receipt subtracts an empty sack of 50 g or less, unless the buyer ruled it.
 
 ## Other rules
 - The frame format, in legacy/scale_frame.h, can't change. Its counters only count to 128, so if 128,
@@ -28,6 +29,8 @@
   other. Otherwise it's to be repeated. So it is if three frames in a row are each lost, or steady
   more than 100 g from that reading, as when the last digit flickers. That leaves out weights of at
   most 150 g over the empty sack's.
+- A figure of up to 50 g for the empty sack counts as 0000 in every rule, though it's still added back
+  to a net display to get the weight on the hook.
 - A sack is to be repeated if no empty sack had been weighed.
 - A herder's tag comes before their sacks. Reading the same tag again continues the receipt, but a
   herder who comes back after another gets a new one, unless `--rulings` is given. A visit with no

@@ -60,19 +60,20 @@ pub fn has_emptied(sights: [Sight], end: Int) -> Bool {
 pub fn is_heavy_tare(sack: SackGrams) -> Bool { sack > max_sack_grams }
 
 // A reading always includes the sack, whichever way the scale showed it, so that the sack is
-// subtracted in one place only.
+// subtracted in one place only. A tare that was taken from a bare hook reads as 0000.
 fn view_of(display: Display) -> View {
   claim (result is :steady(_))
     == (display.is_steady and not display.is_zeroing and display.numbers is not none)
   claim if result is :steady(reading) and display.numbers is some(shown) {
-    reading.sack == shown.sack
+    reading.sack == (if shown.sack <= 50 { 0 } else { shown.sack })
       and shown.weight == if display.is_net { reading.gross - shown.sack } else { reading.gross }
   }
 
   if display.is_zeroing { return :zeroing }
   shown = display.numbers else return if display.is_steady { :unknown } else { :moving(none) }
   gross = if display.is_net { shown.weight + shown.sack } else { shown.weight }
-  if display.is_steady { :steady(Reading { gross, sack: shown.sack }) } else { :moving(gross) }
+  sack = if shown.sack > bare_grams { shown.sack } else { 0 }
+  if display.is_steady { :steady(Reading { gross, sack }) } else { :moving(gross) }
 }
 
 // The latest tag before byte `end`, unless a display's counter has since shown that one was lost.

@@ -13,6 +13,12 @@ test "a sack reads the same whether or not the scale has subtracted the empty on
   expect views(scale.bytes()) == [:moving(13_000), full]
 }
 
+test "a figure of up to 50 g reads as 0000, and is still added back to a net display" {
+  var scale = Scale { sack: each(0..=50), is_net: each(true, false) }
+  scale.hold(12_400, 1)
+  expect views(scale.bytes()) == [:steady(Reading { gross: 12_400, sack: 0 })]
+}
+
 test "unreadable frames and zeroing give no weight" {
   var scale = Scale {}
   scale.garble(1, is_steady: false)

@@ -593,7 +593,9 @@ test "a sack is weighed afresh if it's over 50 g and within 50 g of its figure, 
     (701, 650, 650, false),
     (650, 650, 599, false),
     (650, 650, 701, false),
-    (51, 1, 51, true),
+    (51, 1, 51, false),
+    (51, 50, 51, false),
+    (51, 51, 51, true),
     (50, 60, 60, false),
     (60, 60, 50, false),
     (2_050, 2_000, 2_050, true),
