@@ -175,13 +175,13 @@ test "bad hex exits with 2, names its line and prints no report" with scenarios 
   })
 }
 
-// What the tool prints above "Stream", on a day that has something to repeat.
-fn expect_report(scale: Scale, expected: Str) {
+// What the tool prints above "Stream".
+fn expect_report(scale: Scale, expected: Str, exit_code: Int = 1) {
   input = scale.bytes()
   with_tool(() => {
     result = run_command("", input: input)
     expect result.stdout.cut_text("\n\nStream\n").0 == expected
-    expect result.exit_code == 1
+    expect result.exit_code == exit_code
   })
 }
 
@@ -761,4 +761,58 @@ test "a tare of up to 50 g is no empty sack, though a ruling may give one as lig
       51 g, before any sack (byte 375)
     """
   expect_closed(scale, "repeat 2 empty 40\n", expected, exit_code: 1)
+}
+
+test "tare under a topped-up sack hides no weight, and under an empty one weighs it"
+    with scenarios {
+  var scale = Scale {}
+  scale.tag(7)
+  for load in [0, 5_400] { scale.hold(load) }
+  for load in [9_400, 9_410, 9_400] { scale.hold(load, 1) }
+  scale.sack = 9_400
+  scale.hold(9_400, 1)
+  scale.hold(0)
+  scale.sack = 0
+  for load in [0, 650] { scale.hold(load) }
+  scale.sack = 650
+  scale.swing([200])
+  for load in [0, 7_650, 0] { scale.hold(load) }
+  expected = """
+    Receipt for herder 7
+      sack 1      7650 g -   650 g =  7000 g
+      total: 7000 g in 1 sack
+
+    Weighings to repeat
+      repeat 1: herder 7, before any sack (byte 60): it settled at different weights without returning to empty
+
+    Empty sacks weighed
+      650 g, before any sack (byte 255)
+    """
+  expect_report(scale, expected)
+}
+
+test "clearing the tare before the hook rests leaves a sack full or empty" with scenarios {
+  var scale = Scale {}
+  scale.tag(7)
+  for load in [0, 400] { scale.hold(load) }
+  scale.swing([6_000])
+  scale.hold(12_400)
+  scale.swing([200, 20])
+  scale.sack = 0
+  scale.hold(0)
+  scale.tare(400)
+  for load in [0, 430] { scale.hold(load) }
+  scale.swing([200, 20])
+  scale.sack = 0
+  scale.hold(0)
+  expected = """
+    Receipt for herder 7
+      sack 1     12400 g -   400 g = 12000 g
+      total: 12000 g in 1 sack
+
+    Empty sacks weighed
+      400 g, after sack 1 (byte 240)
+      430 g, after sack 1 (byte 375)
+    """
+  expect_report(scale, expected, exit_code: 0)
 }
