@@ -112,8 +112,13 @@ spec fn held_no_cashmere(sights: [Sight], start: Int, end: Int, sack: Int) -> Bo
 
 // Whether three frames in a row were each lost, or steady with cashmere on the hook and more than
 // 100 g from `gross`. They needn't be alike.
-spec fn may_show_other_weight(sights: [Sight], start: Int, end: Int, gross: Int) -> Bool {
-  sack = reading_at(sights, end - 1).sack
+spec fn may_show_other_weight(
+  sights: [Sight],
+  start: Int,
+  end: Int,
+  gross: Int,
+  sack: Int,
+) -> Bool {
   any first in start..end - 2 {
     0 <= first <= sights.size - 3 and every at in first..first + 3 {
       match sights[at].view {
@@ -127,11 +132,14 @@ spec fn may_show_other_weight(sights: [Sight], start: Int, end: Int, gross: Int)
 }
 
 // Whether this is the last weight that a load settled at, and all were alike once it was filled.
+// That goes by the figure that it last settled with, which is the one that's subtracted from it.
 spec fn is_final_weight(sights: [Sight], start: Int, end: Int, position: Int) -> Bool {
+  last = reading_at(sights, position)
+  sack = if last.sack <= 2_000 { last.sack } else { 0 }
   (every at in position + 1..end { not settles_loaded_at(sights, at) })
-    and not may_show_other_weight(sights, start, end, reading_at(sights, position).gross)
+    and not may_show_other_weight(sights, start, end, last.gross, sack)
     and any filled_at in start..=position {
-      held_no_cashmere(sights, start, filled_at, reading_at(sights, end - 1).sack)
+      held_no_cashmere(sights, start, filled_at, sack)
         and stayed_at_one_weight(sights, filled_at, position + 1)
     }
 }
@@ -147,6 +155,23 @@ pub spec fn is_last_settled(sights: [Sight], position: Int) -> Bool {
   }
 }
 
+// Whether tare was pressed under a load that last settled at `gross`, and was off by `end`.
+spec fn is_taken_as_tare(sights: [Sight], end: Int, gross: Int) -> Bool {
+  -50 <= gross - reading_at(sights, end - 1).sack <= 50
+}
+
+// Whether a load last settled at `position`, as an empty sack, and never hung steady with cashmere.
+spec fn is_empty_sack(sights: [Sight], load: Load, position: Int) -> Bool {
+  gross = reading_at(sights, position).gross
+  shown_at = if is_taken_as_tare(sights, load.end, gross) { load.end - 1 } else { position }
+  sack = reading_at(sights, shown_at).sack
+  settles_at(sights, position)
+    and (every at in position + 1..load.end { not settles_loaded_at(sights, at) })
+    and -50 <= gross - sack <= 50
+    and sack <= 2_000
+    and not may_show_other_weight(sights, load.start, load.end, gross, sack)
+}
+
 // Whether there's no reason to repeat a sack that hung from `start`, last settled as `weighing`,
 // and was off the hook for the three frames before `end`, unless its empty sack is too heavy.
 pub spec fn is_faultless(sights: [Sight], start: Int, end: Int, weighing: Weighing) -> Bool {
@@ -158,9 +183,9 @@ pub spec fn is_faultless(sights: [Sight], start: Int, end: Int, weighing: Weighi
     and was_seen(sights, weighing)
     and weighing.reading.sack > 0
     and weighing.reading.gross > weighing.reading.sack + 50
-    and reading_at(sights, end - 1).sack == weighing.reading.sack
+    and not is_taken_as_tare(sights, end, weighing.reading.gross)
     and stayed_at_one_weight(sights, start, off)
-    and not may_show_other_weight(sights, start, end, weighing.reading.gross)
+    and not may_show_other_weight(sights, start, end, weighing.reading.gross, weighing.reading.sack)
     and every at in start..off {
       sights[at].visit == sights[weighing.position].visit
         and sights[at].view is not :zeroing
@@ -356,9 +381,7 @@ fn may_be_other_weight(view: View, gross: Int, sack: Int) -> Bool {
 
 fn may_have_other_weight(sights: [Sight], load: Load, gross: Int, sack: Int) -> Bool {
   require load.end <= sights.size
-  claim if sack == reading_at(sights, load.end - 1).sack {
-    result == may_show_other_weight(sights, load.start, load.end, gross)
-  }
+  claim result == may_show_other_weight(sights, load.start, load.end, gross, sack)
 
   not runs(sights, load, view => may_be_other_weight(view, gross, sack)).is_empty()
 }
@@ -383,10 +406,13 @@ pub fn judge(sights: [Sight], load: Load) -> Verdict {
 
   // No cashmere that hung steady is passed off as an empty sack.
   claim if result is :empty_sack(grams) {
-    -50 <= grams - reading_at(sights, load.end - 1).sack <= 50
-      and reading_at(sights, load.end - 1).sack <= 2_000
-      and not may_show_other_weight(sights, load.start, load.end, grams)
+    any position in load.start..load.end {
+      reading_at(sights, position).gross == grams and is_empty_sack(sights, load, position)
+    }
   }
+
+  // Nor is an empty sack paid as cashmere.
+  claim if result is :counted(weighing) { weighing.reading.gross > weighing.reading.sack + 50 }
 
   claim every weighing: Weighing {
     if is_faultless(sights, load.start, load.end, weighing) and not load.is_zero_doubted {

@@ -687,22 +687,28 @@ test "a heavy figure that comes after the last settling is only at fault if it's
 type Choice = Int where 0 <= it <= 5
 type Step = hold(Choice) | weigh(Choice) | flicker(Choice) | set_figure(Choice) | tag(Choice)
 
-test "a repeat has a weight just if it would count with one tag and a possible figure" (
-  steps: List<Step>,
-) {
-  weights = [300, 400, 3_000, 9_400, 9_480, 12_400]
-  figures = [0, 400, 2_000, 2_001, 3_000, 9_400]
+const step_weights = [300, 400, 3_000, 9_400, 9_480, 12_400]
+const step_figures = [0, 400, 2_000, 2_001, 3_000, 9_400]
+
+fn act_out(steps: [Step]) -> Scale {
   var scale = Scale { sack: each(0, 400, 9_400) }
   for step in steps {
     match step {
-      :hold(choice) => scale.hold(weights[choice])
-      :weigh(choice) => for load in [weights[choice], 0] { scale.hold(load) }
-      :flicker(choice) => scale.flicker(weights[choice], 3)
-      :set_figure(choice) => scale.sack = figures[choice]
+      :hold(choice) => scale.hold(step_weights[choice])
+      :weigh(choice) => for load in [step_weights[choice], 0] { scale.hold(load) }
+      :flicker(choice) => scale.flicker(step_weights[choice], 3)
+      :set_figure(choice) => scale.sack = step_figures[choice]
       :tag(herder) => scale.tag(herder)
     }
   }
 
+  scale
+}
+
+test "a repeat has a weight just if it would count with one tag and a possible figure" (
+  steps: List<Step>,
+) {
+  var scale = act_out(steps)
   scale.hold(0)
   (sights, _) = timeline.read(scale.bytes())
   var mended = copy sights
@@ -723,4 +729,26 @@ test "a repeat has a weight just if it would count with one tag and a possible f
       expect shown is none
     }
   }
+}
+
+// Each load's verdict and what's kept of it, once the scale is empty again.
+fn outcomes(take scale: Scale) -> List<(Verdict, Draft?)> {
+  scale.hold(0)
+  (sights, _) = timeline.read(scale.bytes())
+  loads.find_loads(sights).map(load => {
+    verdict = judge(sights, load)
+    (verdict, if verdict is :repeat(reason) { salvage(sights, load, reason) } else { none })
+  })
+}
+
+test "touching tare as a load comes off changes nothing, unless the figure is then its weight" (
+  steps: List<Step>,
+  last: Choice,
+  topped_up: Choice?,
+  later: Choice,
+) {
+  if (step_figures[later] - step_weights[last]).abs() <= 50 { return }
+  var scale = act_out(steps + [Step.hold(last)])
+  if topped_up is some(choice) { scale.flicker(step_weights[choice], 3) }
+  expect outcomes(Scale { ..scale, sack: step_figures[later] }) == outcomes(scale)
 }
