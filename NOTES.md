@@ -19,6 +19,7 @@
 13. `--damp` never changes which sacks are paid, to whom, or which are to be repeated.
 14. Damp comes off once, and only from the cashmere.
 15. No receipt subtracts an empty sack of 50 g or less, unless the buyer ruled it.
+16. A counted sack is judged by the very figure that's subtracted from it.
 
 ## Other rules
 - The frame format, in legacy/scale_frame.h, can't change. Its counters only count to 128, so if 128,
@@ -46,11 +47,12 @@
   that isn't marked steady is just part of the swing.
 - Frames that are missing from the very start or end of the stream can't be noticed.
 - A load that settles within 50 g of the empty sack's weight is an empty sack. If it's then filled
-  where it hangs, it's weighed as usual. The empty sack that's subtracted is the one that the scale
-  showed when the load last settled.
-- If that figure is over 2,000 g, a load that would have been counted, or repeated as no heavier than
-  the empty sack, is repeated as "the empty sack was over 2000 g". So is an empty sack, going by the
-  figure once it's off the hook. Every other reason to repeat comes first.
+  where it hangs, it's weighed as usual. A load is judged by the figure that the scale showed when it
+  last settled. But if the figure once it's off is within 50 g of its last settled weight, tare was
+  pressed under it, so it's judged by that figure, and is never counted.
+- If the figure is over 2,000 g, a load that would have been counted, or repeated as no heavier than
+  the empty sack, is repeated as "the empty sack was over 2000 g". So is an empty sack. Every other
+  reason to repeat comes first.
 - Zeroing the scale when it isn't empty is listed as a weighing to repeat, even if only one frame
   showed the load. What it hides is the last weight shown. If that's over 50 g, and the last steady
   weight is more, it's that. So a load that's zeroed just as it swings through zero counts as unseen.

@@ -1,6 +1,6 @@
 // Decides what each load was: a weighing that counts, one to repeat, or just an empty sack.
 
-import ./frames { Herder }
+import ./frames { Herder, SackGrams }
 import ./loads { Load }
 import ./timeline {
   EmptyGrams, GrossGrams, Reading, Sight, View, bare_grams, frames_to_settle, has_emptied, is_empty,
@@ -160,16 +160,17 @@ spec fn is_taken_as_tare(sights: [Sight], end: Int, gross: Int) -> Bool {
   -50 <= gross - reading_at(sights, end - 1).sack <= 50
 }
 
-// Whether a load last settled at `position`, as an empty sack, and never hung steady with cashmere.
-spec fn is_empty_sack(sights: [Sight], load: Load, position: Int) -> Bool {
+// Whether a load that last settled at `position` was an empty sack of `grams`, and never hung
+// steady with cashmere.
+spec fn is_empty_sack(sights: [Sight], load: Load, position: Int, grams: Int) -> Bool {
   gross = reading_at(sights, position).gross
   shown_at = if is_taken_as_tare(sights, load.end, gross) { load.end - 1 } else { position }
   sack = reading_at(sights, shown_at).sack
   settles_at(sights, position)
     and (every at in position + 1..load.end { not settles_loaded_at(sights, at) })
-    and -50 <= gross - sack <= 50
+    and -50 <= grams - sack <= 50
     and sack <= 2_000
-    and not may_show_other_weight(sights, load.start, load.end, gross, sack)
+    and not may_show_other_weight(sights, load.start, load.end, grams, sack)
 }
 
 // Whether there's no reason to repeat a sack that hung from `start`, last settled as `weighing`,
@@ -255,6 +256,12 @@ fn settled_readings(sights: [Sight], part: Load) -> List<Settled> {
     every earlier in 0..later { result[earlier].position < result[later].position }
   }
 
+  claim every at in part.start..part.end - 2 {
+    if settles_at(sights, at) {
+      not result.is_empty() and at <= result[result.size - 1].position
+    }
+  }
+
   var found = List<Settled>()
   for position in part.start..part.end - frames_to_settle + 1 {
     :steady(reading) = sights[position].view else continue
@@ -294,9 +301,15 @@ pub fn while_hanging(sights: [Sight], load: Load) -> Load {
   Load { start: load.start, end: last + frames_to_settle }
 }
 
-// If the load began as an empty sack, returns the last time that it settled as one. The scale only
-// learns a new sack's weight after it has settled, so `sack` is what it showed once the load was
-// off.
+// The figure for the empty sack that a load is judged by, given the reading that it last settled
+// at. The scale only learns a new sack's weight after it has settled, so a later figure is used if
+// it's this load's own weight.
+fn judging_figure(sights: [Sight], load: Load, last: Reading) -> SackGrams {
+  :steady(once_off) = sights[load.end - 1].view else panic("an empty scale is steady")
+  if (last.gross - once_off.sack).abs() <= bare_grams { once_off.sack } else { last.sack }
+}
+
+// If the load began as an empty sack, returns the last time that it settled as one.
 fn last_as_empty_sack(settled: [Settled], sack: Int) -> Settled? {
   last =
     try settled.find_last_where(each_one => (each_one.reading.gross - sack).abs() <= bare_grams)
@@ -406,9 +419,7 @@ pub fn judge(sights: [Sight], load: Load) -> Verdict {
 
   // No cashmere that hung steady is passed off as an empty sack.
   claim if result is :empty_sack(grams) {
-    any position in load.start..load.end {
-      reading_at(sights, position).gross == grams and is_empty_sack(sights, load, position)
-    }
+    any position in load.start..load.end { is_empty_sack(sights, load, position, grams) }
   }
 
   // Nor is an empty sack paid as cashmere.
@@ -431,12 +442,27 @@ pub fn judge(sights: [Sight], load: Load) -> Verdict {
   if not has_emptied(sights, load.end) { return :repeat(:still_hanging) }
 
   settled = settled_readings(sights, hanging)
-  if settled.any(each_one => each_one.reading.gross < -bare_grams) { return :repeat(:below_zero) }
+  prove every each_one in settled {
+    settles_loaded_at(sights, each_one.position)
+      and reading_at(sights, each_one.position) == each_one.reading
+  }
 
-  :steady(Reading { sack, .. }) = sights[load.end - 1].view else panic("an empty scale is steady")
   prove every weighing: Weighing {
     if is_faultless(sights, load.start, load.end, weighing) {
-      every each_one in settled { each_one.reading.gross > sack + 50 }
+      not settled.is_empty()
+        and every each_one in settled { each_one.reading.gross > weighing.reading.sack + 50 }
+    }
+  }
+
+  if settled.any(each_one => each_one.reading.gross < -bare_grams) { return :repeat(:below_zero) }
+
+  last = settled.last() else return :repeat(:never_settled)
+  sack = judging_figure(sights, load, last.reading)
+  prove hanging.end <= load.end - 3
+  prove every at in last.position + 1..load.end { not settles_loaded_at(sights, at) }
+  prove every weighing: Weighing {
+    if is_faultless(sights, load.start, load.end, weighing) {
+      last.position == weighing.position and sack == weighing.reading.sack
     }
   }
 
@@ -447,8 +473,16 @@ pub fn judge(sights: [Sight], load: Load) -> Verdict {
   }
 
   verdict: Verdict = match contents(sights, hanging, settled, sack) {
-    :full(part) => weigh(sights, part)
+    :full(part) => {
+      prove held_no_cashmere(sights, load.start, part.start, sack)
+      weigh(sights, part)
+    }
     :empty(grams) => :empty_sack(grams)
+  }
+
+  prove if verdict is :counted(weighing) { weighing.position == last.position }
+  prove if verdict is :counted(weighing) {
+    weighing.reading.sack == sack and weighing.reading.gross > sack + 50
   }
 
   (gross, tare) = match verdict {
@@ -480,10 +514,11 @@ pub fn salvage(sights: [Sight], load: Load, reason: Reason) -> Draft? {
   }
 
   if not reason.may_have_weight() { return none }
-  :steady(once_off) = sights[load.end - 1].view else panic("an empty scale is steady")
-  sack = EmptyGrams.of(once_off.sack) else 0
   hanging = while_hanging(sights, load)
-  :full(part) = contents(sights, hanging, settled_readings(sights, hanging), sack) else return none
+  all_settled = settled_readings(sights, hanging)
+  last = try all_settled.last()
+  sack = EmptyGrams.of(judging_figure(sights, load, last.reading)) else 0
+  :full(part) = contents(sights, hanging, all_settled, sack) else return none
 
   settled = settled_readings(sights, part)
   Settled { position, reading } = try settled.last()
@@ -491,7 +526,10 @@ pub fn salvage(sights: [Sight], load: Load, reason: Reason) -> Draft? {
   if not is_one_weight(settled) or reading.gross <= (figure else 0) { return none }
   if may_have_other_weight(sights, load, reading.gross, sack) { return none }
 
-  prove held_no_cashmere(sights, load.start, part.start, once_off.sack)
+  prove hanging.start <= part.start and part.end == hanging.end
+  prove settles_at(sights, position) and settles_at(sights, last.position)
+  prove position == last.position
+  prove held_no_cashmere(sights, load.start, part.start, sack)
   prove stayed_at_one_weight(sights, part.start, position + 1)
 
   visit = sights[position].visit
