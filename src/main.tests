@@ -723,10 +723,24 @@ test "anything but digits from 1 to 30 exits with 2, and names --damp" with scen
   })
 }
 
-test "damp comes off once if it's given twice" with scenarios {
-  input = with_two_sacks(12_400, 7_400).bytes()
+test "an option that's given twice exits with 2, and is named" with scenarios {
+  (options, name) = each(
+    ("--hex --rulings a --rulings b", "--rulings"),
+    ("--rulings=a --hex --rulings a", "--rulings"),
+    ("--hex --rulings missing --rulings b", "--rulings"),
+    ("--hex --damp 3 --damp 10", "--damp"),
+    ("--damp=3 --hex --damp 3", "--damp"),
+    ("--hex --damp x --damp 3", "--damp"),
+    ("--hex --hex", "--hex"),
+    ("--hex --damp 3 --hex", "--hex"),
+  )
+
+  input = codec.hex(with_two_sacks(12_400, 7_400).bytes())
   with_tool(() => {
-    expect run_command("--damp 5 --damp 3", input: input) == run_command("--damp 3", input: input)
+    scenarios.write_file("a", "sack 1 strike\n")
+    scenarios.write_file("b", "sack 2 herder 8\n")
+    result = run_command(options, input: input)
+    expect result.exit_code == 2 and result.stdout == "" and result.stderr.contains(name)
   })
 }
 
