@@ -89,4 +89,3 @@
   even if the decoders disagreed, since there's no report.
 - The totals under "Rulings" are worded as a receipt's is, so a large count reads "1,200 sacks".
 - With `--damp`, `before` is the sum of the receipts that the same damp gives without rulings.
-- If `--damp` is given twice, only the last is read, as with `--rulings`.

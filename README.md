@@ -46,6 +46,8 @@ Each byte is two adjacent hex digits, in either case. Spaces, tabs and line ends
 bytes are ignored, as is everything from `#` to the end of its line. Anything else, or a lone digit,
 gives no report, and an error that names the first bad line.
 
+Giving `--hex`, `--rulings` or `--damp` twice gives exit code 2, no report, and an error that names it.
+
 | Exit code | Meaning |
 |-|-|
 | 0 | There's nothing to repeat. |

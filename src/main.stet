@@ -44,6 +44,17 @@ const exit_unreadable_input = 2
 const exit_lost_output = 3
 const exit_decoders_disagree = 4
 
+fn read_options() -> Options {
+  // cli lets a flag be repeated, even with `reject_repeats`.
+  words = Env.args()
+  end = words.find_where(word => word == "--") else words.size
+  if words[..end].count(word => word == "--hex") > 1 {
+    fail cli.invalid("cashmere-scale", "--hex was given twice")
+  }
+
+  cli.read<Options>("cashmere-scale", reject_repeats: true)
+}
+
 fn read_input(options: Options) -> List<u8> {
   input = io.reader_or_stdin(options.file?.path()).read_all()
   if options.hex { hex.decode(input) } else { input }
@@ -60,7 +71,7 @@ fn print_report(today: Day, revision: Revision?, summary: Summary) -> u8 {
 }
 
 fn main() -> u8 {
-  options = cli.read<Options>("cashmere-scale") catch e { return cli.report(e) }
+  options = read_options() catch e { return cli.report(e) }
   bytes = read_input(options) catch e {
     return io.report(exit_unreadable_input, "cashmere-scale: {e}")
   }

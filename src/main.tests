@@ -744,6 +744,13 @@ test "an option that's given twice exits with 2, and is named" with scenarios {
   })
 }
 
+test "a file that's named --hex doesn't repeat the option" with scenarios {
+  with_tool(() => {
+    scenarios.write_file("--hex", "")
+    expect run_command("--hex -- --hex").exit_code == 0
+  })
+}
+
 // The tests below press or clear the tare at awkward moments.
 
 test "a tare of up to 50 g is no empty sack, though a ruling may give one as light" with scenarios {
