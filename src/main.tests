@@ -837,3 +837,69 @@ test "clearing the tare before the hook rests leaves a sack full or empty" with 
     """
   expect_report(scale, expected, exit_code: 0)
 }
+
+// The tests below have one frame whose digits are half-updated, but look whole.
+
+test "a half-updated figure as the hook rests doesn't make a sack an empty one" with scenarios {
+  var scale = Scale {}
+  scale.tag(7)
+  for load in [0, 800] { scale.hold(load) }
+  scale.hold(0, 2)
+  scale.sack = 800
+  scale.hold(0, 1)
+  scale.sack = 0
+  scale.hold(0)
+  input = scale.bytes()
+  expected = """
+    Receipt for herder 7
+      sack 1       800 g -   400 g =   400 g
+      total: 400 g in 1 sack
+
+    Stream
+      valid frames: 13
+      half-updated or unreadable: 1
+      damaged bytes: 0
+      disagreements with the old decoder: 0
+
+    """
+  with_tool(() => {
+    expect run_command("", input: input) == CommandResult { stdout: expected }
+  })
+}
+
+test "a half-updated frame doesn't keep a fresh empty sack from ending a doubt" with scenarios {
+  var scale = Scale {}
+  for (herder, torn, full) in [(7, 800, 12_400), (8, 0, 9_400)] {
+    scale.tag(herder)
+    scale.hold(0)
+    scale.swing([900])
+    scale.press_zero(0)
+    scale.hold(0)
+    scale.sack = 0
+    for load in [0, 400] { scale.hold(load) }
+    scale.sack = torn
+    scale.hold(torn, 1)
+    scale.sack = 400
+    for load in [400, 0, full, 0] { scale.hold(load) }
+  }
+
+  expected = """
+    Receipt for herder 7
+      sack 1     12400 g -   400 g = 12000 g
+      total: 12000 g in 1 sack
+
+    Receipt for herder 8
+      sack 2      9400 g -   400 g =  9000 g
+      total: 9000 g in 1 sack
+
+    Weighings to repeat
+      repeat 1: herder 7, before any sack (byte 75): {zeroed}
+      repeat 2: herder 8, after sack 1 (byte 525): {zeroed}
+
+    Empty sacks weighed
+      400 g, before any sack (byte 210)
+      400 g, after sack 1 (byte 660)
+    """
+  expect_report(scale, expected)
+  expect audit.read_day(scale.bytes()).1 == Summary { valid_frames: 60, unreadable_frames: 2 }
+}
