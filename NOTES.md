@@ -1,5 +1,11 @@
 # Notes
 
+## Open questions
+- Does a figure of up to 50 g count as 0000 in telling a half-updated frame? The owner said that it does
+  "in every rule", but also to go by "the frames as they were sent". That's taken to mean only that a
+  half-updated frame is still a readable neighbour of the next. So 0080 between 0040 and 0000 is read as
+  shown, and so is 0000 between 0400 and 0010.
+
 ## Rules that must always hold
 1. A sack counts once until the scale has returned to empty, however much it swings.
 2. The empty sack's weight is subtracted exactly once, on each paid line.
@@ -20,6 +26,7 @@
 14. Damp comes off once, and only from the cashmere.
 15. No receipt subtracts an empty sack of 50 g or less, unless the buyer ruled it.
 16. A counted sack is judged by the very figure that's subtracted from it.
+17. A frame that's taken as half-updated, by the rule in README.md, does just what an unreadable one would.
 
 ## Other rules
 - The frame format, in legacy/scale_frame.h, can't change. Its counters only count to 128, so if 128,

@@ -144,6 +144,17 @@ way ends the doubt, and the sacks after it count again. Merely hanging one doesn
 No empty sack weighs over 2,000 g. While the scale's figure for it is higher, as it is if you press
 tare under a full sack, sacks are listed to repeat. Clear the tare, and weigh an empty sack.
 
+### Half-updated frames
+As the figure changes, one frame can mix old and new segments into digits that look whole, such as 0800
+between 0400 and 0000. A display frame's digits are treated as unreadable, and it's counted under
+"half-updated or unreadable", when all of these hold of the frames as they were sent:
+- the display frames on both sides of it are steady and readable, with no frame lost in between, and none
+  of the three is marked as zeroing;
+- those two show different figures, and weights on the hook within 50 g of each other;
+- it shows neither figure, or a weight on the hook more than 50 g from both.
+
+Any other half-updated digit that looks whole is read as shown.
+
 ### What it can't tell
 - A full sack of up to 2,000 g can still be taken as the empty one. Later sacks are then paid short,
   so look at what each receipt subtracts.

@@ -10,8 +10,7 @@ pub data Load { start: Size, end: Size, is_zero_doubted: Bool = false }
 // A frame that can't be read may be hiding a sack.
 pub fn may_be_loaded(view: View) -> Bool {
   claim result == match view {
-    :steady(reading) => not (-50 <= reading.gross <= 50)
-    :moving(some(gross)) => not (-50 <= gross <= 50)
+    :steady(reading) | :moving(some(reading)) => not (-50 <= reading.gross <= 50)
     :moving(none) | :unknown => true
     :zeroing => false
   }

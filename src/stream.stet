@@ -8,7 +8,7 @@ const frames_per_batch = 4096
 
 pub data Summary {
   valid_frames: Size = 0,
-  unreadable_frames: Size = 0,     // These are valid frames with a place that isn't a digit.
+  unreadable_frames: Size = 0,     // These are valid frames whose digits can't be believed.
   damaged_bytes: Size = 0,         // These belong to no valid frame.
   disagreements: List<Size> = [],  // Where each frame that the decoders read differently begins.
 }

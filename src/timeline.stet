@@ -1,6 +1,7 @@
 // Turns a day's frames into what was seen on the hook at each moment, and whose turn it was.
 
 import ./frames { Display, Frame, Herder, SackGrams, frame_size }
+import ./half_updates
 import ./stream { agreed_at }
 
 // How many frames in a row it takes to believe the scale. A half-updated display can look like a
@@ -22,23 +23,29 @@ pub data Reading { gross: GrossGrams, sack: SackGrams }
 
 pub type View =
   | steady(Reading)
-  | moving(GrossGrams?)  // This holds none if a digit was unreadable.
+  | moving(Reading?)  // This holds none if a digit was unreadable.
   | zeroing
   | unknown  // The frame was lost, or was steady but unreadable, so it could have shown anything.
 
-pub fn View.gross(self) -> GrossGrams? {
+pub fn View.reading(self) -> Reading? {
   match self {
-    :steady(reading) => reading.gross
-    :moving(gross) => gross
+    :steady(reading) => reading
+    :moving(reading) => reading
     :zeroing | :unknown => none
   }
 }
 
+pub fn View.gross(self) -> GrossGrams? { @reading()?.gross }
+
 // The time from one herder's tag to the next. The herder is none if the tag is missing.
 pub data Visit { number: Size, herder: Herder? }
 
-// `at` is the frame's position in the stream, in bytes.
-pub data Sight { at: Size, visit: Visit, view: View }
+pub data Sight {
+  at: Size,  // The frame's position in the stream, in bytes.
+  visit: Visit,
+  view: View,
+  follows_lost_tag: Bool = false,  // A tag was lost between the last display frame and this one.
+}
 
 // A swinging sack can pass through zero, so only a steady frame shows that the scale is empty.
 pub fn is_empty(view: View) -> Bool {
@@ -72,8 +79,14 @@ fn view_of(display: Display) -> View {
   if display.is_zeroing { return :zeroing }
   shown = display.numbers else return if display.is_steady { :unknown } else { :moving(none) }
   gross = if display.is_net { shown.weight + shown.sack } else { shown.weight }
-  sack = if shown.sack > bare_grams { shown.sack } else { 0 }
-  if display.is_steady { :steady(Reading { gross, sack }) } else { :moving(gross) }
+  reading = Reading { gross, sack: if shown.sack > bare_grams { shown.sack } else { 0 } }
+  if display.is_steady { :steady(reading) } else { :moving(reading) }
+}
+
+// A half-updated frame is seen just as an unreadable one would be.
+pub proof fn rejected_is_unreadable(display: Display) {
+  claim half_updates.without_digits(view_of(display))
+    == view_of(Display { ..display, numbers: none })
 }
 
 // The latest tag before byte `end`, unless a display's counter has since shown that one was lost.
@@ -138,6 +151,7 @@ type Recorder {
   visit: Visit = Visit { number: 0, herder: none },
   previous: Frame? = none,
   previous_end: Size = 0,
+  follows_lost_tag: Bool = false,
 }
 
 spec fn Recorder.has_read(self, bytes: [u8], disagreements: [Size], end: Int) -> Bool {
@@ -165,6 +179,7 @@ fn Recorder.add_gap(edit self, at: Size, skipped_counts: Int, was_tag_lost: Bool
 
   if not was_tag_lost { return }
   @begin_visit(none)
+  @follows_lost_tag = true
 
   // A sack that's hidden in the gap may have come before the lost tag, or after it.
   if lost >= frames_to_settle {
@@ -191,17 +206,18 @@ fn Recorder.add(edit self, at: Size, frame: Frame) {
 
   match frame.body {
     :tag(herder) => if @visit.herder != herder { @begin_visit(herder) }
-    :display(display) => @sights.push(Sight { at, visit: @visit, view: view_of(display) })
+    :display(display) => {
+      follows_lost_tag = replace(edit @follows_lost_tag, false)
+      @sights.push(Sight { at, visit: @visit, view: view_of(display), follows_lost_tag })
+    }
   }
 
   @previous = frame
   @previous_end = at + frame_size
 }
 
-pub fn read(bytes: [u8]) -> (List<Sight>, stream.Summary) {
-  // Every valid frame is compared with the old decoder.
+fn read_as_sent(bytes: [u8]) -> (List<Sight>, stream.Summary) {
   claim stream.all_compared(bytes, result.1.disagreements, 0, bytes.size)
-
   claim is_record_of(bytes, result.1.disagreements, bytes.size, result.0)
 
   var recorder = Recorder {}, summary = stream.Summary.unread(bytes), at: Size = 0
@@ -230,4 +246,18 @@ pub fn read(bytes: [u8]) -> (List<Sight>, stream.Summary) {
 
   recorder.add_gap(bytes.size, 0, was_tag_lost: false)
   (take recorder.sights, summary)
+}
+
+pub fn read(bytes: [u8]) -> (List<Sight>, stream.Summary) {
+  // Every valid frame is compared with the old decoder.
+  claim stream.all_compared(bytes, result.1.disagreements, 0, bytes.size)
+
+  claim any sent: List<Sight> {
+    is_record_of(bytes, result.1.disagreements, bytes.size, sent)
+      and half_updates.are_rejected(sent, result.0)
+  }
+
+  var (sights, summary) = read_as_sent(bytes)
+  summary.unreadable_frames += half_updates.reject(edit sights)
+  (sights, summary)
 }

@@ -10,7 +10,7 @@ test "a sack reads the same whether or not the scale has subtracted the empty on
   var scale = Scale { is_net: each(true, false) }
   scale.swing([13_000])
   scale.hold(12_400, 1)
-  expect views(scale.bytes()) == [:moving(13_000), full]
+  expect views(scale.bytes()) == [:moving(Reading { gross: 13_000, sack: 400 }), full]
 }
 
 test "a figure of up to 50 g reads as 0000, and is still added back to a net display" {

@@ -12,8 +12,7 @@ const max_hook_grams = 1_000
 spec fn shown_after(sights: [Sight], seen: Int) -> Int {
   sight = sights.get(seen - 1) else return 0
   match sight.view {
-    :steady(reading) => reading.gross
-    :moving(some(gross)) => gross
+    :steady(reading) | :moving(some(reading)) => reading.gross
     :zeroing => 0
     else => shown_after(sights, seen - 1)
   }
@@ -239,7 +238,7 @@ fn Zero.see(edit self, view: View) {
       @sack = reading.sack
       if not (timeline.is_heavy_tare(@sack) and @may_hide_sack()) { @judging_sack = @sack }
     }
-    :moving(gross) => @last_shown = gross else @last_shown
+    :moving(reading) => @last_shown = reading?.gross else @last_shown
     :zeroing => {
       @last_shown = 0
       @last_steady = 0
