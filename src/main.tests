@@ -575,6 +575,25 @@ test "a sack that's weighed in a zeroed sling, with no tare, can be paid" with s
   expect_refused(scale, "repeat 2 empty 400", "line 1: this day has no such sack or repeat")
 }
 
+test "a long label doesn't run into a heavy weight" with scenarios {
+  var scale = Scale {}, text = ""
+  for number in 1..=100 {
+    for load in [0, 100_200] { scale.hold(load) }
+    text.add("repeat {number} {if number < 99 { "strike" } else { "herder 7" }}\n")
+  }
+
+  scale.hold(0)
+  expected = """
+    Receipt for herder 7
+      repeat 99 100200 g -   400 g = 99800 g
+      repeat 100 100200 g -   400 g = 99800 g
+      total: 199600 g in 2 sacks
+    """
+  result = run_with_rulings(scale, text)
+  expect result.stdout.cut_text("\n\nRulings\n").0 == expected
+  expect result.exit_code == 0
+}
+
 // The tests below take a percentage off for damp.
 
 fn with_two_sacks(first: Int, second: Int) -> Scale {
