@@ -20,7 +20,8 @@ fn receipt_text(receipt: Receipt) -> Text {
     label = "{line.label}".pad_end(10)
     var subtraction = "{column(weighing.reading.gross)} -{column(weighing.reading.sack)}"
     if percent > 0 { subtraction.add(" -{column(deduction(weighing, percent))}") }
-    text.add("  {label}{subtraction} ={column(paid_grams(weighing, percent))}\n")
+    gap = if label.ends_with(" ") or subtraction.starts_with(" ") { "" } else { " " }
+    text.add("  {label}{gap}{subtraction} ={column(paid_grams(weighing, percent))}\n")
   }
 
   text + "  total: {total_text(receipt.total_grams, receipt.lines.size)}\n"
