@@ -170,6 +170,8 @@ pub fn close(today: Day, lines: [Ruling?]) -> (Day, Revision) {
   outcomes = decisions.decide(items, lines)
 
   paid = paid_lines(entries, outcomes)
+
+  // An item is paid once if a ruling pays it, or if it's a sack with no ruling.
   prove every label: Label {
     times_paid(paid, label) == Int(
       outcomes.get(label) is some(:paid(_))

@@ -480,20 +480,21 @@ pub fn judge(sights: [Sight], load: Load) -> Verdict {
     :empty(grams) => :empty_sack(grams)
   }
 
+  // A load that tare was pressed under is never counted, so `sack` is the figure that's subtracted.
   prove if verdict is :counted(weighing) { weighing.position == last.position }
   prove if verdict is :counted(weighing) {
     weighing.reading.sack == sack and weighing.reading.gross > sack + 50
   }
 
-  (gross, tare) = match verdict {
-    :counted(weighing) => (Int(weighing.reading.gross), weighing.reading.sack)
-    :empty_sack(grams) => (grams, sack)
+  gross = match verdict {
+    :counted(weighing) => Int(weighing.reading.gross)
+    :empty_sack(grams) => grams
     :repeat(_) => return verdict
   }
 
   // A weight whose last digit flickers never settles, but it isn't part of a swing either.
   if may_have_other_weight(sights, load, gross, sack) { return :repeat(:weights_differ) }
-  if timeline.is_heavy_tare(tare) { :repeat(:heavy_tare) } else { verdict }
+  if timeline.is_heavy_tare(sack) { :repeat(:heavy_tare) } else { verdict }
 }
 
 // What can be kept of a load that `judge` refused for this reason. It's none unless only the tag
