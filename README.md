@@ -144,6 +144,11 @@ way ends the doubt, and the sacks after it count again. Merely hanging one doesn
 No empty sack weighs over 2,000 g. While the scale's figure for it is higher, as it is if you press
 tare under a full sack, sacks are listed to repeat. Clear the tare, and weigh an empty sack.
 
+Nor does one weigh 50 g or less. Such a figure, as from pressing tare on a bare hook, counts as 0000.
+
+Once a sack has settled, pressing or clearing the tare as it comes off doesn't change what it was, unless
+the new figure is within 50 g of its weight. Then the scale has taken that load as the empty sack.
+
 ### Half-updated frames
 As the figure changes, one frame can mix old and new segments into digits that look whole, such as 0800
 between 0400 and 0000. A display frame's digits are treated as unreadable, and it's counted under
@@ -178,13 +183,17 @@ new turn.
 These are about the day before any rulings or damp.
 
 - **An unreadable digit is never guessed.** Any weight that's read from a frame is exactly the one
-  that its segments and its sign show. A half-updated digit that looks like another is read as that one.
+  that its segments and its sign show.
+- **A frame that's taken as half-updated gives what an unreadable one would,** and every other frame is
+  read as shown. Picking those frames by the rule above, and counting them, are only tested.
 - **Every valid frame is compared with the old decoder,** wherever it begins. It's used if they
   agree, and otherwise it's listed and isn't used. Which bytes make a valid frame is only tested.
 - **A sack is paid at the last weight that it settled at,** which takes three steady frames in a row.
   All the weights that it settled at were within 100 g of each other, and no three frames in a row were
   steady more than 100 g from the last. Weights of at most 150 g over the empty sack's are left out of
   that, so that a sack can be filled where it hangs.
+- **A counted sack is judged by the very figure that's subtracted from it.** Those 150 g are measured
+  from that figure, and the sack is more than 50 g heavier than it.
 - **A sack goes on the receipt of the latest tag** before it last settled, and no frame's counter showed
   a lost tag in between. Refusing a sack that hung through an earlier or later tag is only tested.
 - **The scale's figure for the empty sack is subtracted exactly once,** whether or not the scale had
@@ -192,6 +201,8 @@ These are about the day before any rulings or damp.
   as the empty sack, less 50 g. A lighter sack, or one that's zeroed away unseen, can still come off twice.
 - **No receipt subtracts an empty sack of over 2,000 g.** A sack that's good in every other way, as
   described below, is then listed to repeat for that reason.
+- **No receipt subtracts an empty sack of 50 g or less,** and no repeat keeps such a figure, so only an
+  `empty` ruling can give one.
 - **A sack counts once until the scale has returned to empty.** Between any two weighings on the
   receipts, three frames in a row were steady within 50 g of a zero that wasn't known to hide a sack.
 - **On an ideal scale, pressing zero never makes a paid weight wrong.** Each is the cashmere that was
@@ -209,8 +220,8 @@ These are about the day before any rulings or damp.
   - it's one known herder's turn;
   - no three frames in a row could have shown an empty hook or another steady weight, given that a lost
     or unreadable frame could have shown anything;
-  - it settles, always within 100 g, and more than 50 g above an empty sack of at most 2,000 g that
-    the scale still shows once the hook has rested;
+  - it settles, always within 100 g, and more than 50 g above an empty sack of 51 to 2,000 g;
+  - the scale's figure once the hook has rested isn't within 50 g of its last settled weight;
   - the scale isn't zeroed, its zero hides no sack, and it's never steady more than 50 g below that
     zero, whether then, earlier or later, unless an empty sack is weighed afresh in between.
 - **Weighing an empty sack afresh ends any doubt about the zero,** whatever came before. Once the
@@ -246,12 +257,14 @@ unseen sack was zeroed away, listing each zeroing under a load, the herders and 
 for a repeat, telling an empty sack from a repeat, that a sack which is filled where it hangs gets
 counted, where one receipt ends and the next begins, reading hex, reading the rulings, which bad line
 is named, the order of a closed day's receipts and lines, the items, their weights and the counts under
-"Rulings", reading `--damp` and passing it on, the printed text, the exit codes, and all of the C code.
+"Rulings", reading `--damp` and passing it on, refusing a repeated option, picking and counting the
+half-updated frames, the printed text, the exit codes, and all of the C code.
 
 The tests act out generated days, whole, damaged, in a sling, after any trouble, and with zero pressed
-at any moment or unseen, and compare the receipts with what really happened. They close generated
-days by shuffled rulings, with and without damp. They also run the built program on 24 hours of frames
-(13 MB), which takes under a second, on the same in hex, with two rulings on every sack, and with damp.
+at any moment or unseen, and compare the receipts with what really happened. They touch tare as any
+load comes off, and compare the half-updated frames with those that a plain model picks. They close
+generated days by shuffled rulings, with and without damp. They also run the built program on 24 hours of
+frames (13 MB), which takes under a second, on the same in hex, with two rulings on every sack, and with damp.
 
 That the two decoders agree is checked on every valid frame of every run. The C code runs in a
 sandbox, with no access to your files.
