@@ -1,32 +1,24 @@
 # Notes
 
-## Open questions
-- Does a figure of up to 50 g count as 0000 in telling a half-updated frame? The owner said that it does
-  "in every rule", but also to go by "the frames as they were sent". That's taken to mean only that a
-  half-updated frame is still a readable neighbour of the next. So 0080 between 0040 and 0000 is read as
-  shown, and so is 0000 between 0400 and 0010.
-
 ## Rules that must always hold
 1. A sack counts once until the scale has returned to empty, however much it swings.
-2. The empty sack's weight is subtracted exactly once, on each paid line.
+2. Each paid line subtracts its empty sack exactly once, and a counted sack is judged by that very
+   figure. It's never over 2,000 g, and it's only 50 g or less if the buyer ruled it. Each sack that's
+   refused for a heavier figure is listed to repeat until it's ruled on.
 3. Each receipt equals the sum of its weighings in grams, as its lines show them after any damp, and
    the total after the rulings equals the sum of the receipts.
-4. An unreadable digit is never guessed.
-5. A sack never leaves its tag's herder or its receipt, except by a ruling on that very sack.
-6. Every valid frame is compared with the old decoder, and one that they disagree on isn't used.
-7. No receipt subtracts an empty sack of over 2,000 g, and each sack that's refused for that is listed
-   to repeat until it's ruled on.
-8. Once an empty sack has been weighed afresh and the scale has returned to empty, no earlier trouble
+4. An unreadable digit is never guessed, and a frame that's taken as half-updated, by the rule in
+   README.md, does just what an unreadable one would. A figure of up to 50 g counts as 0000 in telling
+   a half-updated frame too, so 0080 between 0040 and 0000 is read as shown.
+5. Every valid frame is compared with the old decoder, and one that they disagree on isn't used.
+6. Every sack and repeat ends in exactly one place: on one receipt, struck, or still to repeat. A sack
+   never leaves its tag's herder or its receipt, except by a ruling on that very sack.
+7. Once an empty sack has been weighed afresh and the scale has returned to empty, no earlier trouble
    with the zero keeps a later good sack off its receipt.
-9. Every sack and repeat ends in exactly one place: on one receipt, struck, or still to repeat.
-10. The order of the rulings never changes the report.
-11. No ruling changes or invents a weight on the hook.
-12. Without `--damp`, nothing comes off for damp, and the report doesn't mention it.
-13. `--damp` never changes which sacks are paid, to whom, or which are to be repeated.
-14. Damp comes off once, and only from the cashmere.
-15. No receipt subtracts an empty sack of 50 g or less, unless the buyer ruled it.
-16. A counted sack is judged by the very figure that's subtracted from it.
-17. A frame that's taken as half-updated, by the rule in README.md, does just what an unreadable one would.
+8. The order of the rulings never changes the report.
+9. No ruling changes or invents a weight on the hook.
+10. Damp comes off once, and only from the cashmere. It never changes which sacks are paid, to whom, or
+    which are to be repeated.
 
 ## Other rules
 - The frame format, in legacy/scale_frame.h, can't change. Its counters only count to 128, so if 128,
@@ -37,15 +29,14 @@
   other. Otherwise it's to be repeated. So it is if three frames in a row are each lost, or steady
   more than 100 g from that reading, as when the last digit flickers. That leaves out weights of at
   most 150 g over the empty sack's.
-- A figure of up to 50 g for the empty sack counts as 0000 in every rule, though it's still added back
-  to a net display to get the weight on the hook.
-- A sack is to be repeated if no empty sack had been weighed.
-- A herder's tag comes before their sacks. Reading the same tag again continues the receipt, but a
-  herder who comes back after another gets a new one, unless `--rulings` is given. A visit with no
-  counted sack gets none.
+- A figure that counts as 0000 is still added back to a net display to get the weight on the hook.
+- A herder's tag comes before their sacks. Reading the same tag again continues the receipt, but until
+  the day is closed, a herder who comes back after another gets a new one. A visit with no counted sack
+  gets none.
 - A sack is to be repeated if it hangs through a change of tag, or comes before the first tag or
-  after a lost one.
-- A repeat names each herder whose turn it may have been. One whose tag is missing is "unknown".
+  after a lost one, or if no empty sack had been weighed.
+- A repeat names the herder whose turn it was at each display frame, from the start of its load until
+  something last hung for three frames. One whose tag is missing is "unknown".
 - A sack is to be repeated if it never settles, is no heavier than the empty sack, or is still
   hanging when the stream ends, or if the scale settles more than 50 g below zero before it's empty.
 - A knock on the hook, or a gap, of one or two frames isn't a load.
@@ -55,8 +46,8 @@
 - Frames that are missing from the very start or end of the stream can't be noticed.
 - A load that settles within 50 g of the empty sack's weight is an empty sack. If it's then filled
   where it hangs, it's weighed as usual. A load is judged by the figure that the scale showed when it
-  last settled. But if the figure once it's off is within 50 g of its last settled weight, tare was
-  pressed under it, so it's judged by that figure, and is never counted.
+  last settled. But one that the scale took as the empty sack is judged by the figure once it's off,
+  and is never counted.
 - If the figure is over 2,000 g, a load that would have been counted, or repeated as no heavier than
   the empty sack, is repeated as "the empty sack was over 2000 g". So is an empty sack. Every other
   reason to repeat comes first.
@@ -77,10 +68,10 @@
   that the scale's figure changes, from 0000 or anything else, to at most 2,000 g, and that the steady
   frames just before and just after the change each show a load of over 50 g, within 50 g of the new
   figure. The load may sway between those two frames.
-- Merely hanging an empty sack ends no doubt, and nor does taking one of over 2,000 g. A zero that
-  hides a sack is then still judged by the figure before it.
-- All that happens while the zero is doubted is one entry to repeat, which names each herder in that
-  time. It lasts until the scale next returns to empty, so it may take in the empty sack that ends it.
+- Taking an empty sack of over 2,000 g ends no doubt. A zero that hides a sack is then still judged by
+  the figure before it.
+- All that happens while the zero is doubted is one entry to repeat. It lasts until the scale next
+  returns to empty, so it may take in the empty sack that ends it.
 - Damaged bytes and half-updated frames are counted in the report, and don't by themselves change the
   exit code.
 - A repeat for its tag or its empty sack shows no weight if it was also steady at another weight, or no
@@ -88,7 +79,6 @@
   that figure isn't an empty sack that may then be filled, or change hands before it is.
 - A repeat's tag is at fault if it was missing, or changed while the sack hung. Its empty sack is at
   fault if the figure when it last settled was 0000 or over 2,000 g, or if that's the printed reason.
-- An `empty` ruling stands even where a load had been zeroed away.
 - In the rulings, a comment may hold any bytes. Elsewhere a lone CR or a byte-order mark makes its line
   bad. A repeat that lacks a `herder` or an `empty` makes its one line bad.
 - Of several bad lines, the error names the first that's misworded, or else the first that doesn't fit
