@@ -32,6 +32,11 @@ pub fn Scale.hold(edit self, load: Int, times: Int = 3) {
   }
 }
 
+// Settles at each load in turn.
+pub fn Scale.hold_each(edit self, loads: [Int], times: Int = 3) {
+  for load in loads { @hold(load, times) }
+}
+
 pub fn Scale.swing(edit self, loads: [Int]) {
   for load in loads { @send(:display(@display(load))) }
 }

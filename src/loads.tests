@@ -35,7 +35,7 @@ test "a hook that isn't quite bare doesn't end a load" {
 test "the last digit may flicker while the scale is empty" {
   var scale = Scale {}
   scale.hold(12_400)
-  for load in [0, 10, -10, 0] { scale.hold(load, 1) }
+  scale.hold_each([0, 10, -10, 0], times: 1)
   expect spans(scale) == [(0, 6)]
 }
 

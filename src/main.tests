@@ -31,11 +31,11 @@ test "a stream on standard input is summed up" with scenarios {
 test "a day's report has its receipts, repeats and empty sacks, and a repeat exits with 1"
     with scenarios {
   var scale = Scale {}
-  for load in [400, 0, 5_000, 0] { scale.hold(load) }
+  scale.hold_each([400, 0, 5_000, 0])
   scale.tag(7)
-  for load in [12_400, 0, 9_410, 0, 8_000] { scale.hold(load) }
+  scale.hold_each([12_400, 0, 9_410, 0, 8_000])
   scale.tag(8)
-  for load in [8_000, 0, 100_399, 0] { scale.hold(load) }
+  scale.hold_each([8_000, 0, 100_399, 0])
   scale.garble(1, is_steady: false)
   input = scale.bytes()
   expected = """
@@ -105,7 +105,7 @@ test "a tag that the decoders disagree on earns nobody a sack, and 4 outranks 1"
   // Unless the hook is then seen bare, the sack may have been hanging before the tag.
   (bare_frames, owner) = each((0, "herder 7 or an unknown herder"), (3, "unknown herder"))
   scale.hold(0, bare_frames)
-  for load in [12_400, 0] { scale.hold(load) }
+  scale.hold_each([12_400, 0])
   input = scale.bytes()
   Legacy.decode.answer_next(scale.sent.map(frame => if frame.body == :tag(8) {
     none
@@ -124,7 +124,7 @@ test "a visit that's lost in a gap isn't put down to the herder before it" with 
   var scale = Scale {}
   for herder in [7, 8] {
     scale.tag(herder)
-    for load in [12_400, 0] { scale.hold(load) }
+    scale.hold_each([12_400, 0])
   }
 
   scale.lose(7)
@@ -142,7 +142,7 @@ test "sacks are numbered through the whole day" with scenarios {
   var scale = Scale {}
   for herder in [7, 8, 9] {
     scale.tag(herder)
-    for load in [12_400, 0] { scale.hold(load) }
+    scale.hold_each([12_400, 0])
   }
 
   input = scale.bytes()
@@ -154,7 +154,7 @@ test "sacks are numbered through the whole day" with scenarios {
 test "a stream in hex gives the report and exit code of its bytes" with scenarios {
   var scale = Scale {}
   scale.tag(7)
-  for load in [12_400, 0, each(0, 9_400)] { scale.hold(load) }
+  scale.hold_each([12_400, 0, each(0, 9_400)])
   input = scale.bytes()
   text = "# A fault report\r\n{codec.hex(input)}\r\n"
   with_tool(() => {
@@ -190,11 +190,11 @@ test "nobody is paid short when a full sack is taken as the empty one" with scen
   scale.tag(7)
   scale.hold(0)
   scale.tare(9_400)
-  for load in [0, 12_400, 0, 7_000, 0] { scale.hold(load) }
+  scale.hold_each([0, 12_400, 0, 7_000, 0])
   scale.tare(400)
   scale.hold(0)
   scale.tag(8)
-  for load in [8_400, 0] { scale.hold(load) }
+  scale.hold_each([8_400, 0])
   expected = """
     Receipt for herder 8
       sack 1      8400 g -   400 g =  8000 g
@@ -213,13 +213,13 @@ test "nobody is paid short when a full sack is taken as the empty one" with scen
 
 test "the scale's figure for the empty sack may be 2,000 g, but not 2,001 g" with scenarios {
   var scale = Scale {}
-  for load in [0, 2_030] { scale.hold(load) }
+  scale.hold_each([0, 2_030])
   scale.sack = 2_000
-  for load in [2_030, 0] { scale.hold(load) }
+  scale.hold_each([2_030, 0])
   scale.tag(7)
-  for load in [12_400, 0, 1_990] { scale.hold(load) }
+  scale.hold_each([12_400, 0, 1_990])
   scale.sack = 2_001
-  for load in [1_990, 0, 12_400, 0] { scale.hold(load) }
+  scale.hold_each([1_990, 0, 12_400, 0])
   scale.swing([8_300, 6_900, 7_800])
   scale.hold(0)
   expected = """
@@ -244,7 +244,7 @@ const zeroed = "the scale was zeroed while it wasn't empty; repeat all until it 
 fn with_doubted_zero() -> Scale {
   var scale = Scale {}
   scale.tag(7)
-  for load in [0, 12_400, 0, -400, 0] { scale.hold(load) }
+  scale.hold_each([0, 12_400, 0, -400, 0])
   scale
 }
 
@@ -257,7 +257,7 @@ test "clearing the tare and weighing an empty sack lets the day go on" with scen
   scale.tare(400)
   scale.hold(0)
   scale.tag(8)
-  for load in [9_400, 0] { scale.hold(load) }
+  scale.hold_each([9_400, 0])
   expected = """
     Receipt for herder 8
       sack 1      9400 g -   400 g =  9000 g
@@ -274,9 +274,9 @@ test "an empty sack of a new weight ends a doubt, and zeroing it begins another"
   scale.tare(650)
   scale.hold(0)
   scale.tag(8)
-  for load in [9_400, 0, 650] { scale.hold(load) }
+  scale.hold_each([9_400, 0, 650])
   scale.press_zero(650)
-  for load in [650, 9_400, 650] { scale.hold(load) }
+  scale.hold_each([650, 9_400, 650])
   expected = """
     Receipt for herder 8
       sack 1      9400 g -   650 g =  8750 g
@@ -292,9 +292,9 @@ test "an empty sack of a new weight ends a doubt, and zeroing it begins another"
 test "merely hanging an empty sack ends no doubt" with scenarios {
   var scale = with_doubted_zero()
   scale.press_zero(0)
-  for load in [0, 400, 0] { scale.hold(load) }
+  scale.hold_each([0, 400, 0])
   scale.tag(8)
-  for load in [9_400, 0] { scale.hold(load) }
+  scale.hold_each([9_400, 0])
   expected = "Weighings to repeat\n  repeat 1: herder 7 or 8, before any sack (byte 15): {zeroed}"
   expect_report(scale, expected)
 }
@@ -306,14 +306,14 @@ test "nor does taking a full sack as the empty one, or a figure with no load" wi
   scale.sack = 400
   scale.hold(0)
   scale.tag(8)
-  for load in [8_400, 0] { scale.hold(load) }
+  scale.hold_each([8_400, 0])
   expected = "Weighings to repeat\n  repeat 1: herder 7 or 8, before any sack (byte 15): {zeroed}"
   expect_report(scale, expected)
 }
 
 test "wool that was zeroed away before the empty sack was weighed may fall off" with scenarios {
   var scale = Scale {}
-  for load in [0, 60] { scale.hold(load) }
+  scale.hold_each([0, 60])
   scale.press_zero(60)
   scale.hold(60)
   scale.sack = 0
@@ -321,11 +321,11 @@ test "wool that was zeroed away before the empty sack was weighed may fall off" 
   scale.tare(460)
   scale.hold(60)
   scale.tag(7)
-  for load in [12_460, 60, 0] { scale.hold(load) }
+  scale.hold_each([12_460, 60, 0])
   scale.press_zero(0)
   scale.hold(0)
   scale.tag(8)
-  for load in [9_400, 0] { scale.hold(load) }
+  scale.hold_each([9_400, 0])
   expected = """
     Receipt for herder 7
       sack 1     12400 g -   400 g = 12000 g
@@ -367,25 +367,25 @@ fn expect_closed(scale: Scale, text: Str, expected: Str, exit_code: Int) {
 fn with_late_tag() -> Scale {
   var scale = Scale {}
   scale.tag(7)
-  for load in [0, 12_400, 0, 7_400, 0] { scale.hold(load) }
+  scale.hold_each([0, 12_400, 0, 7_400, 0])
   scale.swing([9_900])
   scale.tag(8)
-  for load in [9_400, 0] { scale.hold(load) }
+  scale.hold_each([9_400, 0])
   scale.swing([6_000, 6_900, 6_200])
-  for load in [0, 6_400, 0, 650, 0] { scale.hold(load) }
+  scale.hold_each([0, 6_400, 0, 650, 0])
   scale.sack = 650
   scale.tag(7)
-  for load in [0, 5_650, 0] { scale.hold(load) }
+  scale.hold_each([0, 5_650, 0])
   scale
 }
 
 fn with_forgotten_tare() -> Scale {
   var scale = Scale { sack: 0 }
-  for load in [0, 8_400, 0] { scale.hold(load) }
+  scale.hold_each([0, 8_400, 0])
   scale.tag(7)
-  for load in [12_400, 0] { scale.hold(load) }
+  scale.hold_each([12_400, 0])
   scale.tare(9_400)
-  for load in [0, 5_400, 0] { scale.hold(load) }
+  scale.hold_each([0, 5_400, 0])
   scale
 }
 
@@ -466,11 +466,11 @@ test "rulings supply the empty sack, and a repeat that's left keeps its number" 
 test "a ruling replaces the scale's figure, and is listed if it changes nothing" with scenarios {
   var scale = Scale { sack: 1_800 }
   scale.tag(7)
-  for load in [0, 12_400, 0] { scale.hold(load) }
+  scale.hold_each([0, 12_400, 0])
   scale.tag(8)
-  for load in [9_400, 0] { scale.hold(load) }
+  scale.hold_each([9_400, 0])
   scale.tag(9)
-  for load in [6_400, 0] { scale.hold(load) }
+  scale.hold_each([6_400, 0])
   text = "sack 1 empty 400\nsack 1 herder 9\nsack 2 herder 8\n"
   expected = """
     Receipt for herder 9
@@ -494,13 +494,13 @@ test "a ruling replaces the scale's figure, and is listed if it changes nothing"
 test "an empty file rules on nothing, and a repeat with another fault has no weight"
     with scenarios {
   var scale = Scale {}
-  for load in [0, 12_400] { scale.hold(load) }
-  for load in [9_400, 9_401, 9_400] { scale.hold(load, 1) }
-  for load in [0, 300, 0, 5_400, 0] { scale.hold(load) }
+  scale.hold_each([0, 12_400])
+  scale.hold_each([9_400, 9_401, 9_400], times: 1)
+  scale.hold_each([0, 300, 0, 5_400, 0])
   scale.tag(7)
   scale.hold(7_400)
   scale.tag(8)
-  for load in [7_450, 0] { scale.hold(load) }
+  scale.hold_each([7_450, 0])
   expected = """
     Rulings
       before: 0 g in 0 sacks
@@ -562,7 +562,7 @@ test "a sack that's weighed in a zeroed sling, with no tare, can be paid" with s
   scale.tag(7)
   scale.hold(400)
   scale.press_zero(400)
-  for load in [400, 12_800, 400] { scale.hold(load) }
+  scale.hold_each([400, 12_800, 400])
   expect run_with_rulings(scale, "repeat 2 empty 400").stdout.contains("12400 g -   400 g")
 
   // Once what was zeroed comes off, the zero is found out, and there's no weight to pay.
@@ -578,7 +578,7 @@ test "a sack that's weighed in a zeroed sling, with no tare, can be paid" with s
 test "a long label doesn't run into a heavy weight" with scenarios {
   var scale = Scale {}, text = ""
   for number in 1..=100 {
-    for load in [0, 100_200] { scale.hold(load) }
+    scale.hold_each([0, 100_200])
     text.add("repeat {number} {if number < 99 { "strike" } else { "herder 7" }}\n")
   }
 
@@ -599,7 +599,7 @@ test "a long label doesn't run into a heavy weight" with scenarios {
 fn with_two_sacks(first: Int, second: Int) -> Scale {
   var scale = Scale {}
   scale.tag(7)
-  for load in [0, first, 0, second, 0] { scale.hold(load) }
+  scale.hold_each([0, first, 0, second, 0])
   scale
 }
 
@@ -656,9 +656,9 @@ test "a deduction is rounded to the nearest gram, and an exact half down" with s
 
 test "no damp comes off a listed repeat or an empty sack" with scenarios {
   var scale = Scale {}
-  for load in [0, 400, 0, 9_400, 0] { scale.hold(load) }
+  scale.hold_each([0, 400, 0, 9_400, 0])
   scale.tag(7)
-  for load in [10_400, 0] { scale.hold(load) }
+  scale.hold_each([10_400, 0])
   expected = """
     Receipt for herder 7, less 30% for damp
       sack 1     10400 g -   400 g -  3000 g =  7000 g
@@ -675,11 +675,11 @@ test "no damp comes off a listed repeat or an empty sack" with scenarios {
 
 test "damp comes off a paid repeat, and every weight under the rulings" with scenarios {
   var scale = Scale {}
-  for load in [0, 9_400, 0] { scale.hold(load) }
+  scale.hold_each([0, 9_400, 0])
   scale.tag(7)
-  for load in [12_400, 0, 7_400, 0] { scale.hold(load) }
+  scale.hold_each([12_400, 0, 7_400, 0])
   scale.tag(8)
-  for load in [6_400, 0] { scale.hold(load) }
+  scale.hold_each([6_400, 0])
   text = "repeat 1 herder 8\nsack 2 herder 8\nsack 2 empty 650\nsack 3 strike\n"
   expected = """
     Receipt for herder 8, less 4% for damp
@@ -704,7 +704,7 @@ test "damp comes off a paid repeat, and every weight under the rulings" with sce
 test "a ruled empty sack comes off first, and a deduction of 0 g is shown" with scenarios {
   var scale = Scale {}
   scale.tag(7)
-  for load in [0, 1_400, 0] { scale.hold(load) }
+  scale.hold_each([0, 1_400, 0])
   expected = """
     Receipt for herder 7, less 1% for damp
       sack 1      1400 g -  1350 g -     0 g =    50 g
@@ -782,7 +782,7 @@ test "a tare of up to 50 g is no empty sack, though a ruling may give one as lig
   }
 
   scale.tare(51)
-  for load in [0, 7_051, 0] { scale.hold(load) }
+  scale.hold_each([0, 7_051, 0])
   expected = """
     Receipt for herder 7
       repeat 2    9450 g -    40 g =  9410 g
@@ -807,16 +807,16 @@ test "tare under a topped-up sack hides no weight, and under an empty one weighs
     with scenarios {
   var scale = Scale {}
   scale.tag(7)
-  for load in [0, 5_400] { scale.hold(load) }
-  for load in [9_400, 9_410, 9_400] { scale.hold(load, 1) }
+  scale.hold_each([0, 5_400])
+  scale.hold_each([9_400, 9_410, 9_400], times: 1)
   scale.sack = 9_400
   scale.hold(9_400, 1)
   scale.hold(0)
   scale.sack = 0
-  for load in [0, 650] { scale.hold(load) }
+  scale.hold_each([0, 650])
   scale.sack = 650
   scale.swing([200])
-  for load in [0, 7_650, 0] { scale.hold(load) }
+  scale.hold_each([0, 7_650, 0])
   expected = """
     Receipt for herder 7
       sack 1      7650 g -   650 g =  7000 g
@@ -834,14 +834,14 @@ test "tare under a topped-up sack hides no weight, and under an empty one weighs
 test "clearing the tare before the hook rests leaves a sack full or empty" with scenarios {
   var scale = Scale {}
   scale.tag(7)
-  for load in [0, 400] { scale.hold(load) }
+  scale.hold_each([0, 400])
   scale.swing([6_000])
   scale.hold(12_400)
   scale.swing([200, 20])
   scale.sack = 0
   scale.hold(0)
   scale.tare(400)
-  for load in [0, 430] { scale.hold(load) }
+  scale.hold_each([0, 430])
   scale.swing([200, 20])
   scale.sack = 0
   scale.hold(0)
@@ -862,7 +862,7 @@ test "clearing the tare before the hook rests leaves a sack full or empty" with 
 test "a half-updated figure as the hook rests doesn't make a sack an empty one" with scenarios {
   var scale = Scale {}
   scale.tag(7)
-  for load in [0, 800] { scale.hold(load) }
+  scale.hold_each([0, 800])
   scale.hold(0, 2)
   scale.sack = 800
   scale.hold(0, 1)
@@ -895,11 +895,11 @@ test "a half-updated frame doesn't keep a fresh empty sack from ending a doubt" 
     scale.press_zero(0)
     scale.hold(0)
     scale.sack = 0
-    for load in [0, 400] { scale.hold(load) }
+    scale.hold_each([0, 400])
     scale.sack = torn
     scale.hold(torn, 1)
     scale.sack = 400
-    for load in [400, 0, full, 0] { scale.hold(load) }
+    scale.hold_each([400, 0, full, 0])
   }
 
   expected = """

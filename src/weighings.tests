@@ -25,7 +25,7 @@ fn ready() -> Scale {
 
 // The verdicts after the scale has been steady at each of these loads, and then empty.
 fn after_holding(take scale: Scale, held: [Int]) -> Text {
-  for load in held { scale.hold(load) }
+  scale.hold_each(held)
   scale.hold(0)
   verdicts(scale)
 }
@@ -272,7 +272,7 @@ test "zeroing under a sack isn't a return to empty, so leaning on it isn't a sec
   var scale = ready()
   scale.hold(12_400)
   scale.press_zero(12_400)
-  for load in [12_400, 14_000, 12_400, 0] { scale.hold(load) }
+  scale.hold_each([12_400, 14_000, 12_400, 0])
   scale.press_zero(0)
   expect after_holding(scale, [0, 9_400]) == "zeroed, 7: 9000"
 }
@@ -284,7 +284,7 @@ test "zeroing a second time under the same sack doesn't put the zero right" {
     scale.press_zero(400)
   }
 
-  for load in [400, 12_400, 400, 0] { scale.hold(load) }
+  scale.hold_each([400, 12_400, 400, 0])
   scale.press_zero(0)
   expect after_holding(scale, []) == "zeroed"
 }
@@ -293,7 +293,7 @@ test "an empty sack that was zeroed away isn't subtracted a second time" {
   var scale = ready()
   scale.hold(400)
   scale.press_zero(400)
-  for load in each([400, 12_400, 0, 9_400, 0], [400, 12_400, 400, 9_400, 0]) { scale.hold(load) }
+  scale.hold_each(each([400, 12_400, 0, 9_400, 0], [400, 12_400, 400, 9_400, 0]))
   scale.press_zero(0)
   expect after_holding(scale, []) == "zeroed"
 }
@@ -303,7 +303,7 @@ test "sacks count again once a drifted scale has been zeroed" {
   drift = each(-300, 120, 300)
   scale.hold(drift)
   scale.press_zero(drift)
-  for load in [0, 12_400, 0] { scale.hold(drift + load) }
+  scale.hold_each([drift, drift + 12_400, drift])
   expect verdicts(scale) == "zeroed, 7: 12000"
 }
 
@@ -321,7 +321,7 @@ test "a light empty sack that was zeroed away isn't taken for drift" {
   var scale = Scale { ..ready(), sack }
   scale.hold(sack)
   scale.press_zero(sack)
-  for load in [sack, 12_000 + sack, sack, 0] { scale.hold(load) }
+  scale.hold_each([sack, 12_000 + sack, sack, 0])
   scale.press_zero(0)
   expect after_holding(scale, [0, 9_000 + sack]) == "zeroed, 7: 9000"
 }
@@ -331,7 +331,7 @@ test "an empty sack that was zeroed away is doubted though it never comes off" {
   scale.hold(400, each(1, 2, 3))
   scale.press_zero(400)
   scale.hold(400, each(0, 3))
-  for load in [12_400, 400] { scale.hold(load) }
+  scale.hold_each([12_400, 400])
   expect verdicts(scale) == "zeroed"
 }
 
@@ -342,7 +342,7 @@ test "an empty sack that sways or can't be read as it's zeroed away is still dou
   scale.garble(each(0, 1, 3), is_steady: each(true, false))
   scale.press_zero(400)
   scale.hold(400, each(0, 3))
-  for load in [12_400, 400] { scale.hold(load) }
+  scale.hold_each([12_400, 400])
   expect verdicts(scale) == "zeroed"
 }
 
@@ -353,7 +353,7 @@ test "an empty sack that's zeroed away in two steps is doubted" {
     scale.press_zero(load)
   }
 
-  for load in [400, 12_400, 400] { scale.hold(load) }
+  scale.hold_each([400, 12_400, 400])
   expect verdicts(scale) == "zeroed"
 }
 
@@ -370,7 +370,7 @@ test "a zeroing is listed however briefly the load was shown, and drift ends 50 
 
   scale.hold(drift, each(1, 2, 3))
   scale.press_zero(drift)
-  for load in [0, 12_400, 0] { scale.hold(drift + load) }
+  scale.hold_each([drift, drift + 12_400, drift])
   expect verdicts(scale) == expected
 }
 
@@ -381,7 +381,7 @@ test "many zeroings of a bare hook don't add up to a sack" {
     scale.press_zero(drift)
   }
 
-  for load in [12_900, 500] { scale.hold(load) }
+  scale.hold_each([12_900, 500])
   expect verdicts(scale) == "7: 12000"
 }
 
@@ -390,10 +390,10 @@ test "a sling may be zeroed away, if the empty sack is then weighed in it" {
   expected = if scale.sack == 0 { "zeroed, sack of 650, 7: 12000" } else { "zeroed, 7: 12000" }
   scale.hold(2_000)
   scale.press_zero(2_000)
-  for load in [2_000, 2_650] { scale.hold(load) }
+  scale.hold_each([2_000, 2_650])
   scale.sack = 650
   scale.hold(2_650, each(0, 3))
-  for load in [2_000, 14_650, 2_000] { scale.hold(load) }
+  scale.hold_each([2_000, 14_650, 2_000])
   expect verdicts(scale) == expected
 }
 
@@ -401,7 +401,7 @@ test "taking that sling down casts no doubt on the sacks that were weighed in it
   var scale = Scale { ..ready(), sack: 0 }
   scale.hold(2_000)
   scale.press_zero(2_000)
-  for load in [2_000, 2_650] { scale.hold(load) }
+  scale.hold_each([2_000, 2_650])
   scale.sack = 650
   expect after_holding(scale, [2_650, 2_000, 14_650, 2_000])
     == "zeroed, sack of 650, 7: 12000, still_hanging"
@@ -413,7 +413,7 @@ test "an empty sack's weight that's set after it was zeroed away isn't subtracte
   scale.press_zero(400)
   scale.hold(400)
   scale.sack = 400
-  for load in [12_400, 400] { scale.hold(load) }
+  scale.hold_each([12_400, 400])
   expect verdicts(scale) == "zeroed, zeroed"
 }
 
@@ -422,9 +422,9 @@ test "taking a full sack as the empty one doesn't clear a zero that hides a sack
   scale.hold(400)
   scale.press_zero(400)
   scale.tare(400 + each(2_001, 9_400))
-  for load in [400, 12_400, 400] { scale.hold(load) }
+  scale.hold_each([400, 12_400, 400])
   scale.sack = 400
-  for load in [400, 12_400, 400] { scale.hold(load) }
+  scale.hold_each([400, 12_400, 400])
   expect verdicts(scale) == "zeroed"
 }
 
@@ -442,7 +442,7 @@ test "a sack that's lighter than the known one is found out when it comes off" {
   sack = each(51, 150, 400)
   scale.hold(sack)
   scale.press_zero(sack)
-  for load in [sack, 12_000 + sack, sack] { scale.hold(load) }
+  scale.hold_each([sack, 12_000 + sack, sack])
   scale.hold(0, each(1, 3))
   scale.press_zero(0)
   expect after_holding(scale, [0, 9_900]) == "zeroed, 7: 9000"
@@ -452,7 +452,7 @@ test "hanging that sack again doesn't put the zero right" {
   var scale = Scale { ..ready(), sack: 900 }
   scale.hold(400)
   scale.press_zero(400)
-  for load in [400, 0, 400, 12_400, 400] { scale.hold(load) }
+  scale.hold_each([400, 0, 400, 12_400, 400])
   expect verdicts(scale) == "zeroed"
 }
 
@@ -463,7 +463,7 @@ test "an empty sack that was zeroed away in lost frames is found out when it com
   scale.lose(lost_before)
   scale.press_zero(400)
   scale.lose(lost_marks)
-  for load in [400, 12_400, 400, 0] { scale.hold(load) }
+  scale.hold_each([400, 12_400, 400, 0])
   scale.press_zero(0)
   expect after_holding(scale, [0, 9_400]) == "zeroed, 7: 9000"
 }
@@ -471,7 +471,7 @@ test "an empty sack that was zeroed away in lost frames is found out when it com
 test "an empty sack that was zeroed away before the stream began is found out when it comes off" {
   var scale = Scale { zero_point: 400 }
   scale.tag(7)
-  for load in each([400, 12_400, 400, 0], [400, 0, 400, 12_400, 400, 0]) { scale.hold(load) }
+  scale.hold_each(each([400, 12_400, 400, 0], [400, 0, 400, 12_400, 400, 0]))
   scale.press_zero(0)
   expect after_holding(scale, [0, 9_400]) == "zeroed, 7: 9000"
 }
@@ -483,7 +483,7 @@ test "a full sack that was zeroed away unseen isn't a second sack when someone l
   scale.swing(List.filled(swings, 0))
   scale.press_zero(12_400)
   scale.lose(lost_marks)
-  for load in [12_400, 14_000, 12_400, 0] { scale.hold(load) }
+  scale.hold_each([12_400, 14_000, 12_400, 0])
   scale.press_zero(0)
   expect after_holding(scale, [0, 9_400]) == "zeroed, 7: 9000"
 }
@@ -491,7 +491,7 @@ test "a full sack that was zeroed away unseen isn't a second sack when someone l
 test "after a gap, a lifted hook or a glimpse below zero casts no doubt on other sacks" {
   var scale = ready()
   scale.garble(3, is_steady: true)
-  for load in [0, 12_400, 0, each(-349, -451), 0] { scale.hold(load) }
+  scale.hold_each([0, 12_400, 0, each(-349, -451), 0])
   scale.hold(-400, 2)
   expect after_holding(scale, [0, 9_400]) == "unreadable, 7: 12000, below_zero, 7: 9000"
 }
@@ -515,7 +515,7 @@ test "a sack that's zeroed away as its weight is set, in lost frames, is found o
 test "a false zero casts no doubt on the sacks before it" {
   var scale = ready()
   scale.garble(3, is_steady: true)
-  for load in [0, 12_400, 0, 400] { scale.hold(load) }
+  scale.hold_each([0, 12_400, 0, 400])
   scale.press_zero(400)
   expect after_holding(scale, []) == "unreadable, 7: 12000, zeroed"
 }
@@ -533,7 +533,7 @@ test "small zeroings do add up while a sack is zeroed away" {
     scale.press_zero(load)
   }
 
-  for load in [400, 12_400, 400] { scale.hold(load) }
+  scale.hold_each([400, 12_400, 400])
   expect verdicts(scale) == "zeroed"
 }
 
@@ -542,7 +542,7 @@ test "an unseen zeroing is doubted from the first gap that could have held it" {
   sack = each(350, 450)
   scale.press_zero(sack)
   scale.lose(3)
-  for load in [sack, 12_400, sack] { scale.hold(load) }
+  scale.hold_each([sack, 12_400, sack])
   scale.garble(3, is_steady: true)
   expect after_holding(scale, []) == "zeroed"
 }
@@ -564,7 +564,7 @@ test "a scale that drifts down again casts no doubt on its last zeroing" {
   var scale = ready()
   scale.hold(-100)
   scale.press_zero(-100)
-  for load in [-100, 12_300, -100, -200, -100] { scale.hold(load) }
+  scale.hold_each([-100, 12_300, -100, -200, -100])
   expect verdicts(scale) == "zeroed, 7: 12000, below_zero"
 }
 
@@ -581,7 +581,7 @@ test "zeroing as a sack swings through zero isn't a return to empty" {
 fn found_out() -> Scale {
   var scale = ready()
   scale.garble(3, is_steady: true)
-  for load in [0, -400, 0] { scale.hold(load) }
+  scale.hold_each([0, -400, 0])
   scale
 }
 
@@ -625,7 +625,7 @@ test "lifting the hook again doesn't bring back a doubt that has ended" {
 
 // The one load's reason to be repeated and what's kept of it, once the scale is empty again.
 fn salvaged(take scale: Scale, held: [Int]) -> Text {
-  for load in held + [0] { scale.hold(load) }
+  scale.hold_each(held + [0])
   (sights, _) = timeline.read(scale.bytes())
   [load] = loads.find_loads(sights) else panic("expected one load")
   :repeat(reason) = judge(sights, load) else panic("expected a repeat")
@@ -695,7 +695,7 @@ fn act_out(steps: [Step]) -> Scale {
   for step in steps {
     match step {
       :hold(choice) => scale.hold(step_weights[choice])
-      :weigh(choice) => for load in [step_weights[choice], 0] { scale.hold(load) }
+      :weigh(choice) => scale.hold_each([step_weights[choice], 0])
       :flicker(choice) => scale.flicker(step_weights[choice], 3)
       :set_figure(choice) => scale.sack = step_figures[choice]
       :tag(herder) => scale.tag(herder)
