@@ -29,7 +29,7 @@ fn Scale.hang(edit self, load: Hanging) {
   @hold(0)
 }
 
-fn paid_on(receipt: Receipt) -> List<Paid> {
+fn lines_of(receipt: Receipt) -> List<Paid> {
   receipt.lines.map(line => {
     reading = line.weighing.reading
     Paid { label: "{line.label}", herder: receipt.herder, gross: reading.gross, sack: reading.sack }
@@ -75,7 +75,7 @@ test "a closed day is what the buyer meant, in whatever order it was written" (
   (closed, revision) = close(today, rulings.parse(text))
 
   herders = Set.of(paid.map(line => line.herder)).keys()
-  expect closed.receipts.map(paid_on)
+  expect closed.receipts.map(lines_of)
     == herders.map(herder => paid.filter(line => line.herder == herder))
   expect closed.repeats.map(repeat => "{repeat.label}") == left
   expect revision.changes.map(change => "{change.label}") == ruled

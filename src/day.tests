@@ -7,7 +7,7 @@ fn totals(day: Day) -> List<(Herder, Int)> {
   day.receipts.map(receipt => (receipt.herder, receipt.total_grams))
 }
 
-fn paid_on(day: Day) -> List<Weighing> {
+fn counted_in(day: Day) -> List<Weighing> {
   day.receipts.flat_map(receipt => receipt.lines).map(line => line.weighing)
 }
 
@@ -70,7 +70,7 @@ test "a gap is listed where it begins" {
 
 type FewHerders = Int where 1 <= it <= 3
 type Cashmere = Int where 51 <= it <= 90_000
-type EmptyGrams = Int where 51 <= it <= 2_000
+type TareGrams = Int where 51 <= it <= 2_000  // An empty sack that the scale can be tared with.
 type Settling = Int where 0 <= it <= 100
 
 // What the scale may show while a sack swings. A glimpse is steady for one frame, like a
@@ -79,7 +79,7 @@ type Wobble = moving(u16) | through_zero | garbled | glimpse(u16)
 
 data Sack { cashmere: Cashmere, settling: Settling, before: List<Wobble>, between: List<Wobble> }
 
-type Act = tag(FewHerders) | weigh(Sack) | weigh_empty_sack(EmptyGrams) | switch_net | zero
+type Act = tag(FewHerders) | weigh(Sack) | weigh_empty_sack(TareGrams) | switch_net | zero
 
 // A sack that was really weighed. `heaviest` is where it first settled, before it came to `grams`.
 data Sale { visit: Int, herder: Herder, grams: Int, heaviest: Int }
@@ -99,7 +99,7 @@ fn Scale.wobble(edit self, wobbles: [Wobble]) {
   }
 }
 
-fn act_out(acts: [Act], take scale: Scale = Scale {}) -> (Scale, List<Sale>) {
+fn act_out_day(acts: [Act], take scale: Scale = Scale {}) -> (Scale, List<Sale>) {
   var sales = List<Sale>(), herder = 1, visit = 0
   scale.tag(herder)
   for act in acts {
@@ -132,7 +132,7 @@ fn act_out(acts: [Act], take scale: Scale = Scale {}) -> (Scale, List<Sale>) {
 }
 
 test "every sack of an undamaged day is on its herder's receipt, once" (acts: List<Act>) {
-  (scale, sales) = act_out(acts)
+  (scale, sales) = act_out_day(acts)
   var expected = Map<(Int, Herder), List<Int>>()
   for sale in sales {
     expected.get_or_insert((sale.visit, sale.herder), []).push(sale.grams)
@@ -150,7 +150,7 @@ type SlingGrams = Int where 51 <= it <= 9_000
 test "every sack that's weighed in a zeroed sling is on a receipt, though the sling comes down" (
   sling: SlingGrams,
   is_sling_seen: Bool,
-  sack: EmptyGrams,
+  sack: TareGrams,
   acts: List<Act>,
 ) {
   var opening = Scale { sack: each(0, sack + 1) }
@@ -158,9 +158,9 @@ test "every sack that's weighed in a zeroed sling is on a receipt, though the sl
   opening.press_zero(sling)
   opening.zero_point = 0  // From here on, a load is what's in the sling.
 
-  var (scale, sales) = act_out([Act.weigh_empty_sack(sack)] + acts, opening)
+  var (scale, sales) = act_out_day([Act.weigh_empty_sack(sack)] + acts, opening)
   scale.hold(-sling)
-  counted = paid_on(day_of(scale))
+  counted = counted_in(day_of(scale))
   expect counted.map(one => (one.herder, one.grams())) == sales.map(one => (one.herder, one.grams))
 }
 
@@ -190,9 +190,9 @@ test "damage never invents, doubles or misplaces a sack, or loses one without a 
   acts: List<Act>,
   damages: Damages,
 ) {
-  (scale, sales) = act_out(acts)
+  (scale, sales) = act_out_day(acts)
   day = account_for(timeline.read(damaged(scale.bytes(), damages)).0)
-  counted = paid_on(day)
+  counted = counted_in(day)
 
   var unclaimed = sales[..]
   for weighing in counted {
@@ -208,7 +208,7 @@ test "damage never invents, doubles or misplaces a sack, or loses one without a 
 }
 
 // This leaves out the three empty frames that end the day.
-fn bytes_sent_by(acts: [Act]) -> Int { (act_out(acts).0.sent.size - 3) * frame_size }
+fn bytes_sent_by(acts: [Act]) -> Int { (act_out_day(acts).0.sent.size - 3) * frame_size }
 
 test "a herder whose sack is lost to damage is named in a repeat, if only as unknown" (
   before: List<Act>,
@@ -216,12 +216,12 @@ test "a herder whose sack is lost to damage is named in a repeat, if only as unk
   after: List<Act>,
   damages: Damages,
 ) {
-  (scale, sales) = act_out(before + lost + after)
+  (scale, sales) = act_out_day(before + lost + after)
   var bytes = scale.bytes()
   for at in bytes_sent_by(before)..bytes_sent_by(before + lost) { bytes[at] = 0 }
 
   day = account_for(timeline.read(damaged(bytes, damages)).0)
-  counted = paid_on(day)
+  counted = counted_in(day)
   for herder in 1..=3 {
     if counted.count(one => one.herder == herder) < sales.count(one => one.herder == herder) {
       expect day.repeats.any(repeat => repeat.herders.has(herder) or repeat.herders.has(none))
@@ -235,7 +235,7 @@ type Hook = bare | empty_sack | small_sale | large_sale
 type FrameCount = Int where 1 <= it <= 4
 type Move = hang(Hook, FrameCount) | zero
 
-fn expect_true_weights(sack: EmptyGrams, is_net: Bool, moves: [Move]) {
+fn expect_true_weights(sack: TareGrams, is_net: Bool, moves: [Move]) {
   var scale = Scale { sack, is_net }, load = 0
   var load_by_frame: List<Int> = [0]
   scale.tag(7)
@@ -255,7 +255,7 @@ fn expect_true_weights(sack: EmptyGrams, is_net: Bool, moves: [Move]) {
   }
 
   (sights, _) = timeline.read(scale.bytes())
-  counted = paid_on(account_for(sights))
+  counted = counted_in(account_for(sights))
   for weighing in counted {
     expect weighing.grams() == load_by_frame[sights[weighing.position].at / frame_size] - sack
   }
@@ -264,7 +264,7 @@ fn expect_true_weights(sack: EmptyGrams, is_net: Bool, moves: [Move]) {
 }
 
 test "whenever zero is pressed, a receipt has the cashmere's true weight" (
-  sack: EmptyGrams,
+  sack: TareGrams,
   is_net: Bool,
   moves: List<Move>,
 ) {
@@ -288,7 +288,7 @@ type HeavyGrams = Int where 1_001 <= it <= 50_000
 type ZeroedLoad = empty_sack(Leeway) | heavy(HeavyGrams)
 
 test "a load that was zeroed away unseen cheats nobody, if the hook is ever bare" (
-  sack: EmptyGrams,
+  sack: TareGrams,
   is_net: Bool,
   zeroed: ZeroedLoad,
   added: List<u16>,
@@ -342,7 +342,7 @@ type Trouble =
 
 test "every sack is on its receipt once an empty sack is weighed afresh, whatever came before" (
   troubles: List<Trouble>,
-  sack: EmptyGrams,
+  sack: TareGrams,
   acts: List<Act>,
 ) {
   var opening = Scale {}
@@ -359,7 +359,7 @@ test "every sack is on its receipt once an empty sack is weighed afresh, whateve
 
   opening.zero_point = 0  // From here on, a load is what's on top of the last zero.
   opening.sack = each(0, sack + 1)
-  (scale, sales) = act_out([Act.weigh_empty_sack(sack)] + acts, opening)
-  counted = paid_on(day_of(scale))
+  (scale, sales) = act_out_day([Act.weigh_empty_sack(sack)] + acts, opening)
+  counted = counted_in(day_of(scale))
   expect counted.map(one => (one.herder, one.grams())) == sales.map(one => (one.herder, one.grams))
 }

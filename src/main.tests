@@ -299,7 +299,7 @@ test "merely hanging an empty sack ends no doubt" with scenarios {
   expect_report(scale, expected)
 }
 
-test "nor does taking a full sack as the empty one, or a figure with no load" with scenarios {
+test "a tare under a full sack, or a figure with no load, ends no doubt" with scenarios {
   var scale = with_doubted_zero()
   scale.tare(9_400)
   scale.hold(0)
@@ -491,7 +491,7 @@ test "a ruling replaces the scale's figure, and is listed if it changes nothing"
   expect_closed(scale, text, expected, exit_code: 0)
 }
 
-test "an empty file rules on nothing, and a repeat with another fault has no weight"
+test "an empty file of rulings rules on nothing, and a repeat with another fault has no weight"
     with scenarios {
   var scale = Scale {}
   scale.hold_each([0, 12_400])
@@ -536,7 +536,7 @@ test "a sack can't be both moved and struck" with scenarios {
   expect_refused(with_late_tag(), "sack 2 herder 8\nsack 1 empty 380\n\nsack 2 strike\n", error)
 }
 
-test "a misworded line is refused in the same way" with scenarios {
+test "a misworded ruling exits with 2, names its line and prints no report" with scenarios {
   error = "line 1: an empty sack is a number of grams from 1 to 2000"
   expect_refused(with_late_tag(), "sack 1 empty 2001", error)
 }
@@ -548,7 +548,8 @@ test "rulings that can't be read exit with 2" with scenarios {
   })
 }
 
-test "a disagreement still exits with 4, unless a bad ruling leaves no report" with scenarios {
+test "a disagreement exits with 4 on a closed day, unless a bad ruling leaves no report"
+    with scenarios {
   (text, exit_code) = each(("", 4), ("repeat 1 strike", 4), ("sack 1 strike", 2))
   var scale = Scale {}
   scale.hold(12_400)
@@ -615,7 +616,7 @@ fn expect_damp(scale: Scale, percent: Str, expected: Str, ruled: Str? = none, ex
   })
 }
 
-test "a receipt gives the percentage, and each line its deduction" with scenarios {
+test "a receipt gives the percentage for damp, and each line its deduction" with scenarios {
   expected = """
     Receipt for herder 7, less 3% for damp
       sack 1     12400 g -   400 g -   360 g = 11640 g

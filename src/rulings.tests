@@ -61,7 +61,7 @@ test "a herder is in range, and digits alone" {
   expect parse(as_third_line(line)) fails BadLine { number: 3, problem: :bad_herder }
 }
 
-test "so is an empty sack" {
+test "an empty sack is in range, and digits alone" {
   line = "sack 1 empty {each("0", "2001", "400g", "1_000", "18446744073709552016")}"
   expect parse(as_third_line(line)) fails BadLine { number: 3, problem: :bad_grams }
 }

@@ -70,9 +70,9 @@ test "after a lost tag, it's nobody's turn" {
 // The tests below send frames whose figure keeps changing, and compare what's read with the same
 // stream once its half-updated frames have been made unreadable.
 
-type Choice = Int where 0 <= it <= 3
+type OneOfFour = Int where 0 <= it <= 3
 type Mishap = sway | zeroing | garble | tag | lose | lose_tag_unnoticed
-data Shown { load: Choice, figure: Choice, is_net: Bool, mishap: Mishap? }
+data Shown { load: OneOfFour, figure: OneOfFour, is_net: Bool, mishap: Mishap? }
 
 fn Scale.show(edit self, shown: Shown) {
   load = [400, 450, 451, 501][shown.load]
@@ -144,7 +144,7 @@ test "a frame is read as unreadable just if it's half-updated" (shown: List<Show
   expect_read_as_unreadable(shown)
 }
 
-test "so it is in every run of three, whatever mishap comes among them" {
+test "just the half-updated frames are unreadable in every run of three, with any mishap" {
   plain = List.filled_by(16, index => {
     Shown { load: index / 4, figure: index % 4, is_net: true, mishap: none }
   })

@@ -397,7 +397,7 @@ test "a sling may be zeroed away, if the empty sack is then weighed in it" {
   expect verdicts(scale) == expected
 }
 
-test "taking that sling down casts no doubt on the sacks that were weighed in it" {
+test "taking a zeroed sling down casts no doubt on the sacks that were weighed in it" {
   var scale = Scale { ..ready(), sack: 0 }
   scale.hold(2_000)
   scale.press_zero(2_000)
@@ -428,7 +428,7 @@ test "taking a full sack as the empty one doesn't clear a zero that hides a sack
   expect verdicts(scale) == "zeroed"
 }
 
-test "nor does it keep a lighter sack that was zeroed away from being found out" {
+test "taking a full sack as the empty one doesn't keep a light zeroed sack from being found out" {
   var scale = ready()
   scale.hold(150)
   scale.press_zero(150)
@@ -437,7 +437,7 @@ test "nor does it keep a lighter sack that was zeroed away from being found out"
   expect after_holding(scale, [150, 12_150, 150]) == "zeroed"
 }
 
-test "a sack that's lighter than the known one is found out when it comes off" {
+test "a zeroed sack that's lighter than the known one is found out when it comes off" {
   var scale = Scale { ..ready(), sack: 900 }
   sack = each(51, 150, 400)
   scale.hold(sack)
@@ -448,7 +448,7 @@ test "a sack that's lighter than the known one is found out when it comes off" {
   expect after_holding(scale, [0, 9_900]) == "zeroed, 7: 9000"
 }
 
-test "hanging that sack again doesn't put the zero right" {
+test "hanging a zeroed sack again after it was found out doesn't put the zero right" {
   var scale = Scale { ..ready(), sack: 900 }
   scale.hold(400)
   scale.press_zero(400)
@@ -684,13 +684,19 @@ test "a heavy figure that comes after the last settling is only at fault if it's
   expect salvaged(scale, []) == expected
 }
 
-type Choice = Int where 0 <= it <= 5
-type Step = hold(Choice) | weigh(Choice) | flicker(Choice) | set_figure(Choice) | tag(Choice)
+type OneOfSix = Int where 0 <= it <= 5
+
+type Step =
+  | hold(OneOfSix)
+  | weigh(OneOfSix)
+  | flicker(OneOfSix)
+  | set_figure(OneOfSix)
+  | tag(OneOfSix)
 
 const step_weights = [300, 400, 3_000, 9_400, 9_480, 12_400]
 const step_figures = [0, 400, 2_000, 2_001, 3_000, 9_400]
 
-fn act_out(steps: [Step]) -> Scale {
+fn scale_after(steps: [Step]) -> Scale {
   var scale = Scale { sack: each(0, 400, 9_400) }
   for step in steps {
     match step {
@@ -708,7 +714,7 @@ fn act_out(steps: [Step]) -> Scale {
 test "a repeat has a weight just if it would count with one tag and a possible figure" (
   steps: List<Step>,
 ) {
-  var scale = act_out(steps)
+  var scale = scale_after(steps)
   scale.hold(0)
   (sights, _) = timeline.read(scale.bytes())
   var mended = copy sights
@@ -743,12 +749,12 @@ fn outcomes(take scale: Scale) -> List<(Verdict, Draft?)> {
 
 test "touching tare as a load comes off changes nothing, unless the figure is then its weight" (
   steps: List<Step>,
-  last: Choice,
-  topped_up: Choice?,
-  later: Choice,
+  last: OneOfSix,
+  topped_up: OneOfSix?,
+  later: OneOfSix,
 ) {
   if (step_figures[later] - step_weights[last]).abs() <= 50 { return }
-  var scale = act_out(steps + [Step.hold(last)])
+  var scale = scale_after(steps + [Step.hold(last)])
   if topped_up is some(choice) { scale.flicker(step_weights[choice], 3) }
   expect outcomes(Scale { ..scale, sack: step_figures[later] }) == outcomes(scale)
 }
