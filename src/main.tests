@@ -4,10 +4,7 @@ import server/scenarios { CommandResult, run_command, start_command }
 import ./fake_scale { Scale }
 import ./frames { Frame }
 import ./legacy { Legacy }
-
-fn with_tool(scene: fn()) {
-  scenarios.run(main, autostart: false, files: [("empty", "")], scene)
-}
+import ./tool { expect_report, run_on, with_tool }
 
 fn one_tag() -> List<u8> {
   Legacy.encode([Frame { frame_count: 0, tag_count: 1, body: :tag(7) }])
@@ -37,7 +34,6 @@ test "a day's report has its receipts, repeats and empty sacks, and a repeat exi
   scale.tag(8)
   scale.hold_each([8_000, 0, 100_399, 0])
   scale.garble(1, is_steady: false)
-  input = scale.bytes()
   expected = """
     Receipt for herder 7
       sack 1     12400 g -   400 g = 12000 g
@@ -62,9 +58,7 @@ test "a day's report has its receipts, repeats and empty sacks, and a repeat exi
       disagreements with the old decoder: 0
 
     """
-  with_tool(() => {
-    expect run_command("", input: input) == CommandResult { exit_code: 1, stdout: expected }
-  })
+  expect run_on(scale) == CommandResult { exit_code: 1, stdout: expected }
 }
 
 test "a file that isn't a stream doesn't pass for a quiet day" with scenarios {
@@ -131,11 +125,8 @@ test "a visit that's lost in a gap isn't put down to the herder before it" with 
   scale.hold(0, each(0, 3))
   scale.tag(9)
   scale.hold(0)
-  input = scale.bytes()
-  with_tool(() => {
-    result = run_command("", input: input)
-    expect result.stdout.contains("  repeat 1: herder 7 or an unknown herder, after")
-  })
+  result = run_on(scale)
+  expect result.stdout.contains("  repeat 1: herder 7 or an unknown herder, after")
 }
 
 test "sacks are numbered through the whole day" with scenarios {
@@ -145,10 +136,7 @@ test "sacks are numbered through the whole day" with scenarios {
     scale.hold_each([12_400, 0])
   }
 
-  input = scale.bytes()
-  with_tool(() => {
-    expect run_command("", input: input).stdout.contains("Receipt for herder 9\n  sack 3 ")
-  })
+  expect run_on(scale).stdout.contains("Receipt for herder 9\n  sack 3 ")
 }
 
 test "a stream in hex gives the report and exit code of its bytes" with scenarios {
@@ -175,16 +163,6 @@ test "bad hex exits with 2, names its line and prints no report" with scenarios 
   })
 }
 
-// What the tool prints above "Stream".
-fn expect_report(scale: Scale, expected: Str, exit_code: Int = 1) {
-  input = scale.bytes()
-  with_tool(() => {
-    result = run_command("", input: input)
-    expect result.stdout.cut_text("\n\nStream\n").0 == expected
-    expect result.exit_code == exit_code
-  })
-}
-
 test "nobody is paid short when a full sack is taken as the empty one" with scenarios {
   var scale = Scale {}
   scale.tag(7)
@@ -208,7 +186,7 @@ test "nobody is paid short when a full sack is taken as the empty one" with scen
     Empty sacks weighed
       400 g, before any sack (byte 375)
     """
-  expect_report(scale, expected)
+  expect_report(scale, expected, exit_code: 1)
 }
 
 test "the scale's figure for the empty sack may be 2,000 g, but not 2,001 g" with scenarios {
@@ -235,7 +213,7 @@ test "the scale's figure for the empty sack may be 2,000 g, but not 2,001 g" wit
     Empty sacks weighed
       2030 g, before any sack (byte 45)
     """
-  expect_report(scale, expected)
+  expect_report(scale, expected, exit_code: 1)
 }
 
 const zeroed = "the scale was zeroed while it wasn't empty; repeat all until it was put right"
@@ -266,7 +244,7 @@ test "clearing the tare and weighing an empty sack lets the day go on" with scen
     Weighings to repeat
       repeat 1: herder 7, before any sack (byte 15): {zeroed}
     """
-  expect_report(scale, expected)
+  expect_report(scale, expected, exit_code: 1)
 }
 
 test "an empty sack of a new weight ends a doubt, and zeroing it begins another" with scenarios {
@@ -286,7 +264,7 @@ test "an empty sack of a new weight ends a doubt, and zeroing it begins another"
       repeat 1: herder 7, before any sack (byte 15): {zeroed}
       repeat 2: herder 8, after sack 1 (byte 480): {zeroed}
     """
-  expect_report(scale, expected)
+  expect_report(scale, expected, exit_code: 1)
 }
 
 test "merely hanging an empty sack ends no doubt" with scenarios {
@@ -296,7 +274,7 @@ test "merely hanging an empty sack ends no doubt" with scenarios {
   scale.tag(8)
   scale.hold_each([9_400, 0])
   expected = "Weighings to repeat\n  repeat 1: herder 7 or 8, before any sack (byte 15): {zeroed}"
-  expect_report(scale, expected)
+  expect_report(scale, expected, exit_code: 1)
 }
 
 test "a tare under a full sack, or a figure with no load, ends no doubt" with scenarios {
@@ -308,7 +286,7 @@ test "a tare under a full sack, or a figure with no load, ends no doubt" with sc
   scale.tag(8)
   scale.hold_each([8_400, 0])
   expected = "Weighings to repeat\n  repeat 1: herder 7 or 8, before any sack (byte 15): {zeroed}"
-  expect_report(scale, expected)
+  expect_report(scale, expected, exit_code: 1)
 }
 
 test "wool that was zeroed away before the empty sack was weighed may fall off" with scenarios {
@@ -342,27 +320,10 @@ test "wool that was zeroed away before the empty sack was weighed may fall off" 
     Empty sacks weighed
       400 g, before any sack (byte 225)
     """
-  expect_report(scale, expected)
+  expect_report(scale, expected, exit_code: 1)
 }
 
 // The tests below close a day by the buyer's rulings.
-
-fn run_with_rulings(scale: Scale, text: Str) -> CommandResult {
-  input = codec.hex(scale.bytes())
-  var result = CommandResult {}
-  with_tool(() => {
-    scenarios.write_file("rulings.txt", text)
-    result = run_command("--hex --rulings rulings.txt", input: input)
-  })
-
-  result
-}
-
-fn expect_closed(scale: Scale, text: Str, expected: Str, exit_code: Int) {
-  result = run_with_rulings(scale, text)
-  expect result.stdout.cut_text("\n\nStream\n").0 == expected
-  expect result.exit_code == exit_code and result.stderr == ""
-}
 
 fn with_late_tag() -> Scale {
   var scale = Scale {}
@@ -409,7 +370,7 @@ test "without rulings, each visit has its receipt and each repeat its number" wi
       repeat 1: herder 7 or 8, after sack 2 (byte 240): the herder's tag changed while it hung; 9400 g on the hook
       repeat 2: herder 8, after sack 2 (byte 360): it never settled
     """
-  expect_report(with_late_tag(), expected)
+  expect_report(with_late_tag(), expected, exit_code: 1)
 }
 
 test "rulings move a sack, pay a repeat and strike the rest" with scenarios {
@@ -435,7 +396,7 @@ test "rulings move a sack, pay a repeat and strike the rest" with scenarios {
       sack 4: was 250 g for herder 8, now struck
       after: 39000 g in 5 sacks
     """
-  expect_closed(with_late_tag(), text, expected, exit_code: 0)
+  expect_report(with_late_tag(), expected, exit_code: 0, rulings: text)
 }
 
 test "rulings supply the empty sack, and a repeat that's left keeps its number" with scenarios {
@@ -460,7 +421,7 @@ test "rulings supply the empty sack, and a repeat that's left keeps its number" 
     Weighings to repeat
       repeat 4: herder 7, before any sack (byte 375): the empty sack was over 2000 g; 5400 g on the hook
     """
-  expect_closed(with_forgotten_tare(), text, expected, exit_code: 1)
+  expect_report(with_forgotten_tare(), expected, exit_code: 1, rulings: text)
 }
 
 test "a ruling replaces the scale's figure, and is listed if it changes nothing" with scenarios {
@@ -488,7 +449,7 @@ test "a ruling replaces the scale's figure, and is listed if it changes nothing"
       sack 2: was 7600 g for herder 8, now 7600 g for herder 8
       after: 24200 g in 3 sacks
     """
-  expect_closed(scale, text, expected, exit_code: 0)
+  expect_report(scale, expected, exit_code: 0, rulings: text)
 }
 
 test "an empty file of rulings rules on nothing, and a repeat with another fault has no weight"
@@ -512,11 +473,11 @@ test "an empty file of rulings rules on nothing, and a repeat with another fault
       repeat 3: unknown herder, before any sack (byte 270): no herder's tag was read for it; 5400 g on the hook
       repeat 4: herder 7 or 8, before any sack (byte 375): the herder's tag changed while it hung; 7450 g on the hook
     """
-  expect_closed(scale, "", expected, exit_code: 1)
+  expect_report(scale, expected, exit_code: 1, rulings: "")
 }
 
 fn expect_refused(scale: Scale, text: Str, error: Str) {
-  expect run_with_rulings(scale, text)
+  expect run_on(scale, rulings: text)
     == CommandResult { exit_code: 2, stderr: "cashmere-scale: rulings.txt: {error}\n" }
 }
 
@@ -554,7 +515,7 @@ test "a disagreement exits with 4 on a closed day, unless a bad ruling leaves no
   var scale = Scale {}
   scale.hold(12_400)
   Legacy.decode.answer_next([none, none, none])
-  expect run_with_rulings(scale, text).exit_code == exit_code
+  expect run_on(scale, rulings: text).exit_code == exit_code
 }
 
 // The ruling stands, though the same frames could be an empty sack that was zeroed away.
@@ -564,7 +525,7 @@ test "a sack that's weighed in a zeroed sling, with no tare, can be paid" with s
   scale.hold(400)
   scale.press_zero(400)
   scale.hold_each([400, 12_800, 400])
-  expect run_with_rulings(scale, "repeat 2 empty 400").stdout.contains("12400 g -   400 g")
+  expect run_on(scale, rulings: "repeat 2 empty 400").stdout.contains("12400 g -   400 g")
 
   // Once what was zeroed comes off, the zero is found out, and there's no weight to pay.
   scale.hold(0)
@@ -590,7 +551,7 @@ test "a long label doesn't run into a heavy weight" with scenarios {
       repeat 100 100200 g -   400 g = 99800 g
       total: 199600 g in 2 sacks
     """
-  result = run_with_rulings(scale, text)
+  result = run_on(scale, rulings: text)
   expect result.stdout.cut_text("\n\nRulings\n").0 == expected
   expect result.exit_code == 0
 }
@@ -604,18 +565,6 @@ fn with_two_sacks(first: Int, second: Int) -> Scale {
   scale
 }
 
-fn expect_damp(scale: Scale, percent: Str, expected: Str, ruled: Str? = none, exit_code: Int = 0) {
-  input = scale.bytes()
-  options = if ruled is none { "--damp {percent}" } else { "--rulings ruled --damp {percent}" }
-  with_tool(() => {
-    if ruled is some(text) { scenarios.write_file("ruled", text) }
-    result = run_command(options, input: input)
-    expect result.stdout.cut_text("\n\nStream\n").0 == expected
-    expect result.exit_code == exit_code and result.stderr == ""
-    expect run_command("--hex {options}", input: codec.hex(input)) == result
-  })
-}
-
 test "a receipt gives the percentage for damp, and each line its deduction" with scenarios {
   expected = """
     Receipt for herder 7, less 3% for damp
@@ -623,7 +572,8 @@ test "a receipt gives the percentage for damp, and each line its deduction" with
       sack 2      7400 g -   400 g -   210 g =  6790 g
       total: 18430 g in 2 sacks
     """
-  expect_damp(with_two_sacks(12_400, 7_400), each("3", "0000000000000000000000003"), expected)
+  percent = each("3", "0000000000000000000000003")
+  expect_report(with_two_sacks(12_400, 7_400), expected, exit_code: 0, damp: percent)
 }
 
 test "a deduction is rounded to the nearest gram, and an exact half down" with scenarios {
@@ -652,7 +602,7 @@ test "a deduction is rounded to the nearest gram, and an exact half down" with s
       sack 4      5430 g -   400 g -   251 g =  4779 g
       total: 4779 g in 1 sack
     """
-  expect_damp(scale, "05", expected)
+  expect_report(scale, expected, exit_code: 0, damp: "05")
 }
 
 test "no damp comes off a listed repeat or an empty sack" with scenarios {
@@ -671,7 +621,7 @@ test "no damp comes off a listed repeat or an empty sack" with scenarios {
     Empty sacks weighed
       400 g, before any sack (byte 45)
     """
-  expect_damp(scale, "30", expected, exit_code: 1)
+  expect_report(scale, expected, exit_code: 1, damp: "30")
 }
 
 test "damp comes off a paid repeat, and every weight under the rulings" with scenarios {
@@ -699,7 +649,7 @@ test "damp comes off a paid repeat, and every weight under the rulings" with sce
       sack 3: was 5760 g for herder 8, now struck
       after: 26640 g in 3 sacks
     """
-  expect_damp(scale, "4", expected, ruled: text)
+  expect_report(scale, expected, exit_code: 0, rulings: text, damp: "4")
 }
 
 test "a ruled empty sack comes off first, and a deduction of 0 g is shown" with scenarios {
@@ -716,7 +666,7 @@ test "a ruled empty sack comes off first, and a deduction of 0 g is shown" with 
       sack 1: was 990 g for herder 7, now 50 g for herder 7
       after: 50 g in 1 sack
     """
-  expect_damp(scale, "1", expected, ruled: "sack 1 empty 1350\n")
+  expect_report(scale, expected, exit_code: 0, rulings: "sack 1 empty 1350\n", damp: "1")
 }
 
 // Taking 5% off the totals themselves would leave 9,519 g and 9,521 g.
@@ -728,10 +678,10 @@ test "a total is the sum of its lines, whichever way they were rounded" with sce
       sack 2      {gross} g -   400 g -   {lost} g =  4760 g
       total: 9520 g in 2 sacks
     """
-  expect_damp(with_two_sacks(gross, gross), "5", expected)
+  expect_report(with_two_sacks(gross, gross), expected, exit_code: 0, damp: "5")
 
   closed = "{expected}\n\nRulings\n  before: 9520 g in 2 sacks\n  after: 9520 g in 2 sacks"
-  expect_damp(with_two_sacks(gross, gross), "5", closed, ruled: "")
+  expect_report(with_two_sacks(gross, gross), closed, exit_code: 0, rulings: "", damp: "5")
 }
 
 test "anything but digits from 1 to 30 exits with 2, and names --damp" with scenarios {
@@ -801,7 +751,7 @@ test "a tare of up to 50 g is no empty sack, though a ruling may give one as lig
     Empty sacks weighed
       51 g, before any sack (byte 375)
     """
-  expect_closed(scale, "repeat 2 empty 40\n", expected, exit_code: 1)
+  expect_report(scale, expected, exit_code: 1, rulings: "repeat 2 empty 40\n")
 }
 
 test "tare under a topped-up sack hides no weight, and under an empty one weighs it"
@@ -829,7 +779,7 @@ test "tare under a topped-up sack hides no weight, and under an empty one weighs
     Empty sacks weighed
       650 g, before any sack (byte 255)
     """
-  expect_report(scale, expected)
+  expect_report(scale, expected, exit_code: 1)
 }
 
 test "clearing the tare before the hook rests leaves a sack full or empty" with scenarios {
@@ -869,7 +819,6 @@ test "a half-updated figure as the hook rests doesn't make a sack an empty one" 
   scale.hold(0, 1)
   scale.sack = 0
   scale.hold(0)
-  input = scale.bytes()
   expected = """
     Receipt for herder 7
       sack 1       800 g -   400 g =   400 g
@@ -882,9 +831,7 @@ test "a half-updated figure as the hook rests doesn't make a sack an empty one" 
       disagreements with the old decoder: 0
 
     """
-  with_tool(() => {
-    expect run_command("", input: input) == CommandResult { stdout: expected }
-  })
+  expect run_on(scale) == CommandResult { stdout: expected }
 }
 
 test "a half-updated frame doesn't keep a fresh empty sack from ending a doubt" with scenarios {
@@ -920,6 +867,6 @@ test "a half-updated frame doesn't keep a fresh empty sack from ending a doubt" 
       400 g, before any sack (byte 210)
       400 g, after sack 1 (byte 660)
     """
-  expect_report(scale, expected)
+  expect_report(scale, expected, exit_code: 1)
   expect audit.read_day(scale.bytes()).1 == Summary { valid_frames: 60, unreadable_frames: 2 }
 }
