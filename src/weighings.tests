@@ -1,34 +1,5 @@
 import ./fake_scale { Scale }
-
-// The verdicts in short, as in "7: 12000, never_settled".
-fn verdicts(scale: Scale) -> Text {
-  (sights, _) = timeline.read(scale.bytes())
-  words = loads.find_loads(sights).map(load => match judge(sights, load) {
-    :counted(weighing) => "{weighing.herder}: {weighing.grams()}"
-    :repeat(reason) => "{reason.name}"
-    :empty_sack(grams) => "sack of {grams}"
-  })
-
-  words.join(", ")
-}
-
-// An empty scale in herder 7's turn. It has weighed a 400 g sack, too briefly to make a load.
-fn ready() -> Scale {
-  var scale = Scale { sack: 0, is_net: each(true, false) }
-  scale.hold(400, 1)
-  scale.sack = 400
-  scale.hold(400, 1)
-  scale.tag(7)
-  scale.hold(0)
-  scale
-}
-
-// The verdicts after the scale has been steady at each of these loads, and then empty.
-fn after_holding(take scale: Scale, held: [Int]) -> Text {
-  scale.hold_each(held)
-  scale.hold(0)
-  verdicts(scale)
-}
+import ./verdicts { after_holding, outcomes, ready, verdicts }
 
 test "the empty sack is subtracted once, by the scale or here" {
   expect after_holding(ready(), [12_400, 0, 12_400]) == "7: 12000, 7: 12000"
@@ -626,10 +597,8 @@ test "lifting the hook again doesn't bring back a doubt that has ended" {
 // The one load's reason to be repeated and what's kept of it, once the scale is empty again.
 fn salvaged(take scale: Scale, held: [Int]) -> Text {
   scale.hold_each(held + [0])
-  (sights, _) = timeline.read(scale.bytes())
-  [load] = loads.find_loads(sights) else panic("expected one load")
-  :repeat(reason) = judge(sights, load) else panic("expected a repeat")
-  draft = salvage(sights, load, reason) else return reason.name
+  [(:repeat(reason), kept)] = outcomes(scale) else panic("expected one load, to be repeated")
+  draft = kept else return reason.name
   sack = draft.sack.map(grams => "{grams}") else "?"
   herder = draft.herder.map(number => "{number}") else "?"
   "{reason.name}: {draft.gross} - {sack} for {herder}"
@@ -737,16 +706,6 @@ test "a repeat has a weight just if it would count with one tag and a possible f
   }
 }
 
-// Each load's verdict and what's kept of it, once the scale is empty again.
-fn outcomes(take scale: Scale) -> List<(Verdict, Draft?)> {
-  scale.hold(0)
-  (sights, _) = timeline.read(scale.bytes())
-  loads.find_loads(sights).map(load => {
-    verdict = judge(sights, load)
-    (verdict, if verdict is :repeat(reason) { salvage(sights, load, reason) } else { none })
-  })
-}
-
 test "touching tare as a load comes off changes nothing, unless the figure is then its weight" (
   steps: List<Step>,
   last: OneOfSix,
@@ -756,5 +715,8 @@ test "touching tare as a load comes off changes nothing, unless the figure is th
   if (step_figures[later] - step_weights[last]).abs() <= 50 { return }
   var scale = scale_after(steps + [Step.hold(last)])
   if topped_up is some(choice) { scale.flicker(step_weights[choice], 3) }
-  expect outcomes(Scale { ..scale, sack: step_figures[later] }) == outcomes(scale)
+  var touched = Scale { ..scale, sack: step_figures[later] }
+  touched.hold(0)
+  scale.hold(0)
+  expect outcomes(touched) == outcomes(scale)
 }
