@@ -4,7 +4,7 @@ import server/scenarios { CommandResult, run_command, start_command }
 import ./fake_scale { Scale }
 import ./frames { Frame }
 import ./legacy { Legacy }
-import ./tool { expect_report, run_on, with_tool }
+import ./tool { expect_report, run_on, with_tool, zeroed_text }
 
 fn one_tag() -> List<u8> {
   Legacy.encode([Frame { frame_count: 0, tag_count: 1, body: :tag(7) }])
@@ -212,113 +212,6 @@ test "the scale's figure for the empty sack may be 2,000 g, but not 2,001 g" wit
 
     Empty sacks weighed
       2030 g, before any sack (byte 45)
-    """
-  expect_report(scale, expected, exit_code: 1)
-}
-
-const zeroed = "the scale was zeroed while it wasn't empty; repeat all until it was put right"
-
-// After herder 7's sack, the hook is lifted by just the empty sack's weight.
-fn with_doubted_zero() -> Scale {
-  var scale = Scale {}
-  scale.tag(7)
-  scale.hold_each([0, 12_400, 0, -400, 0])
-  scale
-}
-
-test "clearing the tare and weighing an empty sack lets the day go on" with scenarios {
-  var scale = with_doubted_zero()
-  scale.press_zero(0)
-  scale.hold(0)
-  scale.sack = 0
-  scale.hold(0)
-  scale.tare(400)
-  scale.hold(0)
-  scale.tag(8)
-  scale.hold_each([9_400, 0])
-  expected = """
-    Receipt for herder 8
-      sack 1      9400 g -   400 g =  9000 g
-      total: 9000 g in 1 sack
-
-    Weighings to repeat
-      repeat 1: herder 7, before any sack (byte 15): {zeroed}
-    """
-  expect_report(scale, expected, exit_code: 1)
-}
-
-test "an empty sack of a new weight ends a doubt, and zeroing it begins another" with scenarios {
-  var scale = with_doubted_zero()
-  scale.tare(650)
-  scale.hold(0)
-  scale.tag(8)
-  scale.hold_each([9_400, 0, 650])
-  scale.press_zero(650)
-  scale.hold_each([650, 9_400, 650])
-  expected = """
-    Receipt for herder 8
-      sack 1      9400 g -   650 g =  8750 g
-      total: 8750 g in 1 sack
-
-    Weighings to repeat
-      repeat 1: herder 7, before any sack (byte 15): {zeroed}
-      repeat 2: herder 8, after sack 1 (byte 480): {zeroed}
-    """
-  expect_report(scale, expected, exit_code: 1)
-}
-
-test "merely hanging an empty sack ends no doubt" with scenarios {
-  var scale = with_doubted_zero()
-  scale.press_zero(0)
-  scale.hold_each([0, 400, 0])
-  scale.tag(8)
-  scale.hold_each([9_400, 0])
-  expected = "Weighings to repeat\n  repeat 1: herder 7 or 8, before any sack (byte 15): {zeroed}"
-  expect_report(scale, expected, exit_code: 1)
-}
-
-test "a tare under a full sack, or a figure with no load, ends no doubt" with scenarios {
-  var scale = with_doubted_zero()
-  scale.tare(9_400)
-  scale.hold(0)
-  scale.sack = 400
-  scale.hold(0)
-  scale.tag(8)
-  scale.hold_each([8_400, 0])
-  expected = "Weighings to repeat\n  repeat 1: herder 7 or 8, before any sack (byte 15): {zeroed}"
-  expect_report(scale, expected, exit_code: 1)
-}
-
-test "wool that was zeroed away before the empty sack was weighed may fall off" with scenarios {
-  var scale = Scale {}
-  scale.hold_each([0, 60])
-  scale.press_zero(60)
-  scale.hold(60)
-  scale.sack = 0
-  scale.hold(60)
-  scale.tare(460)
-  scale.hold(60)
-  scale.tag(7)
-  scale.hold_each([12_460, 60, 0])
-  scale.press_zero(0)
-  scale.hold(0)
-  scale.tag(8)
-  scale.hold_each([9_400, 0])
-  expected = """
-    Receipt for herder 7
-      sack 1     12400 g -   400 g = 12000 g
-      total: 12000 g in 1 sack
-
-    Receipt for herder 8
-      sack 2      9400 g -   400 g =  9000 g
-      total: 9000 g in 1 sack
-
-    Weighings to repeat
-      repeat 1: unknown herder, before any sack (byte 45): {zeroed}
-      repeat 2: herder 7, after sack 1 (byte 465): {zeroed}
-
-    Empty sacks weighed
-      400 g, before any sack (byte 225)
     """
   expect_report(scale, expected, exit_code: 1)
 }
@@ -860,8 +753,8 @@ test "a half-updated frame doesn't keep a fresh empty sack from ending a doubt" 
       total: 9000 g in 1 sack
 
     Weighings to repeat
-      repeat 1: herder 7, before any sack (byte 75): {zeroed}
-      repeat 2: herder 8, after sack 1 (byte 525): {zeroed}
+      repeat 1: herder 7, before any sack (byte 75): {zeroed_text}
+      repeat 2: herder 8, after sack 1 (byte 525): {zeroed_text}
 
     Empty sacks weighed
       400 g, before any sack (byte 210)

@@ -4,6 +4,9 @@ import server/scenarios { CommandResult, run_command }
 import ./fake_scale { Scale }
 import ./main
 
+pub const zeroed_text =
+  "the scale was zeroed while it wasn't empty; repeat all until it was put right"
+
 // The machine has one file, which is named "empty".
 pub fn with_tool(scene: fn()) {
   scenarios.run(main.main, autostart: false, files: [("empty", "")], scene)
