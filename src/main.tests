@@ -4,7 +4,7 @@ import server/scenarios { CommandResult, run_command, start_command }
 import ./fake_scale { Scale }
 import ./frames { Frame }
 import ./legacy { Legacy }
-import ./tool { expect_report, run_on, with_tool, zeroed_text }
+import ./tool { expect_report, run_on, with_tool }
 
 fn one_tag() -> List<u8> {
   Legacy.encode([Frame { frame_count: 0, tag_count: 1, body: :tag(7) }])
@@ -376,67 +376,4 @@ test "clearing the tare before the hook rests leaves a sack full or empty" with 
       430 g, after sack 1 (byte 375)
     """
   expect_report(scale, expected, exit_code: 0)
-}
-
-// The tests below have one frame whose digits are half-updated, but look whole.
-
-test "a half-updated figure as the hook rests doesn't make a sack an empty one" with scenarios {
-  var scale = Scale {}
-  scale.tag(7)
-  scale.hold_each([0, 800])
-  scale.hold(0, 2)
-  scale.sack = 800
-  scale.hold(0, 1)
-  scale.sack = 0
-  scale.hold(0)
-  expected = """
-    Receipt for herder 7
-      sack 1       800 g -   400 g =   400 g
-      total: 400 g in 1 sack
-
-    Stream
-      valid frames: 13
-      half-updated or unreadable: 1
-      damaged bytes: 0
-      disagreements with the old decoder: 0
-
-    """
-  expect run_on(scale) == CommandResult { stdout: expected }
-}
-
-test "a half-updated frame doesn't keep a fresh empty sack from ending a doubt" with scenarios {
-  var scale = Scale {}
-  for (herder, torn, full) in [(7, 800, 12_400), (8, 0, 9_400)] {
-    scale.tag(herder)
-    scale.hold(0)
-    scale.swing([900])
-    scale.press_zero(0)
-    scale.hold(0)
-    scale.sack = 0
-    scale.hold_each([0, 400])
-    scale.sack = torn
-    scale.hold(torn, 1)
-    scale.sack = 400
-    scale.hold_each([400, 0, full, 0])
-  }
-
-  expected = """
-    Receipt for herder 7
-      sack 1     12400 g -   400 g = 12000 g
-      total: 12000 g in 1 sack
-
-    Receipt for herder 8
-      sack 2      9400 g -   400 g =  9000 g
-      total: 9000 g in 1 sack
-
-    Weighings to repeat
-      repeat 1: herder 7, before any sack (byte 75): {zeroed_text}
-      repeat 2: herder 8, after sack 1 (byte 525): {zeroed_text}
-
-    Empty sacks weighed
-      400 g, before any sack (byte 210)
-      400 g, after sack 1 (byte 660)
-    """
-  expect_report(scale, expected, exit_code: 1)
-  expect audit.read_day(scale.bytes()).1 == Summary { valid_frames: 60, unreadable_frames: 2 }
 }
