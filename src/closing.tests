@@ -155,6 +155,47 @@ test "an empty file of rulings rules on nothing, and a repeat with another fault
   expect_report(scale, expected, exit_code: 1, rulings: "")
 }
 
+test "a sack that's filled where it hangs can be paid, unless it was taken as the empty one"
+    with scenarios {
+  var scale = Scale {}
+  scale.hold_each([0, 400])
+  scale.swing([6_000])
+  scale.hold_each([12_400, 0])
+  scale.tag(7)
+  scale.tare(9_400)
+  scale.hold_each([12_400, 0, 9_400])
+  scale.tag(8)
+  scale.hold_each([9_480, 0])
+  text = "repeat 1 herder 7\nrepeat 3 empty 380\nrepeat 3 herder 8\n"
+  expected = """
+    Receipt for herder 7, less 10% for damp
+      repeat 1   12400 g -   400 g -  1200 g = 10800 g
+      total: 10800 g in 1 sack
+
+    Receipt for herder 8, less 10% for damp
+      repeat 3    9480 g -   380 g -   910 g =  8190 g
+      total: 8190 g in 1 sack
+
+    Rulings
+      before: 0 g in 0 sacks
+      repeat 1: now 10800 g for herder 7
+      repeat 3: now 8190 g for herder 8
+      after: 18990 g in 2 sacks
+
+    Weighings to repeat
+      repeat 2: herder 7, before any sack (byte 210): the empty sack was over 2000 g
+
+    Stream
+      valid frames: 36
+      half-updated or unreadable: 0
+      damaged bytes: 0
+      disagreements with the old decoder: 0
+
+    """
+  expect run_on(scale, rulings: text, damp: "10")
+    == CommandResult { exit_code: 1, stdout: expected }
+}
+
 fn expect_refused(scale: Scale, text: Str, error: Str) {
   expect run_on(scale, rulings: text)
     == CommandResult { exit_code: 2, stderr: "cashmere-scale: rulings.txt: {error}\n" }

@@ -162,3 +162,42 @@ test "a half-updated frame doesn't keep a fresh empty sack from ending a doubt" 
   expect_report(scale, expected, exit_code: 1)
   expect audit.read_day(scale.bytes()).1 == Summary { valid_frames: 60, unreadable_frames: 2 }
 }
+
+test "a frame can be half-updated beside a tag, but not beside a gap or a figure of 40 g"
+    with scenarios {
+  var scale = Scale {}
+  scale.tag(7)
+  scale.hold(0)
+  scale.sack = 800
+  scale.hold(0, 1)
+  scale.tag(7)
+  scale.sack = 0
+  scale.hold(0)
+
+  scale.sack = 400
+  scale.hold(0, 4)
+  scale.lose(1)
+  for (figure, times) in [(800, 1), (0, 3), (40, 3), (80, 1), (0, 3)] {
+    scale.sack = figure
+    scale.hold(0, times)
+  }
+
+  scale.tare(400)
+  scale.hold_each([0, 5_400, 0])
+  expected = """
+    Receipt for herder 7
+      sack 1      5400 g -   400 g =  5000 g
+      total: 5000 g in 1 sack
+
+    Empty sacks weighed
+      400 g, before any sack (byte 345)
+
+    Stream
+      valid frames: 38
+      half-updated or unreadable: 1
+      damaged bytes: 0
+      disagreements with the old decoder: 0
+
+    """
+  expect run_on(scale) == CommandResult { stdout: expected }
+}

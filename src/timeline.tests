@@ -1,4 +1,6 @@
+import server/scenarios { CommandResult, run_command }
 import ./fake_scale { Scale }
+import ./tool { run_on, with_tool }
 
 const full: View = :steady(Reading { gross: 12_400, sack: 400 })
 
@@ -65,4 +67,90 @@ test "after a lost tag, it's nobody's turn" {
   scale.lose(1)
   scale.hold(0, 1)
   expect visits(scale).last() == Visit { number: 2, herder: none }
+}
+
+// The tests below run the whole tool.
+
+test "a long gap or a lost tag costs a sack its receipt, but noise or a short gap doesn't"
+    with scenarios {
+  var scale = Scale {}
+  scale.tag(7)
+  scale.hold(0)
+  scale.hold(12_400, 6)
+  scale.lose(3)
+  scale.hold_each([12_400, 0])
+  noise_at = scale.bytes().size
+  scale.hold(9_400, 5)
+  scale.lose(2)
+  scale.hold_each([9_400, 0, 7_400])
+  scale.tag(8)
+  scale.lose(1)
+  scale.hold_each([7_400, 0, 5_400, 0])
+  scale.tag(9)
+  scale.hold_each([6_400, 0])
+  sent = scale.bytes()
+  input = concat([sent[..noise_at], "noise", sent[noise_at..]])
+  expected = """
+    Receipt for herder 7
+      sack 1      9400 g -   400 g =  9000 g
+      total: 9000 g in 1 sack
+
+    Receipt for herder 9
+      sack 2      6400 g -   400 g =  6000 g
+      total: 6000 g in 1 sack
+
+    Weighings to repeat
+      repeat 1: herder 7, before any sack (byte 60): frames were lost or unreadable, and may hide a sack
+      repeat 2: herder 7 or an unknown herder, after sack 1 (byte 335): the herder's tag changed while it hung; 7400 g on the hook
+      repeat 3: unknown herder, after sack 1 (byte 470): no herder's tag was read for it; 5400 g on the hook
+
+    Stream
+      valid frames: 44
+      half-updated or unreadable: 0
+      damaged bytes: 5
+      disagreements with the old decoder: 0
+
+    """
+  with_tool(() => {
+    expect run_command("", input: input) == CommandResult { exit_code: 1, stdout: expected }
+  })
+}
+
+test "a gross display is paid as a net one is, and an unreadable digit is never guessed"
+    with scenarios {
+  var scale = Scale {}
+  scale.tag(7)
+  scale.hold(0)
+  scale.is_net = false
+  scale.hold(12_400)
+  scale.is_net = true
+  scale.hold_each([12_400, 0])
+  scale.hold(9_400, 2)
+  scale.garble(1, is_steady: true)
+  scale.hold(9_400, 2)
+  scale.hold(0)
+  scale.garble(3, is_steady: true)
+  scale.hold(0)
+  scale.is_net = false
+  scale.hold(6_400)
+  scale.garble(1, is_steady: true)
+  scale.hold(0)
+  expected = """
+    Receipt for herder 7
+      sack 1     12400 g -   400 g = 12000 g
+      sack 2      6400 g -   400 g =  6000 g
+      total: 18000 g in 2 sacks
+
+    Weighings to repeat
+      repeat 1: herder 7, after sack 1 (byte 195): it never settled
+      repeat 2: herder 7, after sack 1 (byte 315): frames were lost or unreadable, and may hide a sack
+
+    Stream
+      valid frames: 34
+      half-updated or unreadable: 5
+      damaged bytes: 0
+      disagreements with the old decoder: 0
+
+    """
+  expect run_on(scale) == CommandResult { exit_code: 1, stdout: expected }
 }

@@ -1,4 +1,6 @@
+import server/scenarios { CommandResult }
 import ./fake_scale { Scale }
+import ./tool { run_on }
 import ./verdicts { after_holding, outcomes, ready, verdicts }
 
 test "the empty sack is subtracted once, by the scale or here" {
@@ -357,4 +359,65 @@ test "touching tare as a load comes off changes nothing, unless the figure is th
   touched.hold(0)
   scale.hold(0)
   expect outcomes(touched) == outcomes(scale)
+}
+
+// The tests below run the whole tool.
+
+test "a sack is paid once for each return to empty, however it swings" with scenarios {
+  var scale = Scale {}
+  scale.tag(7)
+  scale.hold_each([0, 12_480])
+  scale.swing([19_000, 0, 0, 0, 15_000])
+  scale.hold(0, 2)
+  scale.hold_each([12_380, 12_400, 0])
+  scale.tag(7)
+  scale.hold_each([9_400, 50, 9_400, 0, 7_400, 7_501, 0])
+  expected = """
+    Receipt for herder 7
+      sack 1     12400 g -   400 g = 12000 g
+      sack 2      9400 g -   400 g =  9000 g
+      sack 3      9400 g -   400 g =  9000 g
+      total: 30000 g in 3 sacks
+
+    Weighings to repeat
+      repeat 1: herder 7, after sack 3 (byte 540): it settled at different weights without returning to empty
+
+    Stream
+      valid frames: 45
+      half-updated or unreadable: 0
+      damaged bytes: 0
+      disagreements with the old decoder: 0
+
+    """
+  expect run_on(scale) == CommandResult { exit_code: 1, stdout: expected }
+}
+
+test "the report tells a light load from an empty sack, and lists one that ends badly"
+    with scenarios {
+  var scale = Scale {}
+  scale.tag(7)
+  scale.hold_each([0, 349, 0, 350, 0, 450, 0, 451, 0, 12_400, -51, 0, 9_400])
+  scale.hold(0, 2)
+  expected = """
+    Receipt for herder 7
+      sack 1       451 g -   400 g =    51 g
+      total: 51 g in 1 sack
+
+    Weighings to repeat
+      repeat 1: herder 7, before any sack (byte 60): it weighed no more than the empty sack
+      repeat 2: herder 7, after sack 1 (byte 420): the scale settled below zero
+      repeat 3: herder 7, after sack 1 (byte 555): the stream ended before the scale returned to empty
+
+    Empty sacks weighed
+      350 g, before any sack (byte 150)
+      450 g, before any sack (byte 240)
+
+    Stream
+      valid frames: 42
+      half-updated or unreadable: 0
+      damaged bytes: 0
+      disagreements with the old decoder: 0
+
+    """
+  expect run_on(scale) == CommandResult { exit_code: 1, stdout: expected }
 }

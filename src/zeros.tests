@@ -1,6 +1,6 @@
-import server/scenarios
+import server/scenarios { CommandResult }
 import ./fake_scale { Scale }
-import ./tool { expect_report, zeroed_text }
+import ./tool { expect_report, run_on, zeroed_text }
 import ./verdicts { after_holding, ready, verdicts }
 
 test "zeroing an empty scale changes nothing" {
@@ -472,4 +472,32 @@ test "wool that was zeroed away before the empty sack was weighed may fall off" 
       400 g, before any sack (byte 225)
     """
   expect_report(scale, expected, exit_code: 1)
+}
+
+test "zeroing a bare hook isn't listed, and zeroing wool is, though sacks still count"
+    with scenarios {
+  var scale = Scale {}
+  scale.tag(7)
+  scale.hold_each([0, 40])
+  scale.press_zero(40)
+  scale.hold_each([40, 12_440, 40, 140])
+  scale.press_zero(140)
+  scale.hold_each([140, 9_540, 140])
+  expected = """
+    Receipt for herder 7
+      sack 1     12400 g -   400 g = 12000 g
+      sack 2      9400 g -   400 g =  9000 g
+      total: 21000 g in 2 sacks
+
+    Weighings to repeat
+      repeat 1: herder 7, after sack 1 (byte 285): {zeroed_text}
+
+    Stream
+      valid frames: 34
+      half-updated or unreadable: 0
+      damaged bytes: 0
+      disagreements with the old decoder: 0
+
+    """
+  expect run_on(scale) == CommandResult { exit_code: 1, stdout: expected }
 }
