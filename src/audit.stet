@@ -2,8 +2,8 @@
 
 import ./day { Day, on_receipts }
 import ./frames { Display }
+import ./recording
 import ./stream { Summary, agreed_at }
-import ./timeline
 import ./weighings { Weighing }
 
 // Whether a display was steady at just this much cashmere, with the empty sack subtracted once.
@@ -19,7 +19,7 @@ spec fn shows(display: Display, weighing: Weighing) -> Bool {
 spec fn was_sent(bytes: [u8], summary: Summary, at: Int, weighing: Weighing) -> Bool {
   agreed_at(bytes, summary.disagreements, at)?.body is some(:display(display))
     and shows(display, weighing)
-    and timeline.herder_before(bytes, summary.disagreements, at + 1) == weighing.herder
+    and recording.herder_before(bytes, summary.disagreements, at + 1) == weighing.herder
 }
 
 spec fn was_sent_three_times(bytes: [u8], summary: Summary, weighing: Weighing) -> Bool {
@@ -43,11 +43,11 @@ pub fn read_day(bytes: [u8]) -> (Day, Summary) {
   }
 
   // So all that account_for claims of the sights is true of the stream's frames.
-  claim any timeline.read(given) returned seen {
+  claim any recording.read(given) returned seen {
     given == bytes and result.0 == day.account_for(seen.0)
   }
 
-  (sights, summary) = timeline.read(bytes)
+  (sights, summary) = recording.read(bytes)
   today = day.account_for(sights)
   prove every weighing in on_receipts(today) { was_sent_three_times(bytes, summary, weighing) } by {
     prove was_sent(bytes, summary, sights[weighing.position].at, weighing)

@@ -2,6 +2,7 @@ import server/scenarios { CommandResult }
 import ./audit
 import ./fake_scale { Scale }
 import ./frames { Display, Frame }
+import ./recording
 import ./stream { Summary }
 import ./tool { expect_report, run_on, zeroed_text }
 
@@ -72,8 +73,8 @@ fn expect_read_as_unreadable(shown: [Shown]) {
     }
   }
 
-  seen = timeline.read(scale.bytes())
-  expect seen == timeline.read(garbled.bytes())
+  seen = recording.read(scale.bytes())
+  expect seen == recording.read(garbled.bytes())
   expect seen.1.unreadable_frames
     == garbled.sent.count(frame => frame.body is :display(Display { numbers: none, .. }))
 }

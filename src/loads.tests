@@ -1,7 +1,8 @@
 import ./fake_scale { Scale }
+import ./recording
 
 fn spans(scale: Scale) -> List<(Int, Int)> {
-  find_loads(timeline.read(scale.bytes()).0).map(load => (Int(load.start), Int(load.end)))
+  find_loads(recording.read(scale.bytes()).0).map(load => (Int(load.start), Int(load.end)))
 }
 
 test "a return to empty separates two sacks of the same weight" {

@@ -1,12 +1,12 @@
 // Helpers that judge the loads which a fake scale has sent.
 import ./fake_scale { Scale }
 import ./loads
-import ./timeline
+import ./recording
 import ./weighings { Draft, Verdict, judge, salvage }
 
 // Each load's verdict, and what's kept of it if it's a repeat.
 pub fn outcomes(scale: Scale) -> List<(Verdict, Draft?)> {
-  (sights, _) = timeline.read(scale.bytes())
+  (sights, _) = recording.read(scale.bytes())
   loads.find_loads(sights).map(load => {
     verdict = judge(sights, load)
     (verdict, if verdict is :repeat(reason) { salvage(sights, load, reason) } else { none })

@@ -1,5 +1,6 @@
 import server/scenarios { CommandResult }
 import ./fake_scale { Scale }
+import ./recording
 import ./tool { run_on }
 import ./verdicts { after_holding, outcomes, ready, verdicts }
 
@@ -325,7 +326,7 @@ test "a repeat has a weight just if it would count with one tag and a possible f
 ) {
   var scale = scale_after(steps)
   scale.hold(0)
-  (sights, _) = timeline.read(scale.bytes())
+  (sights, _) = recording.read(scale.bytes())
   var mended = copy sights
   for edit sight in mended {
     sight.visit = timeline.Visit { number: 1, herder: 7 }
