@@ -1,11 +1,13 @@
 // Divides the day into loads. A load lasts from when something is hung on the hook until the scale
 // has returned to empty, and is at most one sack.
 
-import ./timeline { Sight, View, bare_grams, frames_to_settle, has_emptied }
+import ./timeline { Sight, Span, View, bare_grams, has_emptied, is_run }
 import ./zeros
 
 // The sights from `start` up to, but not including, `end`.
-pub data Load { start: Size, end: Size, is_zero_doubted: Bool = false }
+pub data Load { start: Size, end: Size, is_zero_doubted: Bool }
+
+pub fn Load.span(self) -> Span { Span { start: @start, end: @end } }
 
 // A frame that can't be read may be hiding a sack.
 pub fn may_be_loaded(view: View) -> Bool {
@@ -40,8 +42,7 @@ pub spec fn is_first_hung(sights: [Sight], hung_at: Int) -> Bool {
 fn begins_load(sights: [Sight], start: Size) -> Bool {
   claim result == hangs_at(sights, start)
 
-  start + frames_to_settle <= sights.size
-    and sights[start..start + frames_to_settle].all(sight => may_be_loaded(sight.view))
+  is_run(sights, start, may_be_loaded)
 }
 
 // Whether the scale has just returned to empty, and there's no reason to doubt its zero.

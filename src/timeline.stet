@@ -46,6 +46,47 @@ pub data Sight {
   follows_lost_tag: Bool = false,  // A tag was lost between the last display frame and this one.
 }
 
+// The sights from `start` up to, but not including, `end`.
+pub data Span { start: Size, end: Size }
+
+// A run is enough frames in a row to be believed. This says whether one that passes the test begins
+// at `start`.
+pub fn is_run(sights: [Sight], start: Int, passes: fn(View) -> Bool) -> Bool {
+  claim result
+    == (0 <= start <= sights.size - 3 and every at in start..start + 3 { passes(sights[at].view) })
+
+  0 <= start <= sights.size - frames_to_settle
+    and sights[start..start + frames_to_settle].all(sight => passes(sight.view))
+}
+
+// The same, of a run that's just before `end`.
+pub fn ends_run(sights: [Sight], end: Int, passes: fn(View) -> Bool) -> Bool {
+  end >= frames_to_settle and is_run(sights, end - frames_to_settle, passes)
+}
+
+// Returns where each run that passes the test begins, if it's wholly in `span`.
+pub fn runs(sights: [Sight], span: Span, passes: fn(View) -> Bool) -> List<Size> {
+  require span.end <= sights.size
+  claim every at in result {
+    span.start <= at
+      and at + 3 <= span.end
+      and every each_at in at..at + 3 { passes(sights[each_at].view) }
+  }
+
+  claim every at in span.start..span.end - 2 {
+    if every each_at in at..at + 3 { passes(sights[each_at].view) } {
+      not result.is_empty() and result[0] <= at <= result[result.size - 1]
+    }
+  }
+
+  var starts = List<Size>()
+  for at in span.start..span.end - frames_to_settle + 1 {
+    if is_run(sights, at, passes) { starts.push(at) }
+  }
+
+  starts
+}
+
 // A swinging sack can pass through zero, so only a steady frame shows that the scale is empty.
 pub fn is_empty(view: View) -> Bool {
   claim result == (view is :steady(reading) and -50 <= reading.gross <= 50)
@@ -58,8 +99,7 @@ pub fn has_emptied(sights: [Sight], end: Int) -> Bool {
   claim result
     == (3 <= end <= sights.size and every at in end - 3..end { is_empty(sights[at].view) })
 
-  frames_to_settle <= end <= sights.size
-    and sights[end - frames_to_settle..end].all(sight => is_empty(sight.view))
+  ends_run(sights, end, is_empty)
 }
 
 // Whether the scale's figure for the empty sack must have come from a full one.

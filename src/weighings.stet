@@ -3,7 +3,8 @@
 import ./frames { Herder, SackGrams }
 import ./loads { Load }
 import ./timeline {
-  EmptyGrams, GrossGrams, Reading, Sight, View, bare_grams, frames_to_settle, has_emptied, is_empty,
+  EmptyGrams, GrossGrams, Reading, Sight, Span, View, bare_grams, frames_to_settle, has_emptied,
+  is_empty, is_run, runs,
 }
 
 // One sack may settle at weights that are up to this far apart.
@@ -211,32 +212,9 @@ pub proof fn final_weight_is_last(sights: [Sight], load: Load, position: Int) {
   }
 }
 
-// Returns each position in `part` that begins enough frames in a row that pass the test.
-fn runs(sights: [Sight], part: Load, passes: fn(View) -> Bool) -> List<Size> {
-  require part.end <= sights.size
-  claim every at in result {
-    part.start <= at
-      and at + 3 <= part.end
-      and every each_at in at..at + 3 { passes(sights[each_at].view) }
-  }
-
-  claim every at in part.start..part.end - 2 {
-    if every each_at in at..at + 3 { passes(sights[each_at].view) } {
-      not result.is_empty() and result[0] <= at <= result[result.size - 1]
-    }
-  }
-
-  var starts = List<Size>()
-  for at in part.start..part.end - frames_to_settle + 1 {
-    if sights[at..at + frames_to_settle].all(sight => passes(sight.view)) { starts.push(at) }
-  }
-
-  starts
-}
-
 type Settled { position: Size, reading: Reading }
 
-fn settled_readings(sights: [Sight], part: Load) -> List<Settled> {
+fn settled_readings(sights: [Sight], part: Span) -> List<Settled> {
   require part.end <= sights.size
   claim every settled in result {
     part.start <= settled.position
@@ -265,7 +243,7 @@ fn settled_readings(sights: [Sight], part: Load) -> List<Settled> {
   var found = List<Settled>()
   for position in part.start..part.end - frames_to_settle + 1 {
     :steady(reading) = sights[position].view else continue
-    if sights[position..position + frames_to_settle].all(sight => sight.view == :steady(reading)) {
+    if is_run(sights, position, view => view == :steady(reading)) {
       found.push(Settled { position, reading })
     }
   }
@@ -284,7 +262,7 @@ fn is_one_weight(settled: [Settled]) -> Bool {
 }
 
 // Leaves off the end of a load, where only the bare hook is coming to rest.
-pub fn while_hanging(sights: [Sight], load: Load) -> Load {
+pub fn while_hanging(sights: [Sight], load: Load) -> Span {
   require load.end <= sights.size
   claim result.start == load.start and result.end <= load.end
   claim every at in max(load.start, result.end - 2)..load.end - 2 {
@@ -297,8 +275,8 @@ pub fn while_hanging(sights: [Sight], load: Load) -> Load {
     }
   }
 
-  last = runs(sights, load, loads.may_be_loaded).last() else return load
-  Load { start: load.start, end: last + frames_to_settle }
+  last = runs(sights, load.span(), loads.may_be_loaded).last() else return load.span()
+  Span { start: load.start, end: last + frames_to_settle }
 }
 
 // The figure for the empty sack that a load is judged by, given the reading that it last settled
@@ -322,7 +300,7 @@ fn may_hold_cashmere(view: View, sack: Int) -> Bool {
 }
 
 // Whether `part` holds one herder's sack at one weight, which last settled as `weighing`.
-spec fn is_plain_sack(sights: [Sight], part: Load, weighing: Weighing) -> Bool {
+spec fn is_plain_sack(sights: [Sight], part: Span, weighing: Weighing) -> Bool {
   part.start <= weighing.position
     and weighing.position + 3 <= part.end <= sights.size
     and was_seen(sights, weighing)
@@ -334,12 +312,12 @@ spec fn is_plain_sack(sights: [Sight], part: Load, weighing: Weighing) -> Bool {
     }
 }
 
-fn has_tag_changed(sights: [Sight], part: Load, visit: timeline.Visit) -> Bool {
+fn has_tag_changed(sights: [Sight], part: Span, visit: timeline.Visit) -> Bool {
   sights[part.start..part.end].any(sight => sight.visit != visit)
 }
 
 // Weighs the sack that hung throughout `part`.
-fn weigh(sights: [Sight], part: Load) -> Verdict {
+fn weigh(sights: [Sight], part: Span) -> Verdict {
   require part.end <= sights.size
   claim if result is :counted(weighing) {
     was_seen(sights, weighing)
@@ -374,15 +352,15 @@ fn weigh(sights: [Sight], part: Load) -> Verdict {
 }
 
 // The part of a load in which its sack was full, or else what the empty sack weighed.
-type Contents = full(Load) | empty(Int)
+type Contents = full(Span) | empty(Int)
 
 // A load may have begun as an empty sack, and may have been filled where it hung.
-fn contents(sights: [Sight], hanging: Load, settled: [Settled], sack: Int) -> Contents {
+fn contents(sights: [Sight], hanging: Span, settled: [Settled], sack: Int) -> Contents {
   empty = last_as_empty_sack(settled, sack) else return :full(hanging)
-  rest = Load { start: empty.position + frames_to_settle, end: hanging.end }
+  rest = Span { start: empty.position + frames_to_settle, end: hanging.end }
   filled_at = runs(sights, rest, view => may_hold_cashmere(view, sack)).first()
     else return :empty(empty.reading.gross)
-  :full(Load { start: filled_at, end: hanging.end })
+  :full(Span { start: filled_at, end: hanging.end })
 }
 
 // A weight that the sack could have had before it was filled doesn't count as another.
@@ -396,7 +374,7 @@ fn may_have_other_weight(sights: [Sight], load: Load, gross: Int, sack: Int) -> 
   require load.end <= sights.size
   claim result == may_show_other_weight(sights, load.start, load.end, gross, sack)
 
-  not runs(sights, load, view => may_be_other_weight(view, gross, sack)).is_empty()
+  not runs(sights, load.span(), view => may_be_other_weight(view, gross, sack)).is_empty()
 }
 
 pub fn judge(sights: [Sight], load: Load) -> Verdict {

@@ -2,7 +2,7 @@
 // has already taken that sack off every weight that it shows.
 
 import ./frames { SackGrams }
-import ./timeline { GrossGrams, Reading, Sight, View, bare_grams, frames_to_settle, has_emptied }
+import ./timeline { GrossGrams, Reading, Sight, View, bare_grams, ends_run, has_emptied }
 
 // Lifting the hook can't take the scale further below zero than this.
 const max_hook_grams = 1_000
@@ -252,17 +252,11 @@ fn Zero.may_hide_sack(self) -> Bool {
   @hidden > 0 and @judging_sack > 0 and @hidden >= @judging_sack - bare_grams
 }
 
-// Whether enough frames in a row, ending with the one at `at`, pass the test.
-fn ends_run(sights: [Sight], at: Size, passes: fn(View) -> Bool) -> Bool {
-  at + 1 >= frames_to_settle
-    and sights[at + 1 - frames_to_settle..=at].all(sight => passes(sight.view))
-}
-
 // Whether a load could have been zeroed away here without any frame showing it.
 fn Zero.may_have_moved_unseen(self, sights: [Sight], at: Size) -> Bool {
   // An empty sack's weight that appears from nowhere may have been set before the stream began.
   if sights[at].view is :steady(reading) { return @sack == 0 and reading.sack > 0 }
-  if sights[at].view is not :zeroing { return ends_run(sights, at, view => view is :unknown) }
+  if sights[at].view is not :zeroing { return ends_run(sights, at + 1, view => view is :unknown) }
   is_first_mark = at == 0 or sights[at - 1].view is not :zeroing
   is_first_mark and not has_emptied(sights, at)
 }
@@ -281,7 +275,7 @@ type Suspect { since: Size, was_seen_loaded: Bool, is_false: Bool = false }
 // When what was zeroed away comes off, the scale reads below zero. If no load was seen, that's
 // likelier to be drift or a lifted hook, unless its weight says otherwise.
 fn Suspect.is_found_out(self, sights: [Sight], at: Size) -> Bool {
-  is_below_zero(sights[at].view) and (@was_seen_loaded or ends_run(sights, at, lacks_load))
+  is_below_zero(sights[at].view) and (@was_seen_loaded or ends_run(sights, at + 1, lacks_load))
 }
 
 // Weighing an empty sack clears a zero. One that was found out needs the sack to be seen hanging
