@@ -299,71 +299,20 @@ fn may_hold_cashmere(view: View, sack: Int) -> Bool {
   gross > sack + bare_grams
 }
 
-// Whether `part` holds one herder's sack at one weight, which last settled as `weighing`.
-spec fn is_plain_sack(sights: [Sight], part: Span, weighing: Weighing) -> Bool {
-  part.start <= weighing.position
-    and weighing.position + 3 <= part.end <= sights.size
-    and was_seen(sights, weighing)
-    and 0 < weighing.reading.sack < weighing.reading.gross
-    and stayed_at_one_weight(sights, part.start, part.end)
-    and (every at in part.start..part.end { sights[at].visit == sights[weighing.position].visit })
-    and every at in part.start..part.end - 2 {
-      if settles_at(sights, at) { at <= weighing.position and not is_empty(sights[at].view) }
-    }
-}
+// A load may begin as an empty sack, and then be filled where it hangs.
+type Stage { span: Span, is_empty_sack: Bool }
 
-fn has_tag_changed(sights: [Sight], part: Span, visit: timeline.Visit) -> Bool {
-  sights[part.start..part.end].any(sight => sight.visit != visit)
-}
-
-// Weighs the sack that hung throughout `part`.
-fn weigh(sights: [Sight], part: Span) -> Verdict {
-  require part.end <= sights.size
-  claim if result is :counted(weighing) {
-    was_seen(sights, weighing)
-      and part.start <= weighing.position
-      and weighing.position + 3 <= part.end
-      and 0 < weighing.reading.sack < weighing.reading.gross
-  }
-
-  claim if result is :counted(weighing) {
-    stayed_at_one_weight(sights, part.start, weighing.position + 1)
-      and every at in weighing.position + 1..part.end - 2 { not settles_at(sights, at) }
-  }
-
-  claim every weighing: Weighing {
-    if is_plain_sack(sights, part, weighing) { result == :counted(weighing) }
-  }
-
-  settled = settled_readings(sights, part)
-  last = settled.last() else return :repeat(:never_settled)
-  if not is_one_weight(settled) { return :repeat(:weights_differ) }
-
-  visit = sights[last.position].visit
-  if has_tag_changed(sights, part, visit) { return :repeat(:tag_changed) }
-  herder = visit.herder else return :repeat(:no_tag)
-
-  if last.reading.sack == 0 { return :repeat(:no_empty_sack) }
-  if last.reading.gross <= last.reading.sack {
-    return :repeat(if timeline.is_heavy_tare(last.reading.sack) { :heavy_tare } else { :too_light })
-  }
-
-  :counted(Weighing { position: last.position, visit: visit.number, herder, reading: last.reading })
-}
-
-// The part of a load in which its sack was full, or else what the empty sack weighed.
-type Contents = full(Span) | empty(Int)
-
-// A load may have begun as an empty sack, and may have been filled where it hung.
-fn contents(sights: [Sight], hanging: Span, settled: [Settled], sack: Int) -> Contents {
-  empty = last_as_empty_sack(settled, sack) else return :full(hanging)
+fn last_stage(sights: [Sight], hanging: Span, settled: [Settled], sack: Int) -> Stage {
+  empty = last_as_empty_sack(settled, sack)
+    else return Stage { span: hanging, is_empty_sack: false }
   rest = Span { start: empty.position + frames_to_settle, end: hanging.end }
   filled_at = runs(sights, rest, view => may_hold_cashmere(view, sack)).first()
-    else return :empty(empty.reading.gross)
-  :full(Span { start: filled_at, end: hanging.end })
+    else return Stage { span: Span { start: hanging.start, end: rest.start }, is_empty_sack: true }
+  Stage { span: Span { start: filled_at, end: hanging.end }, is_empty_sack: false }
 }
 
-// A weight that the sack could have had before it was filled doesn't count as another.
+// A weight whose last digit flickers never settles, but it isn't part of a swing either. One that
+// the sack could have had before it was filled doesn't count as another.
 fn may_be_other_weight(view: View, gross: Int, sack: Int) -> Bool {
   :steady(reading) = view else return view is :unknown
   reading.gross > sack + bare_grams + max_settling_grams
@@ -377,6 +326,57 @@ fn may_have_other_weight(sights: [Sight], load: Load, gross: Int, sack: Int) -> 
   not runs(sights, load.span(), view => may_be_other_weight(view, gross, sack)).is_empty()
 }
 
+// What a load held in its last stage.
+data Findings {
+  last: Settled,
+  figure: SackGrams,  // The figure that it's judged by.
+  is_empty_sack: Bool,
+  is_one_weight: Bool,
+  may_have_other_weight: Bool,
+  has_tag_changed: Bool,
+}
+
+// Returns none if the load never settled, or was filled and then never settled.
+fn examine(sights: [Sight], load: Load, ignores_heavy_figure: Bool) -> Findings? {
+  require load.end <= sights.size
+  proved require has_emptied(sights, load.end)
+
+  hanging = while_hanging(sights, load)
+  all_settled = settled_readings(sights, hanging)
+  shown = judging_figure(sights, load, (try all_settled.last()).reading)
+  figure = if ignores_heavy_figure and timeline.is_heavy_tare(shown) { 0 } else { shown }
+
+  Stage { span, is_empty_sack } = last_stage(sights, hanging, all_settled, figure)
+  settled = settled_readings(sights, span)
+  last = try settled.last()
+  visit = sights[last.position].visit
+  Findings {
+    last,
+    figure,
+    is_empty_sack,
+    is_one_weight: is_one_weight(settled),
+    may_have_other_weight: may_have_other_weight(sights, load, last.reading.gross, figure),
+    has_tag_changed: sights[span.start..span.end].any(sight => sight.visit != visit),
+  }
+}
+
+fn may_have_been_zeroed(sights: [Sight], load: Load) -> Bool {
+  load.is_zero_doubted or sights[load.start..load.end].any(sight => sight.view is :zeroing)
+}
+
+// Whether a gap may have held a return to empty, which would make this two sacks.
+fn may_have_emptied_unseen(sights: [Sight], load: Load) -> Bool {
+  hanging = while_hanging(sights, load)
+  not runs(sights, hanging, view => view is :unknown or is_empty(view)).is_empty()
+}
+
+fn settles_below_zero(sights: [Sight], load: Load) -> Bool {
+  settled_readings(sights, load.span()).any(settled => settled.reading.gross < -bare_grams)
+}
+
+type Contents = empty_sack | too_light | cashmere(Herder)
+
+// If a load has several faults, the first one here is its reason.
 pub fn judge(sights: [Sight], load: Load) -> Verdict {
   require load.end <= sights.size
   claim if result is :counted(weighing) {
@@ -385,8 +385,7 @@ pub fn judge(sights: [Sight], load: Load) -> Verdict {
       and weighing.position + 3 <= load.end
       and has_emptied(sights, load.end)
       and not load.is_zero_doubted
-      and 0 < weighing.reading.sack < weighing.reading.gross
-      and weighing.reading.sack <= 2_000
+      and 0 < weighing.reading.sack <= 2_000
   }
 
   claim if result is :counted(weighing) {
@@ -410,69 +409,32 @@ pub fn judge(sights: [Sight], load: Load) -> Verdict {
     }
   }
 
-  if load.is_zero_doubted { return :repeat(:zeroed) }
-  if sights[load.start..load.end].any(sight => sight.view is :zeroing) { return :repeat(:zeroed) }
-
-  // Such a gap may have held a return to empty, which would make this two sacks.
-  hanging = while_hanging(sights, load)
-  gaps = runs(sights, hanging, view => view is :unknown or is_empty(view))
-  if not gaps.is_empty() { return :repeat(:unreadable) }
+  if may_have_been_zeroed(sights, load) { return :repeat(:zeroed) }
+  if may_have_emptied_unseen(sights, load) { return :repeat(:unreadable) }
   if not has_emptied(sights, load.end) { return :repeat(:still_hanging) }
+  if settles_below_zero(sights, load) { return :repeat(:below_zero) }
 
-  settled = settled_readings(sights, hanging)
-  prove every each_one in settled {
-    settles_loaded_at(sights, each_one.position)
-      and reading_at(sights, each_one.position) == each_one.reading
+  found = examine(sights, load, ignores_heavy_figure: false) else return :repeat(:never_settled)
+  if not found.is_one_weight { return :repeat(:weights_differ) }
+
+  Settled { position, reading } = found.last
+  visit = sights[position].visit
+  contents: Contents = if found.is_empty_sack {
+    :empty_sack
+  } else {
+    if found.has_tag_changed { return :repeat(:tag_changed) }
+    herder = visit.herder else return :repeat(:no_tag)
+    if found.figure == 0 { return :repeat(:no_empty_sack) }
+    if reading.gross <= found.figure { :too_light } else { :cashmere(herder) }
   }
 
-  prove every weighing: Weighing {
-    if is_faultless(sights, load.start, load.end, weighing) {
-      not settled.is_empty()
-        and every each_one in settled { each_one.reading.gross > weighing.reading.sack + 50 }
-    }
+  if found.may_have_other_weight and contents is not :too_light { return :repeat(:weights_differ) }
+  if timeline.is_heavy_tare(found.figure) { return :repeat(:heavy_tare) }
+  match contents {
+    :empty_sack => :empty_sack(reading.gross)
+    :too_light => :repeat(:too_light)
+    :cashmere(herder) => :counted(Weighing { position, visit: visit.number, herder, reading })
   }
-
-  if settled.any(each_one => each_one.reading.gross < -bare_grams) { return :repeat(:below_zero) }
-
-  last = settled.last() else return :repeat(:never_settled)
-  sack = judging_figure(sights, load, last.reading)
-  prove hanging.end <= load.end - 3
-  prove every at in last.position + 1..load.end { not settles_loaded_at(sights, at) }
-  prove every weighing: Weighing {
-    if is_faultless(sights, load.start, load.end, weighing) {
-      last.position == weighing.position and sack == weighing.reading.sack
-    }
-  }
-
-  prove every weighing: Weighing {
-    if is_faultless(sights, load.start, load.end, weighing) {
-      last_as_empty_sack(settled, sack) is none and is_plain_sack(sights, hanging, weighing)
-    }
-  }
-
-  verdict: Verdict = match contents(sights, hanging, settled, sack) {
-    :full(part) => {
-      prove held_no_cashmere(sights, load.start, part.start, sack)
-      weigh(sights, part)
-    }
-    :empty(grams) => :empty_sack(grams)
-  }
-
-  // A load that tare was pressed under is never counted, so `sack` is the figure that's subtracted.
-  prove if verdict is :counted(weighing) { weighing.position == last.position }
-  prove if verdict is :counted(weighing) {
-    weighing.reading.sack == sack and weighing.reading.gross > sack + 50
-  }
-
-  gross = match verdict {
-    :counted(weighing) => Int(weighing.reading.gross)
-    :empty_sack(grams) => grams
-    :repeat(_) => return verdict
-  }
-
-  // A weight whose last digit flickers never settles, but it isn't part of a swing either.
-  if may_have_other_weight(sights, load, gross, sack) { return :repeat(:weights_differ) }
-  if timeline.is_heavy_tare(sack) { :repeat(:heavy_tare) } else { verdict }
 }
 
 // What can be kept of a load that `judge` refused for this reason. It's none unless only the tag
@@ -493,30 +455,19 @@ pub fn salvage(sights: [Sight], load: Load, reason: Reason) -> Draft? {
   }
 
   if not reason.may_have_weight() { return none }
-  hanging = while_hanging(sights, load)
-  all_settled = settled_readings(sights, hanging)
-  last = try all_settled.last()
-  sack = EmptyGrams.of(judging_figure(sights, load, last.reading)) else 0
-  :full(part) = contents(sights, hanging, all_settled, sack) else return none
+  found = try examine(sights, load, ignores_heavy_figure: true)
+  if found.is_empty_sack or not found.is_one_weight or found.may_have_other_weight { return none }
 
-  settled = settled_readings(sights, part)
-  Settled { position, reading } = try settled.last()
-  figure = EmptyGrams.of(reading.sack)
-  if not is_one_weight(settled) or reading.gross <= (figure else 0) { return none }
-  if may_have_other_weight(sights, load, reading.gross, sack) { return none }
-
-  prove hanging.start <= part.start and part.end == hanging.end
-  prove settles_at(sights, position) and settles_at(sights, last.position)
-  prove position == last.position
-  prove held_no_cashmere(sights, load.start, part.start, sack)
-  prove stayed_at_one_weight(sights, part.start, position + 1)
+  Settled { position, reading } = found.last
+  sack = EmptyGrams.of(reading.sack)
+  if sack is some(grams) and reading.gross <= grams { return none }
 
   visit = sights[position].visit
   Draft {
     position,
     visit: visit.number,
     gross: reading.gross,
-    herder: if has_tag_changed(sights, part, visit) { none } else { visit.herder },
-    sack: if reason is :heavy_tare { none } else { figure },
+    herder: if found.has_tag_changed { none } else { visit.herder },
+    sack: if reason is :heavy_tare { none } else { sack },
   }
 }
