@@ -1,6 +1,7 @@
 // Puts a whole day together: its receipts, and the weighings to repeat.
 
 import ./damp { Percent }
+import ./findings
 import ./frames { Herder }
 import ./loads { Load }
 import ./receipts { Label, Line, Receipt, lines_on }
@@ -53,7 +54,7 @@ pub fn Day.with_damp(take self, damp_percent: Percent) -> Day {
 }
 
 fn herders_during(sights: [Sight], load: Load) -> List<Herder?> {
-  hanging = weighings.while_hanging(sights, load)
+  hanging = findings.while_hanging(sights, load)
   Set.of(sights[hanging.start..hanging.end].map(sight => sight.visit.herder)).keys()
 }
 
