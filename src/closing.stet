@@ -4,8 +4,8 @@ import ./day { Day, Repeat }
 import ./decisions { Item, Outcome, names, obeys, says }
 import ./receipts { Label, Line, Receipt, lines_on, times_paid }
 import ./rulings { Ruling }
-import ./timeline { EmptyGrams }
 import ./weighings { Draft, Weighing }
+import ./weights { EmptyGrams }
 
 pub data Total { grams: Int, sacks: Int }
 

@@ -2,8 +2,8 @@ import server/scenarios { CommandResult }
 import ./damp { Percent }
 import ./fake_scale { Scale }
 import ./recording
-import ./timeline
 import ./tool { expect_report, run_on }
+import ./weights { EmptyGrams }
 
 fn with_late_tag() -> Scale {
   var scale = Scale {}
@@ -248,7 +248,7 @@ test "a sack that's weighed in a zeroed sling, with no tare, can be paid" with s
 type FewHerders = Int where 1 <= it <= 3
 type FullGrams = Int where 2_001 <= it <= 90_000
 type Fault = faultless | late_tag | no_tare | heavy_tare | late_tag_and_no_tare | unsettled
-type Wish = leave | strike | pay(FewHerders?, timeline.EmptyGrams?)
+type Wish = leave | strike | pay(FewHerders?, EmptyGrams?)
 
 // The ranks say where its rulings go in the file.
 data Hanging { herder: FewHerders, gross: FullGrams, fault: Fault, wish: Wish, ranks: (u8, u8) }

@@ -3,8 +3,9 @@
 import ./frames { Herder }
 import ./receipts { Label }
 import ./rulings { Action, BadLine, Problem, Ruling }
-import ./timeline { EmptyGrams, Reading }
+import ./timeline { Reading }
 import ./weighings { Draft, Weighing }
+import ./weights { EmptyGrams }
 
 // A sack or a repeat. It has no draft if it has no weight.
 pub data Item { label: Label, draft: Draft? }

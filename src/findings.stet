@@ -3,8 +3,9 @@
 import ./frames { SackGrams }
 import ./loads { Load }
 import ./timeline {
-  Reading, Sight, Span, View, bare_grams, frames_to_settle, has_emptied, is_empty, is_run, runs,
+  Reading, Sight, Span, View, frames_to_settle, has_emptied, is_empty, is_run, runs,
 }
+import ./weights { are_alike, is_heavy_tare, max_alike_grams }
 
 // One sack may settle at weights that are up to this far apart.
 const max_settling_grams = 100
@@ -171,25 +172,24 @@ pub fn while_hanging(sights: [Sight], load: Load) -> Span {
 // it's this load's own weight.
 fn judging_figure(sights: [Sight], load: Load, last: Reading) -> SackGrams {
   :steady(once_off) = sights[load.end - 1].view else panic("an empty scale is steady")
-  if (last.gross - once_off.sack).abs() <= bare_grams { once_off.sack } else { last.sack }
+  if are_alike(last.gross, once_off.sack) { once_off.sack } else { last.sack }
 }
 
 // If the load began as an empty sack, returns the last time that it settled as one.
-fn last_as_empty_sack(settled: [Settled], sack: Int) -> Settled? {
-  last =
-    try settled.find_last_where(each_one => (each_one.reading.gross - sack).abs() <= bare_grams)
+fn last_as_empty_sack(settled: [Settled], sack: SackGrams) -> Settled? {
+  last = try settled.find_last_where(each_one => are_alike(each_one.reading.gross, sack))
   if is_one_weight(settled[..=last]) { settled[last] } else { none }
 }
 
 fn may_hold_cashmere(view: View, sack: Int) -> Bool {
   gross = view.gross() else return true
-  gross > sack + bare_grams
+  gross > sack + max_alike_grams
 }
 
 // A load may begin as an empty sack, and then be filled where it hangs.
 type Stage { span: Span, is_empty_sack: Bool }
 
-fn last_stage(sights: [Sight], hanging: Span, settled: [Settled], sack: Int) -> Stage {
+fn last_stage(sights: [Sight], hanging: Span, settled: [Settled], sack: SackGrams) -> Stage {
   empty = last_as_empty_sack(settled, sack)
     else return Stage { span: hanging, is_empty_sack: false }
   rest = Span { start: empty.position + frames_to_settle, end: hanging.end }
@@ -202,7 +202,7 @@ fn last_stage(sights: [Sight], hanging: Span, settled: [Settled], sack: Int) -> 
 // the sack could have had before it was filled doesn't count as another.
 fn may_be_other_weight(view: View, gross: Int, sack: Int) -> Bool {
   :steady(reading) = view else return view is :unknown
-  reading.gross > sack + bare_grams + max_settling_grams
+  reading.gross > sack + max_alike_grams + max_settling_grams
     and (reading.gross - gross).abs() > max_settling_grams
 }
 
@@ -231,7 +231,7 @@ pub fn examine(sights: [Sight], load: Load, ignores_heavy_figure: Bool) -> Findi
   hanging = while_hanging(sights, load)
   all_settled = settled_readings(sights, hanging)
   shown = judging_figure(sights, load, (try all_settled.last()).reading)
-  figure = if ignores_heavy_figure and timeline.is_heavy_tare(shown) { 0 } else { shown }
+  figure = if ignores_heavy_figure and is_heavy_tare(shown) { 0 } else { shown }
 
   Stage { span, is_empty_sack } = last_stage(sights, hanging, all_settled, figure)
   settled = settled_readings(sights, span)

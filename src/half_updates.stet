@@ -1,7 +1,8 @@
 // Rejects the half-updated frames that look whole. As the figure for the empty sack changes, one
 // frame can mix old and new segments into other digits, as 0400 and 0000 make 0800.
 
-import ./timeline { Sight, View, bare_grams }
+import ./timeline { Sight, View }
+import ./weights { are_alike }
 
 // What a frame would have given if its digits had been unreadable.
 pub fn without_digits(view: View) -> View {
@@ -18,12 +19,12 @@ fn is_half_updated(sights: [Sight], at: Size) -> Bool {
   if sights[at].follows_lost_tag or sights[at + 1].follows_lost_tag { return false }
   :steady(earlier) = sights[at - 1].view else return false
   :steady(later) = sights[at + 1].view else return false
-  if earlier.sack == later.sack or (earlier.gross - later.gross).abs() > bare_grams { return false }
+  if earlier.sack == later.sack or not are_alike(earlier.gross, later.gross) { return false }
 
   shown = sights[at].view.reading() else return false
   sides = [earlier, later]
   sides.all(side => shown.sack != side.sack)
-    or sides.all(side => (shown.gross - side.gross).abs() > bare_grams)
+    or sides.all(side => not are_alike(shown.gross, side.gross))
 }
 
 // Whether `kept` is `sent`, but for the digits of each half-updated frame.

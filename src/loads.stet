@@ -1,7 +1,8 @@
 // Divides the day into loads. A load lasts from when something is hung on the hook until the scale
 // has returned to empty, and is at most one sack.
 
-import ./timeline { Sight, Span, View, bare_grams, has_emptied, is_run }
+import ./timeline { Sight, Span, View, has_emptied, is_run }
+import ./weights { is_bare }
 import ./zeros
 
 // The sights from `start` up to, but not including, `end`.
@@ -18,7 +19,7 @@ pub fn may_be_loaded(view: View) -> Bool {
   }
 
   gross = view.gross() else return view is not :zeroing
-  gross.abs() > bare_grams
+  not is_bare(gross)
 }
 
 // Whether something may have been on the hook for three frames in a row, from `start` on.

@@ -3,7 +3,8 @@
 import ./frames { Display, Frame, Herder, frame_size }
 import ./half_updates
 import ./stream { agreed_at }
-import ./timeline { Reading, Sight, View, Visit, bare_grams, frames_to_settle }
+import ./timeline { Reading, Sight, View, Visit, frames_to_settle }
+import ./weights { max_unset_grams }
 
 // A reading always includes the sack, whichever way the scale showed it, so that the sack is
 // subtracted in one place only. A tare that was taken from a bare hook reads as 0000.
@@ -18,7 +19,7 @@ fn view_of(display: Display) -> View {
   if display.is_zeroing { return :zeroing }
   shown = display.numbers else return if display.is_steady { :unknown } else { :moving(none) }
   gross = if display.is_net { shown.weight + shown.sack } else { shown.weight }
-  reading = Reading { gross, sack: if shown.sack > bare_grams { shown.sack } else { 0 } }
+  reading = Reading { gross, sack: if shown.sack > max_unset_grams { shown.sack } else { 0 } }
   if display.is_steady { :steady(reading) } else { :moving(reading) }
 }
 

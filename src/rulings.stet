@@ -2,7 +2,7 @@
 
 import ./frames { Herder }
 import ./receipts { Kind, Label }
-import ./timeline { EmptyGrams }
+import ./weights { EmptyGrams }
 
 pub type Action = herder(Herder) | empty(EmptyGrams) | strike
 

@@ -2,21 +2,11 @@
 // turn it was.
 
 import ./frames { Herder, SackGrams }
+import ./weights { GrossGrams, is_bare }
 
 // How many frames in a row it takes to believe the scale. A half-updated display can look like a
 // proper number, but it only lasts for one frame.
 pub const frames_to_settle = 3
-
-// A hook is bare if it reads within this many grams of zero.
-pub const bare_grams = 50
-
-// No empty sack weighs more than this.
-const max_sack_grams = 2_000
-
-pub type EmptyGrams = Int where 1 <= it <= max_sack_grams
-
-// The weight of all that's on the hook, including the sack.
-pub type GrossGrams = Int where -99_999 <= it <= 109_998
 
 pub data Reading { gross: GrossGrams, sack: SackGrams }
 
@@ -91,7 +81,7 @@ pub fn runs(sights: [Sight], span: Span, passes: fn(View) -> Bool) -> List<Size>
 pub fn is_empty(view: View) -> Bool {
   claim result == (view is :steady(reading) and -50 <= reading.gross <= 50)
 
-  view is :steady(reading) and reading.gross.abs() <= bare_grams
+  view is :steady(reading) and is_bare(reading.gross)
 }
 
 // Whether the frames just before `end` show that the scale has returned to empty.
@@ -101,6 +91,3 @@ pub fn has_emptied(sights: [Sight], end: Int) -> Bool {
 
   ends_run(sights, end, is_empty)
 }
-
-// Whether the scale's figure for the empty sack must have come from a full one.
-pub fn is_heavy_tare(sack: SackGrams) -> Bool { sack > max_sack_grams }

@@ -7,9 +7,9 @@ import ./findings {
 import ./frames { Herder }
 import ./loads { Load }
 import ./timeline {
-  EmptyGrams, GrossGrams, Reading, Sight, Span, View, bare_grams, frames_to_settle, has_emptied,
-  is_empty, is_run, runs,
+  Reading, Sight, Span, View, frames_to_settle, has_emptied, is_empty, is_run, runs,
 }
+import ./weights { EmptyGrams, GrossGrams, is_below_zero, is_heavy_tare }
 
 pub data Weighing {
   position: Size,  // The first of the sights in which it settled.
@@ -134,7 +134,7 @@ fn may_have_emptied_unseen(sights: [Sight], load: Load) -> Bool {
 }
 
 fn settles_below_zero(sights: [Sight], load: Load) -> Bool {
-  settled_readings(sights, load.span()).any(settled => settled.reading.gross < -bare_grams)
+  settled_readings(sights, load.span()).any(settled => is_below_zero(settled.reading.gross))
 }
 
 type Contents = empty_sack | too_light | cashmere(Herder)
@@ -192,7 +192,7 @@ pub fn judge(sights: [Sight], load: Load) -> Verdict {
   }
 
   if found.may_have_other_weight and contents is not :too_light { return :repeat(:weights_differ) }
-  if timeline.is_heavy_tare(found.figure) { return :repeat(:heavy_tare) }
+  if is_heavy_tare(found.figure) { return :repeat(:heavy_tare) }
   match contents {
     :empty_sack => :empty_sack(reading.gross)
     :too_light => :repeat(:too_light)

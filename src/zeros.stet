@@ -2,7 +2,10 @@
 // has already taken that sack off every weight that it shows.
 
 import ./frames { SackGrams }
-import ./timeline { GrossGrams, Reading, Sight, View, bare_grams, ends_run, has_emptied }
+import ./timeline { Reading, Sight, View, ends_run, has_emptied }
+import ./weights {
+  GrossGrams, are_alike, is_bare, is_below_zero, is_heavy_tare, max_alike_grams, max_bare_grams,
+}
 
 // Lifting the hook can't take the scale further below zero than this.
 const max_hook_grams = 1_000
@@ -201,25 +204,23 @@ type Zero {
 
 // What a zeroing would take away now. Pressing the button can make a load sway, and read light.
 fn Zero.load(self) -> Int {
-  if @last_shown > bare_grams { max(@last_shown, @last_steady) } else { @last_shown }
+  if @last_shown > max_bare_grams { max(@last_shown, @last_steady) } else { @last_shown }
 }
 
-fn Zero.is_moved_by(self, view: View) -> Bool { view is :zeroing and @load().abs() > bare_grams }
+fn Zero.is_moved_by(self, view: View) -> Bool { view is :zeroing and not is_bare(@load()) }
 
 // Whether the scale has just taken the load that was steady as its new empty sack. A sack that's
 // weighed on top of this zero isn't part of it.
 fn Zero.has_learned_sack(self, reading: Reading) -> Bool {
   reading.sack != @sack
-    and not timeline.is_heavy_tare(reading.sack)
-    and @last_steady > bare_grams
-    and (@last_steady - reading.sack).abs() <= bare_grams
+    and not is_heavy_tare(reading.sack)
+    and @last_steady > max_bare_grams
+    and are_alike(@last_steady, reading.sack)
 }
 
 // The same, if the sack still reads its own weight, which shows that it wasn't zeroed away since.
 fn Zero.sees_sack_weighed(self, view: View) -> Bool {
-  view is :steady(reading)
-    and @has_learned_sack(reading)
-    and (reading.gross - reading.sack).abs() <= bare_grams
+  view is :steady(reading) and @has_learned_sack(reading) and are_alike(reading.gross, reading.sack)
 }
 
 fn Zero.see(edit self, view: View) {
@@ -227,7 +228,7 @@ fn Zero.see(edit self, view: View) {
     @hidden += @load()
 
     // Nothing weighs less than a bare hook, so a zero that's moved down that far is the true one.
-    if @hidden <= bare_grams { @hidden = 0 }
+    if @hidden <= max_bare_grams { @hidden = 0 }
   }
 
   match view {
@@ -236,7 +237,7 @@ fn Zero.see(edit self, view: View) {
       @last_shown = reading.gross
       @last_steady = reading.gross
       @sack = reading.sack
-      if not (timeline.is_heavy_tare(@sack) and @may_hide_sack()) { @judging_sack = @sack }
+      if not (is_heavy_tare(@sack) and @may_hide_sack()) { @judging_sack = @sack }
     }
     :moving(reading) => @last_shown = reading?.gross else @last_shown
     :zeroing => {
@@ -249,7 +250,7 @@ fn Zero.see(edit self, view: View) {
 
 // Anything lighter than the empty sack is taken to be the scale's drift.
 fn Zero.may_hide_sack(self) -> Bool {
-  @hidden > 0 and @judging_sack > 0 and @hidden >= @judging_sack - bare_grams
+  @hidden > 0 and @judging_sack > 0 and @hidden >= @judging_sack - max_alike_grams
 }
 
 // Whether a load could have been zeroed away here without any frame showing it.
@@ -261,12 +262,14 @@ fn Zero.may_have_moved_unseen(self, sights: [Sight], at: Size) -> Bool {
   is_first_mark and not has_emptied(sights, at)
 }
 
-fn is_below_zero(view: View) -> Bool { view is :steady(reading) and reading.gross < -bare_grams }
+fn is_steady_below_zero(view: View) -> Bool {
+  view is :steady(reading) and is_below_zero(reading.gross)
+}
 
 // Whether the scale is below zero by just the empty sack's weight, or by more than any hook's.
 fn lacks_load(view: View) -> Bool {
   :steady(reading) = view else return false
-  (reading.gross + reading.sack).abs() <= bare_grams or reading.gross < -max_hook_grams
+  are_alike(reading.gross, -reading.sack) or reading.gross < -max_hook_grams
 }
 
 // A zero that may yet turn out to be false.
@@ -275,7 +278,8 @@ type Suspect { since: Size, was_seen_loaded: Bool, is_false: Bool = false }
 // When what was zeroed away comes off, the scale reads below zero. If no load was seen, that's
 // likelier to be drift or a lifted hook, unless its weight says otherwise.
 fn Suspect.is_found_out(self, sights: [Sight], at: Size) -> Bool {
-  is_below_zero(sights[at].view) and (@was_seen_loaded or ends_run(sights, at + 1, lacks_load))
+  is_steady_below_zero(sights[at].view)
+    and (@was_seen_loaded or ends_run(sights, at + 1, lacks_load))
 }
 
 // Weighing an empty sack clears a zero. One that was found out needs the sack to be seen hanging
@@ -315,7 +319,7 @@ pub fn find_doubted(sights: [Sight]) -> List<Bool> {
 
     invariant if suspect?.is_false == true {
       any below in 0..at {
-        is_below_zero(sights[below].view)
+        is_steady_below_zero(sights[below].view)
           and restarts_after(sights, below + 1) == restarts_after(sights, at)
       }
     }
