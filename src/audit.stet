@@ -11,7 +11,7 @@ spec fn shows(display: Display, weighing: Weighing) -> Bool {
   display.is_steady
     and not display.is_zeroing
     and display.numbers is some(shown)
-    and weighing.reading.sack == shown.sack
+    and weighing.sack == shown.sack
     and weighing.grams() == if display.is_net { shown.weight } else { shown.weight - shown.sack }
 }
 
@@ -37,7 +37,7 @@ pub fn read_day(bytes: [u8]) -> (Day, Summary) {
   claim day.is_numbered(result.0)
 
   // A bare hook is never subtracted as an empty sack, nor kept for a repeat that may yet be paid.
-  claim every weighing in on_receipts(result.0) { weighing.reading.gross - weighing.grams() > 50 }
+  claim every weighing in on_receipts(result.0) { weighing.gross - weighing.grams() > 50 }
   claim every repeat in result.0.repeats {
     if repeat.draft?.sack is some(sack) { sack > 50 }
   }

@@ -5,7 +5,6 @@ import ./decisions { Item, Outcome, names, obeys, says }
 import ./receipts { Label, Line, Receipt, lines_on, times_paid }
 import ./rulings { Ruling }
 import ./weighings { Draft, Weighing }
-import ./weights { EmptyGrams }
 
 pub data Total { grams: Int, sacks: Int }
 
@@ -18,8 +17,8 @@ pub data Revision { before: Total, changes: List<Change>, after: Total }
 data Entry { item: Item, sacks_before: Int, paid: Weighing? }
 
 fn sack_entry(line: Line) -> Entry {
-  Weighing { position, visit, herder, reading } = line.weighing
-  draft = Draft { position, visit, gross: reading.gross, herder, sack: reading.sack }
+  Weighing { position, visit, herder, gross, sack } = line.weighing
+  draft = Draft { position, visit, gross, herder, sack }
   item = Item { label: line.label, draft }
   Entry { item, sacks_before: line.label.number - 1, paid: line.weighing }
 }
@@ -39,13 +38,13 @@ spec fn has_item(today: Day, label: Label) -> Bool {
 // What the report without rulings knows of an item.
 spec fn draft_of(today: Day, label: Label) -> Draft? {
   if label.kind is :repeat { return today.repeats.get(label.number - 1)?.draft }
-  sack = try lines_on(today.receipts).get(label.number - 1)?.weighing
+  paid = try lines_on(today.receipts).get(label.number - 1)?.weighing
   Draft {
-    position: sack.position,
-    visit: sack.visit,
-    gross: sack.reading.gross,
-    herder: sack.herder,
-    sack: EmptyGrams.of(sack.reading.sack),
+    position: paid.position,
+    visit: paid.visit,
+    gross: paid.gross,
+    herder: paid.herder,
+    sack: paid.sack,
   }
 }
 

@@ -272,8 +272,8 @@ fn Scale.hang(edit self, load: Hanging) {
 
 fn lines_of(receipt: Receipt) -> List<Paid> {
   receipt.lines.map(line => {
-    reading = line.weighing.reading
-    Paid { label: "{line.label}", herder: receipt.herder, gross: reading.gross, sack: reading.sack }
+    Weighing { gross, sack, .. } = line.weighing
+    Paid { label: "{line.label}", herder: receipt.herder, gross, sack }
   })
 }
 

@@ -7,7 +7,7 @@ pub type Percent = Int where 0 <= it <= 30
 
 pub fn deduction(weighing: Weighing, percent: Percent) -> Int {
   // It's the nearest gram, and an exact half goes down, in the herder's favour.
-  spec cashmere = weighing.reading.gross - weighing.reading.sack
+  spec cashmere = weighing.gross - weighing.sack
   claim -50 <= 100 * result - cashmere * percent < 50
   claim if percent == 0 { result == 0 }
 
@@ -15,7 +15,7 @@ pub fn deduction(weighing: Weighing, percent: Percent) -> Int {
 }
 
 pub fn paid_grams(weighing: Weighing, percent: Percent) -> Int {
-  spec cashmere = weighing.reading.gross - weighing.reading.sack
+  spec cashmere = weighing.gross - weighing.sack
   claim result + deduction(weighing, percent) == cashmere
 
   // Damp never adds to a sack, or leaves the herder nothing for it.

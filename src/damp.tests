@@ -1,11 +1,10 @@
 import server/scenarios
 import ./fake_scale { Scale }
-import ./timeline { Reading }
 import ./tool { expect_report }
 import ./weights { EmptyGrams, GrossGrams }
 
 fn lost_and_paid(gross: GrossGrams, sack: EmptyGrams, percent: Percent) -> (Int, Int) {
-  weighing = Weighing { position: 0, visit: 1, herder: 7, reading: Reading { gross, sack } }
+  weighing = Weighing { position: 0, visit: 1, herder: 7, gross, sack }
   (deduction(weighing, percent), paid_grams(weighing, percent))
 }
 

@@ -79,10 +79,10 @@ spec fn counts_each_sack_once(sights: [Sight], counted: [Weighing]) -> Bool {
   }
 }
 
-// Whether one sack was hung on an empty scale at `start`, and weighed without a fault, by the time
-// that the scale next returned to empty at `end`.
-spec fn is_good_sack(sights: [Sight], start: Int, end: Int, weighing: Weighing) -> Bool {
-  weighings.is_faultless(sights, start, end, weighing)
+// Whether one sack was hung on an empty scale at `start`, and last settled without a fault at
+// `position`, by the time that the scale next returned to empty at `end`.
+spec fn is_good_sack(sights: [Sight], start: Int, end: Int, position: Int) -> Bool {
+  weighings.is_faultless(sights, start, end, position)
     and (start == 0 or loads.has_surely_emptied(sights, start))
     and (every at in start + 1..end { not has_emptied(sights, at) })
     and every at in start..end { zeros.is_sound(sights, at) }
@@ -94,12 +94,15 @@ spec fn is_dealt_with(
   counted: [Weighing],
   repeats: [Repeat],
   start: Int,
-  weighing: Weighing,
+  position: Int,
 ) -> Bool {
-  if weighing.reading.sack <= 2_000 { return counted.has(weighing) }
+  if findings.reading_at(sights, position).sack <= 2_000 {
+    return any weighing in counted { weighing.position == position }
+  }
+
   any repeat in repeats {
     repeat.reason == :heavy_tare
-      and any at in start..=weighing.position { sights.get(at)?.at == repeat.when.byte }
+      and any at in start..=position { sights.get(at)?.at == repeat.when.byte }
   }
 }
 
@@ -129,7 +132,7 @@ pub fn account_for(sights: [Sight]) -> Day {
 
   // Each weighing on a receipt is what the scale showed, and has an empty sack to subtract.
   claim every weighing in on_receipts(result) {
-    was_seen(sights, weighing) and 0 < weighing.reading.sack < weighing.reading.gross
+    was_seen(sights, weighing) and 0 < weighing.sack < weighing.gross
   }
 
   // The empty sack that's subtracted hadn't been zeroed away already.
@@ -142,13 +145,13 @@ pub fn account_for(sights: [Sight]) -> Day {
   claim every repeat in result.repeats { has_sound_draft(sights, repeat) }
 
   // No receipt subtracts more than an empty sack can weigh, and no heavier load passes for one.
-  claim every weighing in on_receipts(result) { weighing.reading.gross - weighing.grams() <= 2_000 }
+  claim every weighing in on_receipts(result) { weighing.gross - weighing.grams() <= 2_000 }
   claim every empty in result.empty_sacks { empty.grams <= 2_000 + 50 }
 
   // Every good sack is on a receipt, or is listed to repeat if its empty sack was too heavy.
-  claim every start: Size, end: Size, weighing: Weighing {
-    if is_good_sack(sights, start, end, weighing) {
-      is_dealt_with(sights, on_receipts(result), result.repeats, start, weighing)
+  claim every start: Size, end: Size, position: Size {
+    if is_good_sack(sights, start, end, position) {
+      is_dealt_with(sights, on_receipts(result), result.repeats, start, position)
     }
   }
 
@@ -172,11 +175,11 @@ pub fn account_for(sights: [Sight]) -> Day {
         and not hides_sack(sights, emptied_at - 1)
     }
 
-    invariant every start: Size, end: Size, weighing: Weighing {
+    invariant every start: Size, end: Size, position: Size {
       every done in 0..index {
-        if is_good_sack(sights, start, end, weighing)
-            and found[done].start <= weighing.position < found[done].end {
-          is_dealt_with(sights, counted, repeats, start, weighing)
+        if is_good_sack(sights, start, end, position)
+            and found[done].start <= position < found[done].end {
+          is_dealt_with(sights, counted, repeats, start, position)
         }
       }
     }
@@ -202,10 +205,9 @@ pub fn account_for(sights: [Sight]) -> Day {
     }
   }
 
-  prove every start: Size, end: Size, weighing: Weighing {
-    if is_good_sack(sights, start, end, weighing) {
-      loads.hangs_at(sights, weighing.position)
-        and is_dealt_with(sights, counted, repeats, start, weighing)
+  prove every start: Size, end: Size, position: Size {
+    if is_good_sack(sights, start, end, position) {
+      loads.hangs_at(sights, position) and is_dealt_with(sights, counted, repeats, start, position)
     }
   }
 
@@ -248,13 +250,16 @@ pub proof fn recovers_from_any_zero(
   weighed_at: Int,
   start: Size,
   end: Size,
-  weighing: Weighing,
+  position: Size,
 ) {
   require zeros.weighs_sack_afresh(sights, weighed_at), zeros.is_untroubled_from(sights, weighed_at)
   require weighed_at < start, has_emptied(sights, start)
   require every at in start + 1..end { not has_emptied(sights, at) }
-  require weighings.is_faultless(sights, start, end, weighing), weighing.reading.sack <= 2_000
-  claim if account_for(sights) returns day { on_receipts(day).has(weighing) }
+  require weighings.is_faultless(sights, start, end, position)
+  require findings.reading_at(sights, position).sack <= 2_000
+  claim if account_for(sights) returns day {
+    any weighing in on_receipts(day) { weighing.position == position }
+  }
 
   zeros.fresh_sack_ends_doubt(sights, weighed_at, end)
 }
@@ -262,11 +267,11 @@ pub proof fn recovers_from_any_zero(
 // The conditions above can be met: the plainest weighing is a good sack on a true scale.
 pub proof fn plain_sack_is_good(sights: [Sight], weighing: Weighing) {
   require sights.size == 6, weighing.position == 0, was_seen(sights, weighing)
-  require weighing.reading == timeline.Reading { gross: 12_400, sack: 400 }
+  require weighing.gross == 12_400, weighing.sack == 400
   require every at in 3..6 {
     sights[at].view == :steady(timeline.Reading { gross: 0, sack: 400 })
   }
 
-  claim is_good_sack(sights, 0, 6, weighing)
+  claim is_good_sack(sights, 0, 6, weighing.position)
   claim zeros.is_true_scale(sights, [12_400, 12_400, 12_400, 0, 0, 0], 400)
 }

@@ -3,7 +3,6 @@
 import ./frames { Herder }
 import ./receipts { Label }
 import ./rulings { Action, BadLine, Problem, Ruling }
-import ./timeline { Reading }
 import ./weighings { Draft, Weighing }
 import ./weights { EmptyGrams }
 
@@ -75,17 +74,17 @@ pub spec fn are_good(items: Map<Label, Item>, lines: [Ruling?]) -> Bool {
 pub spec fn obeys(lines: [Ruling?], label: Label, draft: Draft, paid: Weighing) -> Bool {
   paid.position == draft.position
     and paid.visit == draft.visit
-    and paid.reading.gross == draft.gross
-    and 1 <= paid.reading.sack <= 2_000
+    and paid.gross == draft.gross
+    and 1 <= paid.sack <= 2_000
     and (if gives_herder(lines, label) {
       says(lines, label, :herder(paid.herder))
     } else {
       draft.herder == paid.herder
     })
     and if gives_empty(lines, label) {
-      says(lines, label, :empty(paid.reading.sack)) and paid.reading.sack < draft.gross
+      says(lines, label, :empty(paid.sack)) and paid.sack < draft.gross
     } else {
-      draft.sack is some(sack) and sack == paid.reading.sack
+      draft.sack is some(sack) and sack == paid.sack
     }
 }
 
@@ -171,8 +170,7 @@ fn Decision.outcome(self, item: Item) -> Outcome {
   draft = item.draft else fail Problem.no_weight
   herder = (@herder else draft.herder) else fail Problem.needs_herder
   sack = (@empty else draft.sack) else fail Problem.needs_empty
-  reading = Reading { gross: draft.gross, sack }
-  :paid(Weighing { position: draft.position, visit: draft.visit, herder, reading })
+  :paid(Weighing { position: draft.position, visit: draft.visit, herder, gross: draft.gross, sack })
 }
 
 // Returns the outcome of each item that's ruled on.

@@ -19,7 +19,7 @@ fn decided(text: Str) -> Text {
   }
 
   words = outcomes.map((_, outcome) => match outcome {
-    :paid(paid) => "{paid.reading.gross} - {paid.reading.sack} for {paid.herder}"
+    :paid(paid) => "{paid.gross} - {paid.sack} for {paid.herder}"
     :struck => "struck"
   })
 

@@ -11,7 +11,7 @@ import ./weights { are_alike, is_heavy_tare, max_alike_grams }
 const max_settling_grams = 100
 
 // Whether three frames in a row, from `at` on, were steady at the same reading.
-spec fn settles_at(sights: [Sight], at: Int) -> Bool {
+pub spec fn settles_at(sights: [Sight], at: Int) -> Bool {
   0 <= at <= sights.size - 3
     and sights[at].view is :steady(_)
     and sights[at + 1].view == sights[at].view

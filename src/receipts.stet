@@ -24,8 +24,7 @@ pub type Receipt {
   // Each receipt equals the sum of its weighings, with each empty sack and its damp subtracted
   // once.
   claim @total_grams == @lines.sum(line => {
-    reading = line.weighing.reading
-    reading.gross - reading.sack - deduction(line.weighing, @damp_percent)
+    line.weighing.gross - line.weighing.sack - deduction(line.weighing, @damp_percent)
   })
 
   // A sack never goes on another herder's receipt.
@@ -66,7 +65,7 @@ pub proof fn total_is_near_percentage(receipt: Receipt) {
 }
 
 spec fn cashmere_in(lines: [Line]) -> Int {
-  lines.sum(line => line.weighing.reading.gross - line.weighing.reading.sack)
+  lines.sum(line => line.weighing.gross - line.weighing.sack)
 }
 
 proof fn rounding_adds_up(lines: [Line], percent: Percent) {

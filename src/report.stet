@@ -18,7 +18,7 @@ fn receipt_text(receipt: Receipt) -> Text {
   for line in receipt.lines {
     weighing = line.weighing
     label = "{line.label}".pad_end(10)
-    var subtraction = "{column(weighing.reading.gross)} -{column(weighing.reading.sack)}"
+    var subtraction = "{column(weighing.gross)} -{column(weighing.sack)}"
     if percent > 0 { subtraction.add(" -{column(deduction(weighing, percent))}") }
     gap = if label.ends_with(" ") or subtraction.starts_with(" ") { "" } else { " " }
     text.add("  {label}{gap}{subtraction} ={column(paid_grams(weighing, percent))}\n")

@@ -1,7 +1,6 @@
 import server/scenarios { CommandResult }
 import ./fake_scale { Scale }
 import ./receipts { Kind, Label, Line }
-import ./timeline { Reading }
 import ./tool { run_on }
 
 test "a day's report has its receipts, repeats and empty sacks, and a repeat exits with 1"
@@ -87,7 +86,7 @@ test "a long label doesn't run into a heavy weight" with scenarios {
 test "a weight keeps its column, unless it needs one space to part it from its label" {
   label = Label { kind: each(Kind.all), number: 10.pow(each(0..=6)) }
   gross = each(99, 100, 1_000, 10_000, 99_999, 100_000, 109_998)
-  weighing = Weighing { position: 0, visit: 1, herder: 7, reading: Reading { gross, sack: 51 } }
+  weighing = Weighing { position: 0, visit: 1, herder: 7, gross, sack: 51 }
   text = receipt_text(receipts.by_visit([Line { label, weighing }])[0])
 
   padding = max(10 - "{label}".size, 0) + 6 - "{gross}".size

@@ -2,7 +2,7 @@
 
 import ./findings {
   Settled, examine, is_empty_sack, is_final_weight, is_taken_as_tare, may_show_other_weight,
-  reading_at, settled_readings, settles_loaded_at, stayed_at_one_weight, while_hanging,
+  reading_at, settled_readings, settles_at, settles_loaded_at, stayed_at_one_weight, while_hanging,
 }
 import ./frames { Herder }
 import ./loads { Load }
@@ -15,11 +15,12 @@ pub data Weighing {
   position: Size,  // The first of the sights in which it settled.
   visit: Size,
   herder: Herder,
-  reading: Reading,
+  gross: GrossGrams,
+  sack: EmptyGrams,
 }
 
 // The weight of the cashmere. This is the only place where the empty sack is subtracted.
-pub fn Weighing.grams(self) -> Int { @reading.gross - @reading.sack }
+pub fn Weighing.grams(self) -> Int { @gross - @sack }
 
 // A weighing whose weight is good, though the buyer may have to supply the rest.
 pub data Draft {
@@ -50,10 +51,10 @@ pub fn Reason.may_have_weight(self) -> Bool {
 
 pub type Verdict = counted(Weighing) | repeat(Reason) | empty_sack(Int)
 
-// Whether three frames in a row were steady at this weighing's reading, in its herder's turn.
+// Whether three frames in a row were steady at this weighing's weights, in its herder's turn.
 pub spec fn was_seen(sights: [Sight], weighing: Weighing) -> Bool {
   weighing.position + 3 <= sights.size and every at in weighing.position..weighing.position + 3 {
-    sights[at].view == :steady(weighing.reading)
+    sights[at].view == :steady(Reading { gross: weighing.gross, sack: weighing.sack })
       and sights[at].visit.number == weighing.visit
       and sights[at].visit.herder == weighing.herder
   }
@@ -85,26 +86,29 @@ pub spec fn is_last_settled(sights: [Sight], position: Int) -> Bool {
   }
 }
 
-// Whether there's no reason to repeat a sack that hung from `start`, last settled as `weighing`,
+// Whether there's no reason to repeat a sack that hung from `start`, last settled at `position`,
 // and was off the hook for the three frames before `end`, unless its empty sack is too heavy.
-pub spec fn is_faultless(sights: [Sight], start: Int, end: Int, weighing: Weighing) -> Bool {
+pub spec fn is_faultless(sights: [Sight], start: Int, end: Int, position: Int) -> Bool {
   off = end - 3
-  0 <= start <= weighing.position
-    and weighing.position + 3 <= off
+  gross = reading_at(sights, position).gross
+  sack = reading_at(sights, position).sack
+  0 <= start <= position
+    and position + 3 <= off
     and end <= sights.size
     and has_emptied(sights, end)
-    and was_seen(sights, weighing)
-    and weighing.reading.sack > 0
-    and weighing.reading.gross > weighing.reading.sack + 50
-    and not is_taken_as_tare(sights, end, weighing.reading.gross)
+    and settles_at(sights, position)
+    and sights[position].visit.herder is not none
+    and sack > 0
+    and gross > sack + 50
+    and not is_taken_as_tare(sights, end, gross)
     and stayed_at_one_weight(sights, start, off)
-    and not may_show_other_weight(sights, start, end, weighing.reading.gross, weighing.reading.sack)
+    and not may_show_other_weight(sights, start, end, gross, sack)
     and every at in start..off {
-      sights[at].visit == sights[weighing.position].visit
+      sights[at].visit == sights[position].visit
         and sights[at].view is not :zeroing
         and not may_hide_emptying(sights, at)
         and if settles_loaded_at(sights, at) {
-          at <= weighing.position and reading_at(sights, at).gross > weighing.reading.sack + 50
+          at <= position and reading_at(sights, at).gross > sack + 50
         }
     }
 }
@@ -148,7 +152,7 @@ pub fn judge(sights: [Sight], load: Load) -> Verdict {
       and weighing.position + 3 <= load.end
       and has_emptied(sights, load.end)
       and not load.is_zero_doubted
-      and 0 < weighing.reading.sack <= 2_000
+      and 0 < weighing.sack <= 2_000
   }
 
   claim if result is :counted(weighing) {
@@ -163,12 +167,15 @@ pub fn judge(sights: [Sight], load: Load) -> Verdict {
   }
 
   // Nor is an empty sack paid as cashmere.
-  claim if result is :counted(weighing) { weighing.reading.gross > weighing.reading.sack + 50 }
+  claim if result is :counted(weighing) { weighing.gross > weighing.sack + 50 }
 
-  claim every weighing: Weighing {
-    if is_faultless(sights, load.start, load.end, weighing) and not load.is_zero_doubted {
-      result
-        == if weighing.reading.sack <= 2_000 { :counted(weighing) } else { :repeat(:heavy_tare) }
+  claim every position: Size {
+    if is_faultless(sights, load.start, load.end, position) and not load.is_zero_doubted {
+      if reading_at(sights, position).sack <= 2_000 {
+        result is :counted(weighing) and weighing.position == position
+      } else {
+        result == :repeat(:heavy_tare)
+      }
     }
   }
 
@@ -196,7 +203,13 @@ pub fn judge(sights: [Sight], load: Load) -> Verdict {
   match contents {
     :empty_sack => :empty_sack(reading.gross)
     :too_light => :repeat(:too_light)
-    :cashmere(herder) => :counted(Weighing { position, visit: visit.number, herder, reading })
+    :cashmere(herder) => :counted(Weighing {
+      position,
+      visit: visit.number,
+      herder,
+      gross: reading.gross,
+      sack: found.figure,
+    })
   }
 }
 

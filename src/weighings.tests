@@ -340,7 +340,7 @@ test "a repeat has a weight just if it would count with one tag and a possible f
     shown = salvage(sights, load, reason)?.gross
     if reason is :tag_changed | :no_tag | :no_empty_sack | :heavy_tare
         and judge(mended, load) is :counted(weighing) {
-      expect shown == weighing.reading.gross
+      expect shown == weighing.gross
     } else {
       expect shown is none
     }
