@@ -96,7 +96,7 @@ spec fn is_dealt_with(
   start: Int,
   position: Int,
 ) -> Bool {
-  if findings.reading_at(sights, position).sack <= 2_000 {
+  if findings.reading_at(sights, position).figure.grams() <= 2_000 {
     return any weighing in counted { weighing.position == position }
   }
 
@@ -256,7 +256,7 @@ pub proof fn recovers_from_any_zero(
   require weighed_at < start, has_emptied(sights, start)
   require every at in start + 1..end { not has_emptied(sights, at) }
   require weighings.is_faultless(sights, start, end, position)
-  require findings.reading_at(sights, position).sack <= 2_000
+  require findings.reading_at(sights, position).figure.grams() <= 2_000
   claim if account_for(sights) returns day {
     any weighing in on_receipts(day) { weighing.position == position }
   }
@@ -269,7 +269,7 @@ pub proof fn plain_sack_is_good(sights: [Sight], weighing: Weighing) {
   require sights.size == 6, weighing.position == 0, was_seen(sights, weighing)
   require weighing.gross == 12_400, weighing.sack == 400
   require every at in 3..6 {
-    sights[at].view == :steady(timeline.Reading { gross: 0, sack: 400 })
+    sights[at].view == :steady(timeline.Reading { gross: 0, figure: :empty_sack(400) })
   }
 
   claim is_good_sack(sights, 0, 6, weighing.position)

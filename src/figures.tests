@@ -1,8 +1,18 @@
-// These tests run the whole tool on days when the scale's figure for the empty sack is too heavy or
-// too light, or changes at an awkward moment.
 import server/scenarios
 import ./fake_scale { Scale }
 import ./tool { expect_report }
+
+test Figure.new {
+  0     => :unset
+  50    => :unset
+  51    => :empty_sack(51)
+  2_000 => :empty_sack(2_000)
+  2_001 => :too_heavy(2_001)
+  9_999 => :too_heavy(9_999)
+}
+
+// The tests below run the whole tool, on days when the figure is too heavy or too light, or changes
+// at an awkward moment.
 
 test "nobody is paid short when a full sack is taken as the empty one" with scenarios {
   var scale = Scale {}

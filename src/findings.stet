@@ -1,11 +1,11 @@
 // Finds out what a load held: the weight that it settled at, and anything that speaks against it.
 
-import ./frames { SackGrams }
+import ./figures { Figure }
 import ./loads { Load }
 import ./timeline {
   Reading, Sight, Span, View, frames_to_settle, has_emptied, is_empty, is_run, runs,
 }
-import ./weights { are_alike, is_heavy_tare, max_alike_grams }
+import ./weights { max_alike_grams }
 
 // One sack may settle at weights that are up to this far apart.
 const max_settling_grams = 100
@@ -26,7 +26,7 @@ pub spec fn reading_at(sights: [Sight], at: Int) -> Reading {
   if sights.get(at)?.view is some(:steady(reading)) {
     reading
   } else {
-    Reading { gross: 0, sack: 0 }
+    Reading { gross: 0, figure: :unset }
   }
 }
 
@@ -49,7 +49,7 @@ spec fn held_no_cashmere(sights: [Sight], start: Int, end: Int, sack: Int) -> Bo
 }
 
 // Whether three frames in a row were each lost, or steady with cashmere on the hook and more than
-// 100 g from `gross`. They needn't be alike.
+// 100 g from `gross`. They needn't be the same.
 pub spec fn may_show_other_weight(
   sights: [Sight],
   start: Int,
@@ -69,11 +69,11 @@ pub spec fn may_show_other_weight(
   }
 }
 
-// Whether this is the last weight that a load settled at, and all were alike once it was filled.
+// Whether this is the last weight that a load settled at, and its only one once it was filled.
 // That goes by the figure that it last settled with, which is the one that's subtracted from it.
 pub spec fn is_final_weight(sights: [Sight], start: Int, end: Int, position: Int) -> Bool {
   last = reading_at(sights, position)
-  sack = if last.sack <= 2_000 { last.sack } else { 0 }
+  sack = if last.figure.grams() <= 2_000 { last.figure.grams() } else { 0 }
   (every at in position + 1..end { not settles_loaded_at(sights, at) })
     and not may_show_other_weight(sights, start, end, last.gross, sack)
     and any filled_at in start..=position {
@@ -84,7 +84,7 @@ pub spec fn is_final_weight(sights: [Sight], start: Int, end: Int, position: Int
 
 // Whether tare was pressed under a load that last settled at `gross`, and was off by `end`.
 pub spec fn is_taken_as_tare(sights: [Sight], end: Int, gross: Int) -> Bool {
-  -50 <= gross - reading_at(sights, end - 1).sack <= 50
+  -50 <= gross - reading_at(sights, end - 1).figure.grams() <= 50
 }
 
 // Whether a load that last settled at `position` was an empty sack of `grams`, and never hung
@@ -92,7 +92,7 @@ pub spec fn is_taken_as_tare(sights: [Sight], end: Int, gross: Int) -> Bool {
 pub spec fn is_empty_sack(sights: [Sight], load: Load, position: Int, grams: Int) -> Bool {
   gross = reading_at(sights, position).gross
   shown_at = if is_taken_as_tare(sights, load.end, gross) { load.end - 1 } else { position }
-  sack = reading_at(sights, shown_at).sack
+  sack = reading_at(sights, shown_at).figure.grams()
   settles_at(sights, position)
     and (every at in position + 1..load.end { not settles_loaded_at(sights, at) })
     and -50 <= grams - sack <= 50
@@ -170,53 +170,53 @@ pub fn while_hanging(sights: [Sight], load: Load) -> Span {
 // The figure for the empty sack that a load is judged by, given the reading that it last settled
 // at. The scale only learns a new sack's weight after it has settled, so a later figure is used if
 // it's this load's own weight.
-fn judging_figure(sights: [Sight], load: Load, last: Reading) -> SackGrams {
+fn judging_figure(sights: [Sight], load: Load, last: Reading) -> Figure {
   :steady(once_off) = sights[load.end - 1].view else panic("an empty scale is steady")
-  if are_alike(last.gross, once_off.sack) { once_off.sack } else { last.sack }
+  if once_off.figure.is_like(last.gross) { once_off.figure } else { last.figure }
 }
 
 // If the load began as an empty sack, returns the last time that it settled as one.
-fn last_as_empty_sack(settled: [Settled], sack: SackGrams) -> Settled? {
-  last = try settled.find_last_where(each_one => are_alike(each_one.reading.gross, sack))
+fn last_as_empty_sack(settled: [Settled], figure: Figure) -> Settled? {
+  last = try settled.find_last_where(each_one => figure.is_like(each_one.reading.gross))
   if is_one_weight(settled[..=last]) { settled[last] } else { none }
 }
 
-fn may_hold_cashmere(view: View, sack: Int) -> Bool {
+fn may_hold_cashmere(view: View, figure: Figure) -> Bool {
   gross = view.gross() else return true
-  gross > sack + max_alike_grams
+  gross > figure.grams() + max_alike_grams
 }
 
 // A load may begin as an empty sack, and then be filled where it hangs.
 type Stage { span: Span, is_empty_sack: Bool }
 
-fn last_stage(sights: [Sight], hanging: Span, settled: [Settled], sack: SackGrams) -> Stage {
-  empty = last_as_empty_sack(settled, sack)
+fn last_stage(sights: [Sight], hanging: Span, settled: [Settled], figure: Figure) -> Stage {
+  empty = last_as_empty_sack(settled, figure)
     else return Stage { span: hanging, is_empty_sack: false }
   rest = Span { start: empty.position + frames_to_settle, end: hanging.end }
-  filled_at = runs(sights, rest, view => may_hold_cashmere(view, sack)).first()
+  filled_at = runs(sights, rest, view => may_hold_cashmere(view, figure)).first()
     else return Stage { span: Span { start: hanging.start, end: rest.start }, is_empty_sack: true }
   Stage { span: Span { start: filled_at, end: hanging.end }, is_empty_sack: false }
 }
 
 // A weight whose last digit flickers never settles, but it isn't part of a swing either. One that
 // the sack could have had before it was filled doesn't count as another.
-fn may_be_other_weight(view: View, gross: Int, sack: Int) -> Bool {
+fn may_be_other_weight(view: View, gross: Int, figure: Figure) -> Bool {
   :steady(reading) = view else return view is :unknown
-  reading.gross > sack + max_alike_grams + max_settling_grams
+  reading.gross > figure.grams() + max_alike_grams + max_settling_grams
     and (reading.gross - gross).abs() > max_settling_grams
 }
 
-fn may_have_other_weight(sights: [Sight], load: Load, gross: Int, sack: Int) -> Bool {
+fn may_have_other_weight(sights: [Sight], load: Load, gross: Int, figure: Figure) -> Bool {
   require load.end <= sights.size
-  claim result == may_show_other_weight(sights, load.start, load.end, gross, sack)
+  claim result == may_show_other_weight(sights, load.start, load.end, gross, figure.grams())
 
-  not runs(sights, load.span(), view => may_be_other_weight(view, gross, sack)).is_empty()
+  not runs(sights, load.span(), view => may_be_other_weight(view, gross, figure)).is_empty()
 }
 
 // What a load held in its last stage.
 pub data Findings {
   last: Settled,
-  figure: SackGrams,  // The figure that it's judged by.
+  figure: Figure,  // The figure that it's judged by.
   is_empty_sack: Bool,
   is_one_weight: Bool,
   may_have_other_weight: Bool,
@@ -231,7 +231,7 @@ pub fn examine(sights: [Sight], load: Load, ignores_heavy_figure: Bool) -> Findi
   hanging = while_hanging(sights, load)
   all_settled = settled_readings(sights, hanging)
   shown = judging_figure(sights, load, (try all_settled.last()).reading)
-  figure = if ignores_heavy_figure and is_heavy_tare(shown) { 0 } else { shown }
+  figure: Figure = if ignores_heavy_figure and shown is :too_heavy(_) { :unset } else { shown }
 
   Stage { span, is_empty_sack } = last_stage(sights, hanging, all_settled, figure)
   settled = settled_readings(sights, span)

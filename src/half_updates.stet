@@ -19,11 +19,11 @@ fn is_half_updated(sights: [Sight], at: Size) -> Bool {
   if sights[at].follows_lost_tag or sights[at + 1].follows_lost_tag { return false }
   :steady(earlier) = sights[at - 1].view else return false
   :steady(later) = sights[at + 1].view else return false
-  if earlier.sack == later.sack or not are_alike(earlier.gross, later.gross) { return false }
+  if earlier.figure == later.figure or not are_alike(earlier.gross, later.gross) { return false }
 
   shown = sights[at].view.reading() else return false
   sides = [earlier, later]
-  sides.all(side => shown.sack != side.sack)
+  sides.all(side => shown.figure != side.figure)
     or sides.all(side => not are_alike(shown.gross, side.gross))
 }
 

@@ -1,25 +1,25 @@
 // Turns a day's frames into its sights.
 
+import ./figures { Figure }
 import ./frames { Display, Frame, Herder, frame_size }
 import ./half_updates
 import ./stream { agreed_at }
 import ./timeline { Reading, Sight, View, Visit, frames_to_settle }
-import ./weights { max_unset_grams }
 
 // A reading always includes the sack, whichever way the scale showed it, so that the sack is
-// subtracted in one place only. A tare that was taken from a bare hook reads as 0000.
+// subtracted in one place only.
 fn view_of(display: Display) -> View {
   claim (result is :steady(_))
     == (display.is_steady and not display.is_zeroing and display.numbers is not none)
   claim if result is :steady(reading) and display.numbers is some(shown) {
-    reading.sack == (if shown.sack <= 50 { 0 } else { shown.sack })
+    reading.figure.grams() == (if shown.sack <= 50 { 0 } else { shown.sack })
       and shown.weight == if display.is_net { reading.gross - shown.sack } else { reading.gross }
   }
 
   if display.is_zeroing { return :zeroing }
   shown = display.numbers else return if display.is_steady { :unknown } else { :moving(none) }
   gross = if display.is_net { shown.weight + shown.sack } else { shown.weight }
-  reading = Reading { gross, sack: if shown.sack > max_unset_grams { shown.sack } else { 0 } }
+  reading = Reading { gross, figure: Figure(shown.sack) }
   if display.is_steady { :steady(reading) } else { :moving(reading) }
 }
 

@@ -2,7 +2,7 @@ import server/scenarios { CommandResult, run_command }
 import ./fake_scale { Scale }
 import ./tool { run_on, with_tool }
 
-const full: View = :steady(Reading { gross: 12_400, sack: 400 })
+const full: View = :steady(Reading { gross: 12_400, figure: :empty_sack(400) })
 
 fn views(bytes: [u8]) -> List<View> { read(bytes).0.map(sight => sight.view) }
 
@@ -12,13 +12,14 @@ test "a sack reads the same whether or not the scale has subtracted the empty on
   var scale = Scale { is_net: each(true, false) }
   scale.swing([13_000])
   scale.hold(12_400, 1)
-  expect views(scale.bytes()) == [:moving(Reading { gross: 13_000, sack: 400 }), full]
+  expect views(scale.bytes())
+    == [:moving(Reading { gross: 13_000, figure: :empty_sack(400) }), full]
 }
 
 test "a figure of up to 50 g reads as 0000, and is still added back to a net display" {
   var scale = Scale { sack: each(0..=50), is_net: each(true, false) }
   scale.hold(12_400, 1)
-  expect views(scale.bytes()) == [:steady(Reading { gross: 12_400, sack: 0 })]
+  expect views(scale.bytes()) == [:steady(Reading { gross: 12_400, figure: :unset })]
 }
 
 test "unreadable frames and zeroing give no weight" {

@@ -1,14 +1,15 @@
 // A day is a list of sights, each of which is what was seen on the hook at one moment, and whose
 // turn it was.
 
-import ./frames { Herder, SackGrams }
+import ./figures { Figure }
+import ./frames { Herder }
 import ./weights { GrossGrams, is_bare }
 
 // How many frames in a row it takes to believe the scale. A half-updated display can look like a
 // proper number, but it only lasts for one frame.
 pub const frames_to_settle = 3
 
-pub data Reading { gross: GrossGrams, sack: SackGrams }
+pub data Reading { gross: GrossGrams, figure: Figure }
 
 pub type View =
   | steady(Reading)

@@ -6,10 +6,8 @@ import ./findings {
 }
 import ./frames { Herder }
 import ./loads { Load }
-import ./timeline {
-  Reading, Sight, Span, View, frames_to_settle, has_emptied, is_empty, is_run, runs,
-}
-import ./weights { EmptyGrams, GrossGrams, is_below_zero, is_heavy_tare }
+import ./timeline { Reading, Sight, has_emptied, is_empty, runs }
+import ./weights { EmptyGrams, GrossGrams, is_below_zero }
 
 pub data Weighing {
   position: Size,  // The first of the sights in which it settled.
@@ -54,7 +52,8 @@ pub type Verdict = counted(Weighing) | repeat(Reason) | empty_sack(Int)
 // Whether three frames in a row were steady at this weighing's weights, in its herder's turn.
 pub spec fn was_seen(sights: [Sight], weighing: Weighing) -> Bool {
   weighing.position + 3 <= sights.size and every at in weighing.position..weighing.position + 3 {
-    sights[at].view == :steady(Reading { gross: weighing.gross, sack: weighing.sack })
+    sights[at].view
+        == :steady(Reading { gross: weighing.gross, figure: :empty_sack(weighing.sack) })
       and sights[at].visit.number == weighing.visit
       and sights[at].visit.herder == weighing.herder
   }
@@ -65,7 +64,7 @@ pub spec fn Draft.was_seen(self, sights: [Sight]) -> Bool {
   @position + 3 <= sights.size and every at in @position..@position + 3 {
     sights[at].view is :steady(reading)
       and reading.gross == @gross
-      and (if @sack is some(sack) { sack == reading.sack and sack < @gross })
+      and (if @sack is some(sack) { reading.figure == :empty_sack(sack) and sack < @gross })
       and (@herder is none or sights[at].visit.herder == @herder)
   }
 }
@@ -91,7 +90,7 @@ pub spec fn is_last_settled(sights: [Sight], position: Int) -> Bool {
 pub spec fn is_faultless(sights: [Sight], start: Int, end: Int, position: Int) -> Bool {
   off = end - 3
   gross = reading_at(sights, position).gross
-  sack = reading_at(sights, position).sack
+  sack = reading_at(sights, position).figure.grams()
   0 <= start <= position
     and position + 3 <= off
     and end <= sights.size
@@ -171,7 +170,7 @@ pub fn judge(sights: [Sight], load: Load) -> Verdict {
 
   claim every position: Size {
     if is_faultless(sights, load.start, load.end, position) and not load.is_zero_doubted {
-      if reading_at(sights, position).sack <= 2_000 {
+      if reading_at(sights, position).figure.grams() <= 2_000 {
         result is :counted(weighing) and weighing.position == position
       } else {
         result == :repeat(:heavy_tare)
@@ -194,22 +193,17 @@ pub fn judge(sights: [Sight], load: Load) -> Verdict {
   } else {
     if found.has_tag_changed { return :repeat(:tag_changed) }
     herder = visit.herder else return :repeat(:no_tag)
-    if found.figure == 0 { return :repeat(:no_empty_sack) }
-    if reading.gross <= found.figure { :too_light } else { :cashmere(herder) }
+    if reading.gross <= found.figure.grams() { :too_light } else { :cashmere(herder) }
   }
 
+  if found.figure is :unset { return :repeat(:no_empty_sack) }
   if found.may_have_other_weight and contents is not :too_light { return :repeat(:weights_differ) }
-  if is_heavy_tare(found.figure) { return :repeat(:heavy_tare) }
+  sack = found.figure.usable() else return :repeat(:heavy_tare)
   match contents {
     :empty_sack => :empty_sack(reading.gross)
     :too_light => :repeat(:too_light)
-    :cashmere(herder) => :counted(Weighing {
-      position,
-      visit: visit.number,
-      herder,
-      gross: reading.gross,
-      sack: found.figure,
-    })
+    :cashmere(herder) =>
+      :counted(Weighing { position, visit: visit.number, herder, gross: reading.gross, sack })
   }
 }
 
@@ -235,7 +229,7 @@ pub fn salvage(sights: [Sight], load: Load, reason: Reason) -> Draft? {
   if found.is_empty_sack or not found.is_one_weight or found.may_have_other_weight { return none }
 
   Settled { position, reading } = found.last
-  sack = EmptyGrams.of(reading.sack)
+  sack = reading.figure.usable()
   if sack is some(grams) and reading.gross <= grams { return none }
 
   visit = sights[position].visit

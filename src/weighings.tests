@@ -330,8 +330,8 @@ test "a repeat has a weight just if it would count with one tag and a possible f
   var mended = copy sights
   for edit sight in mended {
     sight.visit = timeline.Visit { number: 1, herder: 7 }
-    if sight.view is :steady(reading) and not (1 <= reading.sack <= 2_000) {
-      sight.view = :steady(Reading { gross: reading.gross, sack: 1 })
+    if sight.view is :steady(reading) and reading.figure is not :empty_sack(_) {
+      sight.view = :steady(Reading { gross: reading.gross, figure: :empty_sack(1) })
     }
   }
 

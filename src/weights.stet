@@ -1,6 +1,4 @@
-// The kinds of weight, and how they're compared. The three limits of 50 g are separate rules.
-
-import ./frames
+// The kinds of weight, and how they're compared.
 
 // A hook is bare if it reads within this many grams of zero.
 pub const max_bare_grams = 50
@@ -8,11 +6,8 @@ pub const max_bare_grams = 50
 // Two weights are alike if they're within this many grams of each other.
 pub const max_alike_grams = 50
 
-// A figure for the empty sack of up to this many grams was taken from a bare hook.
-pub const max_unset_grams = 50
-
 // No empty sack weighs more than this.
-const max_sack_grams = 2_000
+pub const max_sack_grams = 2_000
 
 pub type EmptyGrams = Int where 1 <= it <= max_sack_grams
 
@@ -26,6 +21,3 @@ pub fn is_below_zero(grams: Int) -> Bool { grams < -max_bare_grams }
 pub fn are_alike(one: GrossGrams, other: GrossGrams) -> Bool {
   (one - other).abs() <= max_alike_grams
 }
-
-// Whether the scale's figure for the empty sack must have come from a full one.
-pub fn is_heavy_tare(sack: frames.SackGrams) -> Bool { sack > max_sack_grams }

@@ -1,11 +1,9 @@
 // Follows the scale's zero through the day. A scale that's zeroed under a sack looks empty, and
 // has already taken that sack off every weight that it shows.
 
-import ./frames { SackGrams }
+import ./figures { Figure }
 import ./timeline { Reading, Sight, View, ends_run, has_emptied }
-import ./weights {
-  GrossGrams, are_alike, is_bare, is_below_zero, is_heavy_tare, max_alike_grams, max_bare_grams,
-}
+import ./weights { GrossGrams, are_alike, is_bare, is_below_zero, max_alike_grams, max_bare_grams }
 
 // Lifting the hook can't take the scale further below zero than this.
 const max_hook_grams = 1_000
@@ -32,7 +30,7 @@ spec fn steady_after(sights: [Sight], seen: Int) -> Int {
 
 spec fn sack_after(sights: [Sight], seen: Int) -> Int {
   sight = sights.get(seen - 1) else return 0
-  if sight.view is :steady(reading) { reading.sack } else { sack_after(sights, seen - 1) }
+  if sight.view is :steady(reading) { reading.figure.grams() } else { sack_after(sights, seen - 1) }
 }
 
 // Whether so many zeroed grams could hold an empty sack of this weight.
@@ -46,7 +44,7 @@ spec fn judging_sack_after(sights: [Sight], seen: Int) -> Int {
   earlier = judging_sack_after(sights, seen - 1)
   :steady(reading) = sight.view else return earlier
   is_doubted = could_be_sack(zeroed_away(sights, seen - 1), earlier)
-  if is_doubted and reading.sack > 2_000 { earlier } else { reading.sack }
+  if is_doubted and reading.figure.grams() > 2_000 { earlier } else { reading.figure.grams() }
 }
 
 // How many grams have been zeroed away, as NOTES.md adds them up.
@@ -64,8 +62,8 @@ pub spec fn zeroed_away(sights: [Sight], seen: Int) -> Int {
       total = earlier + if shown > 50 { max(shown, steady) } else { shown }
       if total > 50 { total } else { 0 }
     }
-    :steady(reading) if reading.sack != sack and reading.sack <= 2_000 => {
-      was_weighed = steady > 50 and -50 <= steady - reading.sack <= 50
+    :steady(reading) if reading.figure.grams() != sack and reading.figure.grams() <= 2_000 => {
+      was_weighed = steady > 50 and -50 <= steady - reading.figure.grams() <= 50
       if was_weighed { 0 } else { earlier }
     }
     else => earlier
@@ -81,10 +79,10 @@ pub spec fn hides_sack(sights: [Sight], at: Int) -> Bool {
 pub spec fn weighs_sack_afresh(sights: [Sight], at: Int) -> Bool {
   earlier = steady_after(sights, at)
   sights.get(at)?.view is some(:steady(reading))
-    and reading.sack != sack_after(sights, at)
-    and reading.sack <= 2_000
-    and (earlier > 50 and -50 <= earlier - reading.sack <= 50)
-    and (reading.gross > 50 and -50 <= reading.gross - reading.sack <= 50)
+    and reading.figure.grams() != sack_after(sights, at)
+    and reading.figure.grams() <= 2_000
+    and (earlier > 50 and -50 <= earlier - reading.figure.grams() <= 50)
+    and (reading.gross > 50 and -50 <= reading.gross - reading.figure.grams() <= 50)
 }
 
 // How many times the scale has been zeroed when it didn't show a bare hook, or an empty sack has
@@ -114,7 +112,7 @@ spec fn brings_no_remedy(sights: [Sight], at: Int) -> Bool {
   0 < at < sights.size
     and sights[at - 1].view is not :zeroing
     and sights[at].view is :steady(reading)
-    and (reading.sack == sack_after(sights, at) or reading.sack > 2_000)
+    and (reading.figure.grams() == sack_after(sights, at) or reading.figure.grams() > 2_000)
 }
 
 // Zeroing a scale that's empty never hides anything.
@@ -162,7 +160,7 @@ pub spec fn is_true_scale(sights: [Sight], hook: [Int], sack: Int) -> Bool {
   sack > 50 and hook.size == sights.size and every at in 0..sights.size {
     (hook[at] == 0 or hook[at] >= sack) and match sights[at].view {
       :steady(reading) =>
-        reading.sack == sack and reading.gross == hook[at] - true_zero(sights, hook, at)
+        reading.figure.grams() == sack and reading.gross == hook[at] - true_zero(sights, hook, at)
       :zeroing =>
         at > 0 and sights[at - 1].view is :steady(_) | :zeroing and hook[at] == hook[at - 1]
       :moving(_) | :unknown => true
@@ -184,7 +182,7 @@ pub proof fn reads_true_loads(sights: [Sight], hook: [Int], sack: Int) {
   require is_true_scale(sights, hook, sack)
   claim every at in 0..sights.size {
     if sights[at].view is :steady(reading) and not hides_sack(sights, at) {
-      reading.gross == hook[at] and reading.sack == sack
+      reading.gross == hook[at] and reading.figure.grams() == sack
     }
   } by {
     follows_true_zero(sights, hook, sack, at + 1)
@@ -195,11 +193,11 @@ type Zero {
   hidden: Int = 0,  // How many grams have been zeroed away.
   last_shown: GrossGrams = 0,
   last_steady: GrossGrams = 0,
-  sack: SackGrams = 0,
+  figure: Figure = :unset,
 
-  // What `hidden` is compared with. It's `sack`, except that a heavy tare mustn't end a doubt by
+  // What `hidden` is compared with. It's `figure`, except that a heavy tare mustn't end a doubt by
   // making the hidden sack look like drift.
-  judging_sack: SackGrams = 0,
+  judging_figure: Figure = :unset,
 }
 
 // What a zeroing would take away now. Pressing the button can make a load sway, and read light.
@@ -212,15 +210,15 @@ fn Zero.is_moved_by(self, view: View) -> Bool { view is :zeroing and not is_bare
 // Whether the scale has just taken the load that was steady as its new empty sack. A sack that's
 // weighed on top of this zero isn't part of it.
 fn Zero.has_learned_sack(self, reading: Reading) -> Bool {
-  reading.sack != @sack
-    and not is_heavy_tare(reading.sack)
+  reading.figure != @figure
+    and reading.figure is not :too_heavy(_)
     and @last_steady > max_bare_grams
-    and are_alike(@last_steady, reading.sack)
+    and reading.figure.is_like(@last_steady)
 }
 
 // The same, if the sack still reads its own weight, which shows that it wasn't zeroed away since.
 fn Zero.sees_sack_weighed(self, view: View) -> Bool {
-  view is :steady(reading) and @has_learned_sack(reading) and are_alike(reading.gross, reading.sack)
+  view is :steady(reading) and @has_learned_sack(reading) and reading.figure.is_like(reading.gross)
 }
 
 fn Zero.see(edit self, view: View) {
@@ -236,8 +234,8 @@ fn Zero.see(edit self, view: View) {
       if @has_learned_sack(reading) { @hidden = 0 }
       @last_shown = reading.gross
       @last_steady = reading.gross
-      @sack = reading.sack
-      if not (is_heavy_tare(@sack) and @may_hide_sack()) { @judging_sack = @sack }
+      @figure = reading.figure
+      if not (@figure is :too_heavy(_) and @may_hide_sack()) { @judging_figure = @figure }
     }
     :moving(reading) => @last_shown = reading?.gross else @last_shown
     :zeroing => {
@@ -250,13 +248,18 @@ fn Zero.see(edit self, view: View) {
 
 // Anything lighter than the empty sack is taken to be the scale's drift.
 fn Zero.may_hide_sack(self) -> Bool {
-  @hidden > 0 and @judging_sack > 0 and @hidden >= @judging_sack - max_alike_grams
+  @hidden > 0
+    and @judging_figure is not :unset
+    and @hidden >= @judging_figure.grams() - max_alike_grams
 }
 
 // Whether a load could have been zeroed away here without any frame showing it.
 fn Zero.may_have_moved_unseen(self, sights: [Sight], at: Size) -> Bool {
   // An empty sack's weight that appears from nowhere may have been set before the stream began.
-  if sights[at].view is :steady(reading) { return @sack == 0 and reading.sack > 0 }
+  if sights[at].view is :steady(reading) {
+    return @figure is :unset and reading.figure is not :unset
+  }
+
   if sights[at].view is not :zeroing { return ends_run(sights, at + 1, view => view is :unknown) }
   is_first_mark = at == 0 or sights[at - 1].view is not :zeroing
   is_first_mark and not has_emptied(sights, at)
@@ -269,7 +272,7 @@ fn is_steady_below_zero(view: View) -> Bool {
 // Whether the scale is below zero by just the empty sack's weight, or by more than any hook's.
 fn lacks_load(view: View) -> Bool {
   :steady(reading) = view else return false
-  are_alike(reading.gross, -reading.sack) or reading.gross < -max_hook_grams
+  are_alike(reading.gross, -reading.figure.grams()) or reading.gross < -max_hook_grams
 }
 
 // A zero that may yet turn out to be false.
@@ -306,8 +309,9 @@ pub fn find_doubted(sights: [Sight]) -> List<Bool> {
 
   var doubted = List<Bool>(), zero = Zero {}, suspect: Suspect? = none
   for at, sight in sights {
-    invariant zero.hidden == zeroed_away(sights, at) and zero.sack == sack_after(sights, at)
-    invariant zero.judging_sack == judging_sack_after(sights, at)
+    invariant zero.hidden == zeroed_away(sights, at)
+      and zero.figure.grams() == sack_after(sights, at)
+    invariant zero.judging_figure.grams() == judging_sack_after(sights, at)
     invariant zero.last_shown == shown_after(sights, at)
     invariant zero.last_steady == steady_after(sights, at)
 
@@ -328,7 +332,7 @@ pub fn find_doubted(sights: [Sight]) -> List<Bool> {
       zero.may_hide_sack() or suspect?.is_false == true
     }
 
-    invariant zero.judging_sack == zero.sack or zero.sack > 2_000
+    invariant zero.judging_figure == zero.figure or zero.figure is :too_heavy(_)
 
     is_moved = zero.is_moved_by(sight.view)
     if is_moved or (suspect is none and zero.may_have_moved_unseen(sights, at)) {
