@@ -13,41 +13,44 @@ pub fn without_digits(view: View) -> View {
   }
 }
 
-// A lost frame leaves an unknown sight, or else a lost tag, so no gap is judged across.
-fn is_half_updated(sights: [Sight], at: Size) -> Bool {
-  if at == 0 or at + 1 >= sights.size { return false }
-  if sights[at].follows_lost_tag or sights[at + 1].follows_lost_tag { return false }
-  :steady(earlier) = sights[at - 1].view else return false
-  :steady(later) = sights[at + 1].view else return false
+// The three frames must have been sent one after another, with nothing lost between them.
+pub fn is_half_updated(before: View, view: View, after: View) -> Bool {
+  :steady(earlier) = before else return false
+  :steady(later) = after else return false
   if earlier.figure == later.figure or not are_alike(earlier.gross, later.gross) { return false }
 
-  shown = sights[at].view.reading() else return false
+  shown = view.reading() else return false
   sides = [earlier, later]
   sides.all(side => shown.figure != side.figure)
     or sides.all(side => not are_alike(shown.gross, side.gross))
 }
 
-// Whether `kept` is `sent`, but for the digits of each half-updated frame.
-pub spec fn are_rejected(sent: [Sight], kept: [Sight]) -> Bool {
-  kept.size == sent.size and every at, sight in sent {
-    kept[at]
-      == if is_half_updated(sent, at) {
-        Sight { ..sight, view: without_digits(sight.view) }
-      } else {
-        sight
-      }
+spec fn looks_half_updated(sent: [Sight], at: Int) -> Bool {
+  0 < at < sent.size - 1 and is_half_updated(sent[at - 1].view, sent[at].view, sent[at + 1].view)
+}
+
+// A lost frame leaves an unknown sight, and a lost tag ends a visit, so nothing was lost here.
+spec fn is_surely_half_updated(sent: [Sight], at: Int) -> Bool {
+  looks_half_updated(sent, at) and sent[at - 1].visit == sent[at + 1].visit
+}
+
+pub spec fn are_picked(sent: [Sight], picked: [Size]) -> Bool {
+  (every at in picked { looks_half_updated(sent, at) }) and every at in 0..sent.size {
+    if is_surely_half_updated(sent, at) { picked.has(at) }
   }
 }
 
-// Returns how many there were.
-pub fn reject(edit sights: List<Sight>) -> Size {
-  claim are_rejected(old sights, sights)
-
-  // All are found first, since each is judged by its neighbours as they were sent.
-  rejected = List.filled_by(sights.size, at => is_half_updated(sights, at))
-  for at, is_rejected in rejected {
-    if is_rejected { sights[at].view = without_digits(sights[at].view) }
+// Whether `kept` is `sent`, but for the digits of each picked frame.
+pub spec fn are_rejected(sent: [Sight], picked: [Size], kept: [Sight]) -> Bool {
+  kept.size == sent.size and every at, sight in sent {
+    kept[at]
+      == if picked.has(at) { Sight { ..sight, view: without_digits(sight.view) } } else { sight }
   }
+}
 
-  rejected.count(is_rejected => is_rejected)
+// Call this once all are picked, since each is judged by its neighbours as they were sent.
+pub fn reject(edit sights: List<Sight>, picked: [Size]) {
+  claim are_rejected(old sights, picked, sights)
+
+  for at in picked { sights[at].view = without_digits(sights[at].view) }
 }

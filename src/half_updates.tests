@@ -73,9 +73,11 @@ fn expect_read_as_unreadable(shown: [Shown]) {
     }
   }
 
-  seen = recording.read(scale.bytes())
-  expect seen == recording.read(garbled.bytes())
-  expect seen.1.unreadable_frames
+  (sights, summary) = recording.read(scale.bytes())
+  unreadable_frames = summary.unreadable_frames + summary.half_updated_frames
+  expect recording.read(garbled.bytes())
+    == (sights, Summary { ..summary, unreadable_frames, half_updated_frames: 0 })
+  expect unreadable_frames
     == garbled.sent.count(frame => frame.body is :display(Display { numbers: none, .. }))
 }
 
@@ -161,7 +163,7 @@ test "a half-updated frame doesn't keep a fresh empty sack from ending a doubt" 
       400 g, after sack 1 (byte 660)
     """
   expect_report(scale, expected, exit_code: 1)
-  expect audit.read_day(scale.bytes()).1 == Summary { valid_frames: 60, unreadable_frames: 2 }
+  expect audit.read_day(scale.bytes()).1 == Summary { valid_frames: 60, half_updated_frames: 2 }
 }
 
 test "a frame can be half-updated beside a tag, but not beside a gap or a figure of 40 g"

@@ -2,7 +2,7 @@
 
 import ./figures { Figure }
 import ./frames { Display, Frame, Herder, frame_size }
-import ./half_updates
+import ./half_updates { is_half_updated }
 import ./stream { agreed_at }
 import ./timeline { Reading, Sight, View, Visit, frames_to_settle }
 
@@ -91,7 +91,8 @@ type Recorder {
   visit: Visit = Visit { number: 0, herder: none },
   previous: Frame? = none,
   previous_end: Size = 0,
-  follows_lost_tag: Bool = false,
+  displays_since_gap: Size = 0,
+  half_updated: List<Size> = [],  // Their positions among the sights.
 }
 
 spec fn Recorder.has_read(self, bytes: [u8], disagreements: [Size], end: Int) -> Bool {
@@ -111,6 +112,7 @@ fn Recorder.add_gap(edit self, at: Size, skipped_counts: Int, was_tag_lost: Bool
   claim @visit.herder == if was_tag_lost { none } else { old @visit.herder }
 
   lost = max(skipped_counts, (at - @previous_end) / frame_size)
+  if lost > 0 or was_tag_lost { @displays_since_gap = 0 }
 
   // The rules treat every gap that's long enough to hide a weighing alike.
   for _ in 0..min(lost, frames_to_settle) {
@@ -119,7 +121,6 @@ fn Recorder.add_gap(edit self, at: Size, skipped_counts: Int, was_tag_lost: Bool
 
   if not was_tag_lost { return }
   @begin_visit(none)
-  @follows_lost_tag = true
 
   // A sack that's hidden in the gap may have come before the lost tag, or after it.
   if lost >= frames_to_settle {
@@ -129,6 +130,18 @@ fn Recorder.add_gap(edit self, at: Size, skipped_counts: Int, was_tag_lost: Bool
 
 fn Recorder.begin_visit(edit self, herder: Herder?) {
   @visit = Visit { number: @visit.number + 1, herder }
+}
+
+// Only now can the display before this one be seen to be half-updated.
+fn Recorder.add_display(edit self, at: Size, display: Display) {
+  @sights.push(Sight { at, visit: @visit, view: view_of(display) })
+  @displays_since_gap += 1
+  if @displays_since_gap < 3 { return }
+
+  middle = @sights.size - 2
+  if is_half_updated(@sights[middle - 1].view, @sights[middle].view, @sights[middle + 1].view) {
+    @half_updated.push(middle)
+  }
 }
 
 fn Recorder.add(edit self, at: Size, frame: Frame) {
@@ -146,19 +159,17 @@ fn Recorder.add(edit self, at: Size, frame: Frame) {
 
   match frame.body {
     :tag(herder) => if @visit.herder != herder { @begin_visit(herder) }
-    :display(display) => {
-      follows_lost_tag = replace(edit @follows_lost_tag, false)
-      @sights.push(Sight { at, visit: @visit, view: view_of(display), follows_lost_tag })
-    }
+    :display(display) => @add_display(at, display)
   }
 
   @previous = frame
   @previous_end = at + frame_size
 }
 
-fn read_as_sent(bytes: [u8]) -> (List<Sight>, stream.Summary) {
+fn record(bytes: [u8]) -> (Recorder, stream.Summary) {
   claim stream.all_compared(bytes, result.1.disagreements, 0, bytes.size)
-  claim is_record_of(bytes, result.1.disagreements, bytes.size, result.0)
+  claim is_record_of(bytes, result.1.disagreements, bytes.size, result.0.sights)
+  claim half_updates.are_picked(result.0.sights, result.0.half_updated)
 
   var recorder = Recorder {}, summary = stream.Summary.unread(bytes), at: Size = 0
   while at <= bytes.size - frame_size {
@@ -185,19 +196,21 @@ fn read_as_sent(bytes: [u8]) -> (List<Sight>, stream.Summary) {
   }
 
   recorder.add_gap(bytes.size, 0, was_tag_lost: false)
-  (take recorder.sights, summary)
+  (recorder, summary)
 }
 
 pub fn read(bytes: [u8]) -> (List<Sight>, stream.Summary) {
   // Every valid frame is compared with the old decoder.
   claim stream.all_compared(bytes, result.1.disagreements, 0, bytes.size)
 
-  claim any sent: List<Sight> {
+  claim any sent: List<Sight>, picked: List<Size> {
     is_record_of(bytes, result.1.disagreements, bytes.size, sent)
-      and half_updates.are_rejected(sent, result.0)
+      and half_updates.are_picked(sent, picked)
+      and half_updates.are_rejected(sent, picked, result.0)
   }
 
-  var (sights, summary) = read_as_sent(bytes)
-  summary.unreadable_frames += half_updates.reject(edit sights)
-  (sights, summary)
+  var (recorder, summary) = record(bytes)
+  half_updates.reject(edit recorder.sights, recorder.half_updated)
+  summary.half_updated_frames = recorder.half_updated.size
+  (take recorder.sights, summary)
 }

@@ -81,9 +81,10 @@ fn empty_sacks_text(empty_sacks: [EmptySack]) -> Text {
 }
 
 fn summary_text(summary: Summary) -> Text {
+  rejected = summary.half_updated_frames + summary.unreadable_frames
   var text = "Stream\n"
   text.add("  valid frames: {summary.valid_frames}\n")
-  text.add("  half-updated or unreadable: {summary.unreadable_frames}\n")
+  text.add("  half-updated or unreadable: {rejected}\n")
   text.add("  damaged bytes: {summary.damaged_bytes}\n")
   text.add("  disagreements with the old decoder: {summary.disagreements.size}\n")
   for at in summary.disagreements { text.add("    the frame at byte {at} wasn't used\n") }

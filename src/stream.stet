@@ -8,7 +8,8 @@ const frames_per_batch = 4096
 
 pub data Summary {
   valid_frames: Size = 0,
-  unreadable_frames: Size = 0,     // These are valid frames whose digits can't be believed.
+  unreadable_frames: Size = 0,     // These are valid, but some segments make no digit.
+  half_updated_frames: Size = 0,   // These look whole, but their neighbours show that they aren't.
   damaged_bytes: Size = 0,         // These belong to no valid frame.
   disagreements: List<Size> = [],  // Where each frame that the decoders read differently begins.
 }

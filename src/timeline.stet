@@ -34,7 +34,6 @@ pub data Sight {
   at: Size,  // The frame's position in the stream, in bytes.
   visit: Visit,
   view: View,
-  follows_lost_tag: Bool = false,  // A tag was lost between the last display frame and this one.
 }
 
 // The sights from `start` up to, but not including, `end`.
