@@ -1,7 +1,6 @@
 import server/scenarios { CommandResult }
 import ./damp { Percent }
 import ./fake_scale { Scale }
-import ./recording
 import ./tool { expect_report, run_on }
 import ./weights { EmptyGrams }
 
@@ -312,7 +311,7 @@ test "a closed day is what the buyer meant, in whatever order it was written" (
 
   text = written.sorted().map(((_, line)) => line).join("\n")
   percent: Percent = each(0, wet)
-  today = day.account_for(recording.read(scale.bytes()).0).with_damp(percent)
+  today = day.read(scale.bytes()).0.with_damp(percent)
   (closed, revision) = close(today, rulings.parse(text))
 
   herders = Set.of(paid.map(line => line.herder)).keys()

@@ -1,10 +1,13 @@
-// Puts a whole day together: its receipts, and the weighings to repeat.
+// Reads a whole day, and puts together its receipts and the weighings to repeat.
 
+import ./audit { was_sent, was_sent_three_times }
 import ./damp { Percent }
 import ./findings
 import ./frames { Herder }
 import ./loads { Load }
 import ./receipts { Label, Line, Receipt, lines_on }
+import ./recording
+import ./stream { Summary }
 import ./timeline { Sight, has_emptied }
 import ./weighings { Draft, Reason, Weighing, is_last_settled, was_seen }
 import ./zeros { hides_sack }
@@ -27,6 +30,34 @@ pub data Day {
   repeats: List<Repeat>,
   empty_sacks: List<EmptySack>,
   damp_percent: Percent = 0,
+}
+
+// Works out a day from its saved stream. This is the program's main job.
+pub fn read(bytes: [u8]) -> (Day, Summary) {
+  claim stream.all_compared(bytes, result.1.disagreements, 0, bytes.size)
+  claim every weighing in on_receipts(result.0) { was_sent_three_times(bytes, result.1, weighing) }
+  claim is_numbered(result.0)
+
+  // A bare hook is never subtracted as an empty sack, nor kept for a repeat that may yet be paid.
+  claim every weighing in on_receipts(result.0) { weighing.gross - weighing.grams() > 50 }
+  claim every repeat in result.0.repeats {
+    if repeat.draft?.sack is some(sack) { sack > 50 }
+  }
+
+  // So all that account_for claims of the sights is true of the stream's frames.
+  claim any recording.read(given) returned seen {
+    given == bytes and result.0 == account_for(seen.0)
+  }
+
+  (sights, summary) = recording.read(bytes)
+  today = account_for(sights)
+  prove every weighing in on_receipts(today) { was_sent_three_times(bytes, summary, weighing) } by {
+    prove was_sent(bytes, summary, sights[weighing.position].at, weighing)
+    prove was_sent(bytes, summary, sights[weighing.position + 1].at, weighing)
+    prove was_sent(bytes, summary, sights[weighing.position + 2].at, weighing)
+  }
+
+  (today, summary)
 }
 
 pub spec fn Day.has_damp(self, percent: Percent) -> Bool {

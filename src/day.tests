@@ -2,7 +2,7 @@ import ./fake_scale { Scale }
 import ./frames { frame_size }
 import ./recording
 
-fn day_of(scale: Scale) -> Day { account_for(recording.read(scale.bytes()).0) }
+fn day_of(scale: Scale) -> Day { read(scale.bytes()).0 }
 
 fn totals(day: Day) -> List<(Herder, Int)> {
   day.receipts.map(receipt => (receipt.herder, receipt.total_grams))
@@ -64,7 +64,7 @@ test "a gap is listed where it begins" {
   scale.hold(0, 9)
   var bytes = scale.bytes()
   for at in 45..90 { bytes[at] = 0 }
-  expect account_for(recording.read(bytes).0).repeats.map(repeat => repeat.when.byte) == [45]
+  expect read(bytes).0.repeats.map(repeat => repeat.when.byte) == [45]
 }
 
 // The tests below act out a day at the scale, and compare the receipts with what really happened.
@@ -192,7 +192,7 @@ test "damage never invents, doubles or misplaces a sack, or loses one without a 
   damages: Damages,
 ) {
   (scale, sales) = act_out_day(acts)
-  day = account_for(recording.read(damaged(scale.bytes(), damages)).0)
+  day = read(damaged(scale.bytes(), damages)).0
   counted = counted_in(day)
 
   var unclaimed = sales[..]
@@ -221,7 +221,7 @@ test "a herder whose sack is lost to damage is named in a repeat, if only as unk
   var bytes = scale.bytes()
   for at in bytes_sent_by(before)..bytes_sent_by(before + lost) { bytes[at] = 0 }
 
-  day = account_for(recording.read(damaged(bytes, damages)).0)
+  day = read(damaged(bytes, damages)).0
   counted = counted_in(day)
   for herder in 1..=3 {
     if counted.count(one => one.herder == herder) < sales.count(one => one.herder == herder) {

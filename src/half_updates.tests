@@ -1,5 +1,5 @@
 import server/scenarios { CommandResult }
-import ./audit
+import ./day
 import ./fake_scale { Scale }
 import ./frames { Display, Frame }
 import ./recording
@@ -163,7 +163,7 @@ test "a half-updated frame doesn't keep a fresh empty sack from ending a doubt" 
       400 g, after sack 1 (byte 660)
     """
   expect_report(scale, expected, exit_code: 1)
-  expect audit.read_day(scale.bytes()).1 == Summary { valid_frames: 60, half_updated_frames: 2 }
+  expect day.read(scale.bytes()).1 == Summary { valid_frames: 60, half_updated_frames: 2 }
 }
 
 test "a frame can be half-updated beside a tag, but not beside a gap or a figure of 40 g"

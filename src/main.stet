@@ -1,7 +1,6 @@
 // cashmere-scale [--hex] [--rulings FILE] [--damp P] [FILE]
 import cli
 import io
-import ./audit
 import ./closing { Revision }
 import ./damp { Percent }
 import ./day { Day }
@@ -76,7 +75,7 @@ fn main() -> u8 {
     return io.report(exit_unreadable_input, "cashmere-scale: {e}")
   }
 
-  (weighed, summary) = audit.read_day(bytes)
+  (weighed, summary) = day.read(bytes)
   today = weighed.with_damp(options.damp?.percent else 0)
   file = options.rulings else return print_report(today, none, summary)
   text = io.reader(file.path()).read_all() catch e {
