@@ -39,7 +39,7 @@ Options is cli.Cli {
 }
 
 const exit_weighings_to_repeat = 1
-const exit_unreadable_input = 2
+const exit_bad_input = 2  // The stream or the rulings couldn't be read, or have a bad line.
 const exit_lost_output = 3
 const exit_decoders_disagree = 4
 
@@ -59,6 +59,25 @@ fn read_input(options: Options) -> List<u8> {
   if options.hex { hex.decode(input) } else { input }
 }
 
+data BadRulings { file: cli.File, line: rulings.BadLine }
+
+BadRulings is Shown {
+  fn text(self) -> LogLine { "{@file}: {@line}" }
+}
+
+// The revision is none unless there are rulings.
+fn work_out_day(options: Options) -> (Day, Revision?, Summary) {
+  (weighed, summary) = day.read(read_input(options))
+  today = weighed.with_damp(options.damp?.percent else 0)
+  file = options.rulings else return (today, none, summary)
+  text = io.reader(file.path()).read_all()
+  (closed, revision) = closing.close(today, rulings.parse(text)) catch line {
+    fail BadRulings { file, line }
+  }
+
+  (closed, revision, summary)
+}
+
 // Returns the exit code.
 fn print_report(today: Day, revision: Revision?, summary: Summary) -> u8 {
   io.write_stdout(report.day_text(today, revision, summary)) catch e {
@@ -71,20 +90,9 @@ fn print_report(today: Day, revision: Revision?, summary: Summary) -> u8 {
 
 fn main() -> u8 {
   options = read_options() catch e { return cli.report(e) }
-  bytes = read_input(options) catch e {
-    return io.report(exit_unreadable_input, "cashmere-scale: {e}")
+  (today, revision, summary) = work_out_day(options) catch e {
+    return io.report(exit_bad_input, "cashmere-scale: {e}")
   }
 
-  (weighed, summary) = day.read(bytes)
-  today = weighed.with_damp(options.damp?.percent else 0)
-  file = options.rulings else return print_report(today, none, summary)
-  text = io.reader(file.path()).read_all() catch e {
-    return io.report(exit_unreadable_input, "cashmere-scale: {e}")
-  }
-
-  (closed, revision) = closing.close(today, rulings.parse(text)) catch bad {
-    return io.report(exit_unreadable_input, "cashmere-scale: {file}: {bad}")
-  }
-
-  print_report(closed, revision, summary)
+  print_report(today, revision, summary)
 }
