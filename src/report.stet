@@ -3,11 +3,23 @@
 import ./closing { Change, Revision }
 import ./damp { Percent, deduction, paid_grams }
 import ./day { Day, EmptySack, Repeat, When }
-import ./receipts { Receipt }
+import ./receipts { Label, Receipt }
 import ./stream { Summary }
 import ./weighings { Weighing }
 
-fn column(grams: Int) -> Text { "{grams} g".pad_start(8) }
+const label_width = 10
+const column_width = 8
+
+fn column(grams: Int) -> Text { "{grams} g".pad_start(column_width) }
+
+// A weight of 100,000 g fills its column, and "repeat 100" fills the label's. The two numbers
+// mustn't run together, so a space always follows the label, as part of the padding if there's any.
+fn label_and_column(label: Label, grams: Int) -> Text {
+  name = "{label}"
+  weight = "{grams} g"
+  width = max(name.size, label_width) + column_width
+  "{name} ".pad_end(width - weight.size) + weight
+}
 
 fn total_text(grams: Int, sacks: Int) -> Text { "{grams} g in {sacks.with_noun("sack", "sacks")}" }
 
@@ -17,11 +29,9 @@ fn receipt_text(receipt: Receipt) -> Text {
   var text = "Receipt for herder {receipt.herder}{terms}\n"
   for line in receipt.lines {
     weighing = line.weighing
-    label = "{line.label}".pad_end(10)
-    var subtraction = "{column(weighing.gross)} -{column(weighing.sack)}"
-    if percent > 0 { subtraction.add(" -{column(deduction(weighing, percent))}") }
-    gap = if label.ends_with(" ") or subtraction.starts_with(" ") { "" } else { " " }
-    text.add("  {label}{gap}{subtraction} ={column(paid_grams(weighing, percent))}\n")
+    text.add("  {label_and_column(line.label, weighing.gross)} -{column(weighing.sack)}")
+    if percent > 0 { text.add(" -{column(deduction(weighing, percent))}") }
+    text.add(" ={column(paid_grams(weighing, percent))}\n")
   }
 
   text + "  total: {total_text(receipt.total_grams, receipt.lines.size)}\n"
