@@ -3,7 +3,7 @@
 import ./figures { Figure }
 import ./loads { Load }
 import ./timeline {
-  Reading, Sight, Span, View, frames_to_settle, has_emptied, is_empty, is_run, runs,
+  Reading, Sight, Span, View, first_run, frames_to_settle, has_emptied, is_empty, is_run, last_run,
 }
 import ./weights { max_alike_grams }
 
@@ -102,7 +102,7 @@ pub spec fn is_empty_sack(sights: [Sight], load: Load, position: Int, grams: Int
 
 pub data Settled { position: Size, reading: Reading }
 
-pub fn settled_readings(sights: [Sight], part: Span) -> List<Settled> {
+fn settled_readings(sights: [Sight], part: Span) -> List<Settled> {
   require part.end <= sights.size
   claim every settled in result {
     part.start <= settled.position
@@ -163,7 +163,7 @@ pub fn while_hanging(sights: [Sight], load: Load) -> Span {
     }
   }
 
-  last = runs(sights, load.span(), loads.may_be_loaded).last() else return load.span()
+  last = last_run(sights, load.span(), loads.may_be_loaded) else return load.span()
   Span { start: load.start, end: last + frames_to_settle }
 }
 
@@ -193,7 +193,7 @@ fn last_stage(sights: [Sight], hanging: Span, settled: [Settled], figure: Figure
   empty = last_as_empty_sack(settled, figure)
     else return Stage { span: hanging, is_empty_sack: false }
   rest = Span { start: empty.position + frames_to_settle, end: hanging.end }
-  filled_at = runs(sights, rest, view => may_hold_cashmere(view, figure)).first()
+  filled_at = first_run(sights, rest, view => may_hold_cashmere(view, figure))
     else return Stage { span: Span { start: hanging.start, end: rest.start }, is_empty_sack: true }
   Stage { span: Span { start: filled_at, end: hanging.end }, is_empty_sack: false }
 }
@@ -210,7 +210,7 @@ fn may_have_other_weight(sights: [Sight], load: Load, gross: Int, figure: Figure
   require load.end <= sights.size
   claim result == may_show_other_weight(sights, load.start, load.end, gross, figure.grams())
 
-  not runs(sights, load.span(), view => may_be_other_weight(view, gross, figure)).is_empty()
+  first_run(sights, load.span(), view => may_be_other_weight(view, gross, figure)) is not none
 }
 
 // What a load held in its last stage.

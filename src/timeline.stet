@@ -54,27 +54,38 @@ pub fn ends_run(sights: [Sight], end: Int, passes: fn(View) -> Bool) -> Bool {
   end >= frames_to_settle and is_run(sights, end - frames_to_settle, passes)
 }
 
-// Returns where each run that passes the test begins, if it's wholly in `span`.
-pub fn runs(sights: [Sight], span: Span, passes: fn(View) -> Bool) -> List<Size> {
+// Returns where the first run that passes the test begins, of those that are wholly in `span`.
+pub fn first_run(sights: [Sight], span: Span, passes: fn(View) -> Bool) -> Size? {
   require span.end <= sights.size
-  claim every at in result {
-    span.start <= at
-      and at + 3 <= span.end
-      and every each_at in at..at + 3 { passes(sights[each_at].view) }
+  claim if result is some(at) {
+    span.start <= at <= span.end - 3 and is_run(sights, at, passes)
+  }
+
+  claim every at in span.start..(result else span.end - 2) { not is_run(sights, at, passes) }
+
+  for at in span.start..span.end - frames_to_settle + 1 {
+    if is_run(sights, at, passes) { return at }
+  }
+
+  none
+}
+
+// The same, of the last.
+pub fn last_run(sights: [Sight], span: Span, passes: fn(View) -> Bool) -> Size? {
+  require span.end <= sights.size
+  claim if result is some(at) {
+    span.start <= at <= span.end - 3 and is_run(sights, at, passes)
   }
 
   claim every at in span.start..span.end - 2 {
-    if every each_at in at..at + 3 { passes(sights[each_at].view) } {
-      not result.is_empty() and result[0] <= at <= result[result.size - 1]
-    }
+    if is_run(sights, at, passes) { result is some(last) and at <= last }
   }
 
-  var starts = List<Size>()
-  for at in span.start..span.end - frames_to_settle + 1 {
-    if is_run(sights, at, passes) { starts.push(at) }
+  for at in reverse span.start..span.end - frames_to_settle + 1 {
+    if is_run(sights, at, passes) { return at }
   }
 
-  starts
+  none
 }
 
 // A swinging sack can pass through zero, so only a steady frame shows that the scale is empty.

@@ -2,11 +2,11 @@
 
 import ./findings {
   Settled, examine, is_empty_sack, is_final_weight, is_taken_as_tare, may_show_other_weight,
-  reading_at, settled_readings, settles_at, settles_loaded_at, stayed_at_one_weight, while_hanging,
+  reading_at, settles_at, settles_loaded_at, stayed_at_one_weight, while_hanging,
 }
 import ./frames { Herder }
 import ./loads { Load }
-import ./timeline { Reading, Sight, has_emptied, is_empty, runs }
+import ./timeline { Reading, Sight, first_run, frames_to_settle, has_emptied, is_empty, is_run }
 import ./weights { EmptyGrams, GrossGrams, is_below_zero }
 
 pub data Weighing {
@@ -133,11 +133,18 @@ fn may_have_been_zeroed(sights: [Sight], load: Load) -> Bool {
 // Whether a gap may have held a return to empty, which would make this two sacks.
 fn may_have_emptied_unseen(sights: [Sight], load: Load) -> Bool {
   hanging = while_hanging(sights, load)
-  not runs(sights, hanging, view => view is :unknown or is_empty(view)).is_empty()
+  first_run(sights, hanging, view => view is :unknown or is_empty(view)) is not none
 }
 
 fn settles_below_zero(sights: [Sight], load: Load) -> Bool {
-  settled_readings(sights, load.span()).any(settled => is_below_zero(settled.reading.gross))
+  for at in load.start..load.end - frames_to_settle + 1 {
+    :steady(reading) = sights[at].view else continue
+    if is_below_zero(reading.gross) and is_run(sights, at, view => view == :steady(reading)) {
+      return true
+    }
+  }
+
+  false
 }
 
 type Contents = empty_sack | too_light | cashmere(Herder)
