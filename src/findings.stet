@@ -175,10 +175,10 @@ fn judging_figure(sights: [Sight], load: Load, last: Reading) -> Figure {
   if once_off.figure.is_like(last.gross) { once_off.figure } else { last.figure }
 }
 
-// If the load began as an empty sack, returns the last time that it settled as one.
-fn last_as_empty_sack(settled: [Settled], figure: Figure) -> Settled? {
+// If the load began as an empty sack, returns the index of the last time that it settled as one.
+fn last_as_empty_sack(settled: [Settled], figure: Figure) -> Size? {
   last = try settled.find_last_where(each_one => figure.is_like(each_one.reading.gross))
-  if is_one_weight(settled[..=last]) { settled[last] } else { none }
+  if is_one_weight(settled[..=last]) { last } else { none }
 }
 
 fn may_hold_cashmere(view: View, figure: Figure) -> Bool {
@@ -187,15 +187,18 @@ fn may_hold_cashmere(view: View, figure: Figure) -> Bool {
 }
 
 // A load may begin as an empty sack, and then be filled where it hangs.
-type Stage { span: Span, is_empty_sack: Bool }
+type Stage { span: Span, settled: [Settled], is_empty_sack: Bool = false }
 
 fn last_stage(sights: [Sight], hanging: Span, settled: [Settled], figure: Figure) -> Stage {
-  empty = last_as_empty_sack(settled, figure)
-    else return Stage { span: hanging, is_empty_sack: false }
-  rest = Span { start: empty.position + frames_to_settle, end: hanging.end }
-  filled_at = first_run(sights, rest, view => may_hold_cashmere(view, figure))
-    else return Stage { span: Span { start: hanging.start, end: rest.start }, is_empty_sack: true }
-  Stage { span: Span { start: filled_at, end: hanging.end }, is_empty_sack: false }
+  empty = last_as_empty_sack(settled, figure) else return Stage { span: hanging, settled }
+  rest = Span { start: settled[empty].position + frames_to_settle, end: hanging.end }
+  filled_at = first_run(sights, rest, view => may_hold_cashmere(view, figure)) else {
+    span = Span { start: hanging.start, end: rest.start }
+    return Stage { span, settled: settled[..=empty], is_empty_sack: true }
+  }
+
+  full = settled.find_where(each_one => each_one.position >= filled_at) else settled.size
+  Stage { span: Span { start: filled_at, end: hanging.end }, settled: settled[full..] }
 }
 
 // A weight whose last digit flickers never settles, but it isn't part of a swing either. One that
@@ -233,8 +236,7 @@ pub fn examine(sights: [Sight], load: Load, ignores_heavy_figure: Bool) -> Findi
   shown = judging_figure(sights, load, (try all_settled.last()).reading)
   figure: Figure = if ignores_heavy_figure and shown is :too_heavy(_) { :unset } else { shown }
 
-  Stage { span, is_empty_sack } = last_stage(sights, hanging, all_settled, figure)
-  settled = settled_readings(sights, span)
+  Stage { span, settled, is_empty_sack } = last_stage(sights, hanging, all_settled, figure)
   last = try settled.last()
   visit = sights[last.position].visit
   Findings {
