@@ -113,7 +113,7 @@ spec fn counts_each_sack_once(sights: [Sight], counted: [Weighing]) -> Bool {
 // Whether one sack was hung on an empty scale at `start`, and last settled without a fault at
 // `position`, by the time that the scale next returned to empty at `end`.
 spec fn is_good_sack(sights: [Sight], start: Int, end: Int, position: Int) -> Bool {
-  weighings.is_faultless(sights, start, end, position)
+  findings.is_faultless(sights, start, end, position)
     and (start == 0 or loads.has_surely_emptied(sights, start))
     and (every at in start + 1..end { not has_emptied(sights, at) })
     and every at in start..end { zeros.is_sound(sights, at) }
@@ -161,9 +161,12 @@ pub fn account_for(sights: [Sight]) -> Day {
   // A sack counts once until the scale has returned to empty.
   claim counts_each_sack_once(sights, on_receipts(result))
 
-  // Each weighing on a receipt is what the scale showed, and has an empty sack to subtract.
+  // Each weighing on a receipt is what the scale showed, and subtracts no more than an empty sack
+  // can weigh.
   claim every weighing in on_receipts(result) {
-    was_seen(sights, weighing) and 0 < weighing.sack < weighing.gross
+    was_seen(sights, weighing)
+      and 0 < weighing.sack < weighing.gross
+      and weighing.gross - weighing.grams() <= 2_000
   }
 
   // The empty sack that's subtracted hadn't been zeroed away already.
@@ -175,8 +178,7 @@ pub fn account_for(sights: [Sight]) -> Day {
   // The same goes for any weight that a repeat shows.
   claim every repeat in result.repeats { has_sound_draft(sights, repeat) }
 
-  // No receipt subtracts more than an empty sack can weigh, and no heavier load passes for one.
-  claim every weighing in on_receipts(result) { weighing.gross - weighing.grams() <= 2_000 }
+  // No heavier load passes for an empty sack.
   claim every empty in result.empty_sacks { empty.grams <= 2_000 + 50 }
 
   // Every good sack is on a receipt, or is listed to repeat if its empty sack was too heavy.
@@ -286,7 +288,7 @@ pub proof fn recovers_from_any_zero(
   require zeros.weighs_sack_afresh(sights, weighed_at), zeros.is_untroubled_from(sights, weighed_at)
   require weighed_at < start, has_emptied(sights, start)
   require every at in start + 1..end { not has_emptied(sights, at) }
-  require weighings.is_faultless(sights, start, end, position)
+  require findings.is_faultless(sights, start, end, position)
   require findings.reading_at(sights, position).figure.grams() <= 2_000
   claim if account_for(sights) returns day {
     any weighing in on_receipts(day) { weighing.position == position }

@@ -11,14 +11,14 @@ import ./weights { max_alike_grams }
 const max_settling_grams = 100
 
 // Whether three frames in a row, from `at` on, were steady at the same reading.
-pub spec fn settles_at(sights: [Sight], at: Int) -> Bool {
+spec fn settles_at(sights: [Sight], at: Int) -> Bool {
   0 <= at <= sights.size - 3
     and sights[at].view is :steady(_)
     and sights[at + 1].view == sights[at].view
     and sights[at + 2].view == sights[at].view
 }
 
-pub spec fn settles_loaded_at(sights: [Sight], at: Int) -> Bool {
+spec fn settles_loaded_at(sights: [Sight], at: Int) -> Bool {
   settles_at(sights, at) and not is_empty(sights[at].view)
 }
 
@@ -31,7 +31,7 @@ pub spec fn reading_at(sights: [Sight], at: Int) -> Reading {
 }
 
 // Whether the weights that a load settled at, from `start` to `end`, were all within 100 g.
-pub spec fn stayed_at_one_weight(sights: [Sight], start: Int, end: Int) -> Bool {
+spec fn stayed_at_one_weight(sights: [Sight], start: Int, end: Int) -> Bool {
   every one in start..end {
     every other in start..end {
       if settles_loaded_at(sights, one) and settles_loaded_at(sights, other) {
@@ -50,7 +50,7 @@ spec fn held_no_cashmere(sights: [Sight], start: Int, end: Int, sack: Int) -> Bo
 
 // Whether three frames in a row were each lost, or steady with cashmere on the hook and more than
 // 100 g from `gross`. They needn't be the same.
-pub spec fn may_show_other_weight(
+spec fn may_show_other_weight(
   sights: [Sight],
   start: Int,
   end: Int,
@@ -83,7 +83,7 @@ pub spec fn is_final_weight(sights: [Sight], start: Int, end: Int, position: Int
 }
 
 // Whether tare was pressed under a load that last settled at `gross`, and was off by `end`.
-pub spec fn is_taken_as_tare(sights: [Sight], end: Int, gross: Int) -> Bool {
+spec fn is_taken_as_tare(sights: [Sight], end: Int, gross: Int) -> Bool {
   -50 <= gross - reading_at(sights, end - 1).figure.grams() <= 50
 }
 
@@ -100,17 +100,51 @@ pub spec fn is_empty_sack(sights: [Sight], load: Load, position: Int, grams: Int
     and not may_show_other_weight(sights, load.start, load.end, grams, sack)
 }
 
+spec fn may_hide_emptying(sights: [Sight], start: Int) -> Bool {
+  0 <= start <= sights.size - 3
+    and every at in start..start + 3 { sights[at].view is :unknown or is_empty(sights[at].view) }
+}
+
+// Whether there's no reason to repeat a sack that hung from `start`, last settled at `position`,
+// and was off the hook for the three frames before `end`, unless its empty sack is too heavy.
+pub spec fn is_faultless(sights: [Sight], start: Int, end: Int, position: Int) -> Bool {
+  off = end - 3
+  gross = reading_at(sights, position).gross
+  sack = reading_at(sights, position).figure.grams()
+  0 <= start <= position
+    and position + 3 <= off
+    and end <= sights.size
+    and has_emptied(sights, end)
+    and settles_at(sights, position)
+    and sights[position].visit.herder is not none
+    and sack > 0
+    and gross > sack + 50
+    and not is_taken_as_tare(sights, end, gross)
+    and stayed_at_one_weight(sights, start, off)
+    and not may_show_other_weight(sights, start, end, gross, sack)
+    and every at in start..off {
+      sights[at].visit == sights[position].visit
+        and sights[at].view is not :zeroing
+        and not may_hide_emptying(sights, at)
+        and if settles_loaded_at(sights, at) {
+          at <= position and reading_at(sights, at).gross > sack + 50
+        }
+    }
+}
+
 pub data Settled { position: Size, reading: Reading }
+
+spec fn has_settled(sights: [Sight], span: Span, settled: Settled) -> Bool {
+  span.start <= settled.position
+    and settled.position + 3 <= span.end <= sights.size
+    and every at in settled.position..settled.position + 3 {
+      sights[at].view == :steady(settled.reading)
+    }
+}
 
 fn settled_readings(sights: [Sight], part: Span) -> List<Settled> {
   require part.end <= sights.size
-  claim every settled in result {
-    part.start <= settled.position
-      and settled.position + 3 <= part.end
-      and every at in settled.position..settled.position + 3 {
-        sights[at].view == :steady(settled.reading)
-      }
-  }
+  claim every settled in result { has_settled(sights, part, settled) }
 
   claim every at in part.start..part.end - 2 {
     if settles_at(sights, at) {
@@ -226,25 +260,75 @@ pub data Findings {
   has_tag_changed: Bool,
 }
 
+pub fn Findings.is_full_at_one_weight(self) -> Bool {
+  not @is_empty_sack and @is_one_weight and not @may_have_other_weight
+}
+
 // Returns none if the load never settled, or was filled and then never settled.
 pub fn examine(sights: [Sight], load: Load, ignores_heavy_figure: Bool) -> Findings? {
   require load.end <= sights.size
   proved require has_emptied(sights, load.end)
+  claim if result is some(found) { has_settled(sights, load.span(), found.last) }
+
+  // The weight that's found is the one to pay.
+  claim if result is some(found) and found.is_full_at_one_weight() {
+    if ignores_heavy_figure or found.figure is not :too_heavy(_) {
+      is_final_weight(sights, load.start, load.end, found.last.position)
+    }
+  }
+
+  // A load that tare was pressed under is never full, so a full one is judged by its own figure.
+  claim if result is some(found) and not ignores_heavy_figure {
+    found.is_empty_sack
+      or not found.is_one_weight
+      or (found.figure == found.last.reading.figure
+        and not (-50 <= found.last.reading.gross - found.figure.grams() <= 50))
+  }
+
+  // What's found to be an empty sack is one, unless the findings say otherwise.
+  claim if result is some(found) and not ignores_heavy_figure and found.is_empty_sack {
+    found.may_have_other_weight
+      or found.figure is :too_heavy(_)
+      or any position in load.start..load.end {
+        is_empty_sack(sights, load, position, found.last.reading.gross)
+      }
+  }
+
+  // Nothing is found against a faultless sack.
+  claim every position: Size {
+    if is_faultless(sights, load.start, load.end, position) and not ignores_heavy_figure {
+      result is some(found)
+        and found.last.position == position
+        and found.is_full_at_one_weight()
+        and not found.has_tag_changed
+    }
+  }
 
   hanging = while_hanging(sights, load)
   all_settled = settled_readings(sights, hanging)
+  prove every each_one in all_settled {
+    settles_at(sights, each_one.position)
+      and reading_at(sights, each_one.position) == each_one.reading
+  }
+
   shown = judging_figure(sights, load, (try all_settled.last()).reading)
   figure: Figure = if ignores_heavy_figure and shown is :too_heavy(_) { :unset } else { shown }
 
-  Stage { span, settled, is_empty_sack } = last_stage(sights, hanging, all_settled, figure)
-  last = try settled.last()
+  stage = last_stage(sights, hanging, all_settled, figure)
+  last = try stage.settled.last()
+  prove held_no_cashmere(sights, load.start, stage.span.start, figure.grams())
+  prove if not stage.is_empty_sack { last == all_settled[all_settled.size - 1] }
+  prove if is_one_weight(stage.settled) {
+    stayed_at_one_weight(sights, stage.span.start, last.position + 1)
+  }
+
   visit = sights[last.position].visit
   Findings {
     last,
     figure,
-    is_empty_sack,
-    is_one_weight: is_one_weight(settled),
+    is_empty_sack: stage.is_empty_sack,
+    is_one_weight: is_one_weight(stage.settled),
     may_have_other_weight: may_have_other_weight(sights, load, last.reading.gross, figure),
-    has_tag_changed: sights[span.start..span.end].any(sight => sight.visit != visit),
+    has_tag_changed: sights[stage.span.start..stage.span.end].any(sight => sight.visit != visit),
   }
 }

@@ -103,6 +103,18 @@ spec fn Recorder.has_read(self, bytes: [u8], disagreements: [Size], end: Int) ->
     }
 }
 
+// Whether the half-updated frames so far have been picked. Just after a gap, the sights before it
+// can't be mistaken for neighbours of the next.
+spec fn Recorder.has_picked(self) -> Bool {
+  before_gap = @sights.size - @displays_since_gap
+  half_updates.are_picked(@sights, @half_updated)
+    and before_gap >= 0
+    and (every sight in @sights { sight.visit.number <= @visit.number })
+    and (before_gap == 0
+      or @sights[before_gap - 1].view is :unknown
+      or every at in 0..before_gap { @sights[at].visit.number < @visit.number })
+}
+
 // Records the frames that are missing before byte `at`. Their counter shows those that left no
 // trace, and the damaged bytes show a gap so long that the counter went all the way around.
 fn Recorder.add_gap(edit self, at: Size, skipped_counts: Int, was_tag_lost: Bool) {
@@ -110,6 +122,7 @@ fn Recorder.add_gap(edit self, at: Size, skipped_counts: Int, was_tag_lost: Bool
   claim every added in (old @sights).size..@sights.size { @sights[added].view is :unknown }
 
   claim @visit.herder == if was_tag_lost { none } else { old @visit.herder }
+  claim if (old self).has_picked() { @has_picked() }
 
   lost = max(skipped_counts, (at - @previous_end) / frame_size)
   if lost > 0 or was_tag_lost { @displays_since_gap = 0 }
@@ -134,6 +147,8 @@ fn Recorder.begin_visit(edit self, herder: Herder?) {
 
 // Only now can the display before this one be seen to be half-updated.
 fn Recorder.add_display(edit self, at: Size, display: Display) {
+  claim if (old self).has_picked() { @has_picked() }
+
   @sights.push(Sight { at, visit: @visit, view: view_of(display) })
   @displays_since_gap += 1
   if @displays_since_gap < 3 { return }
@@ -151,6 +166,8 @@ fn Recorder.add(edit self, at: Size, frame: Frame) {
       @has_read(bytes, disagreements, at + 1)
     }
   }
+
+  claim if (old self).has_picked() { @has_picked() }
 
   skipped_counts = @previous.map(last => (frame.frame_count - last.frame_count - 1).floor_mod(128))
   own_tags = if frame.body is :tag(_) { 1 } else { 0 }
@@ -175,7 +192,7 @@ fn record(bytes: [u8]) -> (Recorder, stream.Summary) {
   while at <= bytes.size - frame_size {
     invariant every listed in summary.disagreements { listed < at }
     invariant stream.all_compared(bytes, summary.disagreements, 0, at)
-    invariant recorder.has_read(bytes, summary.disagreements, at)
+    invariant recorder.has_read(bytes, summary.disagreements, at) and recorder.has_picked()
 
     spec var read_to = Int(at)
     spec start = at
@@ -184,7 +201,7 @@ fn record(bytes: [u8]) -> (Recorder, stream.Summary) {
     proof later_disagreements_change_nothing(bytes, listed_before, summary.disagreements, read_to)
     for index, found in batch {
       invariant read_to == if index == 0 { start } else { batch[index - 1].at + 1 }
-      invariant recorder.has_read(bytes, summary.disagreements, read_to)
+      invariant recorder.has_read(bytes, summary.disagreements, read_to) and recorder.has_picked()
 
       proof tag_lasts_without_frames(bytes, summary.disagreements, read_to, found.at)
       prove recorder.has_read(bytes, summary.disagreements, found.at)

@@ -1,8 +1,7 @@
 // Decides what each load was: a weighing that counts, one to repeat, or just an empty sack.
 
 import ./findings {
-  Settled, examine, is_empty_sack, is_final_weight, is_taken_as_tare, may_show_other_weight,
-  reading_at, settles_at, settles_loaded_at, stayed_at_one_weight, while_hanging,
+  Settled, examine, is_empty_sack, is_faultless, is_final_weight, reading_at, while_hanging,
 }
 import ./frames { Herder }
 import ./loads { Load }
@@ -69,11 +68,6 @@ pub spec fn Draft.was_seen(self, sights: [Sight]) -> Bool {
   }
 }
 
-spec fn may_hide_emptying(sights: [Sight], start: Int) -> Bool {
-  0 <= start <= sights.size - 3
-    and every at in start..start + 3 { sights[at].view is :unknown or is_empty(sights[at].view) }
-}
-
 // Whether this is the last weight that its sack settled at between two returns to empty.
 pub spec fn is_last_settled(sights: [Sight], position: Int) -> Bool {
   any start in 0..=position {
@@ -83,33 +77,6 @@ pub spec fn is_last_settled(sights: [Sight], position: Int) -> Bool {
         and is_final_weight(sights, start, end, position)
     }
   }
-}
-
-// Whether there's no reason to repeat a sack that hung from `start`, last settled at `position`,
-// and was off the hook for the three frames before `end`, unless its empty sack is too heavy.
-pub spec fn is_faultless(sights: [Sight], start: Int, end: Int, position: Int) -> Bool {
-  off = end - 3
-  gross = reading_at(sights, position).gross
-  sack = reading_at(sights, position).figure.grams()
-  0 <= start <= position
-    and position + 3 <= off
-    and end <= sights.size
-    and has_emptied(sights, end)
-    and settles_at(sights, position)
-    and sights[position].visit.herder is not none
-    and sack > 0
-    and gross > sack + 50
-    and not is_taken_as_tare(sights, end, gross)
-    and stayed_at_one_weight(sights, start, off)
-    and not may_show_other_weight(sights, start, end, gross, sack)
-    and every at in start..off {
-      sights[at].visit == sights[position].visit
-        and sights[at].view is not :zeroing
-        and not may_hide_emptying(sights, at)
-        and if settles_loaded_at(sights, at) {
-          at <= position and reading_at(sights, at).gross > sack + 50
-        }
-    }
 }
 
 // Nothing settles between a return to empty and the start of the next load.
@@ -233,7 +200,7 @@ pub fn salvage(sights: [Sight], load: Load, reason: Reason) -> Draft? {
 
   if not reason.may_have_weight() { return none }
   found = try examine(sights, load, ignores_heavy_figure: true)
-  if found.is_empty_sack or not found.is_one_weight or found.may_have_other_weight { return none }
+  if not found.is_full_at_one_weight() { return none }
 
   Settled { position, reading } = found.last
   sack = reading.figure.usable()
