@@ -228,6 +228,8 @@ pub fn account_for(sights: [Sight]) -> Day {
         label = Label { kind: :repeat, number: repeats.size + 1 }
         herders = herders_during(sights, load)
         draft = weighings.salvage(sights, load, reason)
+
+        // A draft's weight is the last of its load for the same reason as a counted sack's.
         prove if draft is some(kept) { is_last_settled(sights, kept.position) } by {
           weighings.final_weight_is_last(sights, load, draft?.position else 0)
         }
