@@ -277,7 +277,7 @@ pub fn examine(sights: [Sight], load: Load, ignores_heavy_figure: Bool) -> Findi
     }
   }
 
-  // A load that tare was pressed under is never full, so a full one is judged by its own figure.
+  // A full sack at one weight wasn't taken as the tare, so it's judged by its own figure.
   claim if result is some(found) and not ignores_heavy_figure {
     found.is_empty_sack
       or not found.is_one_weight

@@ -171,6 +171,8 @@ pub fn judge(sights: [Sight], load: Load) -> Verdict {
   }
 
   if found.figure is :unset { return :repeat(:no_empty_sack) }
+
+  // A load that's too light keeps that reason, whatever else it may have weighed.
   if found.may_have_other_weight and contents is not :too_light { return :repeat(:weights_differ) }
   sack = found.figure.usable() else return :repeat(:heavy_tare)
   match contents {
