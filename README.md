@@ -1,20 +1,29 @@
 # Cashmere Scale Stream Reader
 
-Reads a day's saved stream from a cashmere buyer's hanging scale, and prints a receipt for each
-herder's visit and the weighings to repeat. It replaces the C decoder in legacy/, and compares every
-valid frame with it. legacy/scale_frame.h describes the frames, and NOTES.md has the finer rules.
+This program works out how much cashmere a buyer has bought from each herder. A herder shows a tag,
+and hangs sacks on the buyer's scale, which sends a stream of frames that describe its display. The
+program reads a day's saved stream. It prints a receipt for each herder's visit, and lists the
+weighings that can't be trusted and have to be repeated. The buyer can then close the day by ruling on
+any sack or repeat, and can take a percentage off for damp.
+
+The scale also shows a *figure* for the empty sack, which the buyer sets by pressing tare. The program
+subtracts that figure from each sack, once.
+
+It replaces the C decoder in legacy/, and compares every valid frame with it. legacy/scale_frame.h
+describes the frames, and NOTES.md has the finer rules.
 
 ## Running it
-Building needs a C compiler. The program, tmp/main, needs the folder main.foreign beside it. It reads
-the file that you name, or else standard input. This acts out samples/morning.txt with the old
-encoder, and reads the result:
+You need Stet and a C compiler. The program, tmp/main, needs the folder main.foreign beside it. It reads
+the file that you name, or else standard input. From the project's top, these commands build it, act
+out samples/morning.txt with the old encoder, and read the result:
 
     stet build
     cc -o tmp/act_out samples/act_out.c legacy/scale_frame.c
     tmp/act_out < samples/morning.txt > tmp/morning.bin
     tmp/main tmp/morning.bin
 
-It prints this. A sack's line is the weight on the hook, less the empty sack.
+It prints this, and exits with 1 because there's a weighing to repeat. A sack's line is the weight on
+the hook, less the empty sack.
 
     Receipt for herder 1042
       sack 1     12400 g -   400 g = 12000 g
@@ -69,7 +78,8 @@ if nothing but its tag or its empty sack is at fault.
       repeat 1: herder 7 or 8, after sack 2 (byte 1065): the herder's tag changed while it hung; 9400 g on the hook
       repeat 2: herder 8, after sack 2 (byte 1530): it never settled
 
-Write your rulings by that report's numbers, which never shift. This is samples/afternoon.rulings:
+Write your rulings by that report's numbers, **once the day is all saved.** Rulings don't shift the
+numbers, but a stream that grows can. This is samples/afternoon.rulings:
 
     sack 2 herder 8    # the tag was shown late
     repeat 1 herder 8
@@ -160,16 +170,26 @@ between 0400 and 0000. A display frame's digits are treated as unreadable, and i
 
 Any other half-updated digit that looks whole is read as shown.
 
-### What it can't tell
+## Limits
 - A full sack of up to 2,000 g can still be taken as the empty one. Later sacks are then paid short,
   so look at what each receipt subtracts.
+- A heavier empty sack that comes off before tare is pressed is paid as cashmere, unless you strike it.
+- To be filled where it hangs, a sack must have last settled within 50 g of the figure.
+- Cashmere that's added to a sack but never hangs steady isn't seen.
+- A sack that's held up steady counts twice, and two sacks that are swapped without the hook resting
+  can count once.
 - A dropout of about 13 seconds, or a multiple of that, can go unnoticed, and a stretch that's saved
   twice is paid twice.
-- Two sacks that are swapped without the hook resting can count once.
 - A sack that's zeroed away isn't always found out, and drift, wool or a lifted hook can send good
   weighings to be repeated.
+- A zero that's found out late can turn many earlier sacks into one repeat with no weights.
+- The report can say "repeat all until it was put right" while it pays later sacks. **A sack that's on
+  a receipt mustn't be weighed again.**
 - A repeat's weight is what hung on top of the zero. If you pressed zero under its empty sack, in place
   of tare, `empty` would subtract that sack a second time. Strike it, and weigh it again.
+- A repeat can leave out a herder whose tag was followed at once by another, or was read under a zeroed
+  sack just before the stream ends.
+- In a rulings or hex file whose lines end in CR alone, a comment hides all the rest.
 
 ## What's proved
 These hold for every stream on which the program finishes. They're about the figures that it works
