@@ -191,100 +191,61 @@ Any other half-updated digit that looks whole is read as shown.
   sack just before the stream ends.
 - In a rulings or hex file whose lines end in CR alone, a comment hides all the rest.
 
-## What's proved
-These hold for every stream on which the program finishes. They're about the figures that it works
-out, since printing them is only tested. They go by what the scale showed, so the limits under "What it
-can't tell" still apply.
+## What's proved and what's only tested
+The proofs hold for every stream on which the program finishes. They go by what the scale showed, so
+the limits above still apply. They cover the numbers that the program works out, and not their printing.
 
-Several rules rely on four steps that are only tested: recognizing that zero was pressed, working out
-the weight on a swinging hook, telling whether frames were lost, and telling whether a tag begins a
-new turn.
+### Frames
+- **Proved:** Each weight that's read is the one that its segments show, so no digit is guessed. A
+  frame that's taken as half-updated gives what an unreadable one would. Every valid frame is compared
+  with the old decoder as the program runs, and is used just if the two agree.
+- **Only tested:** The tests cover which bytes make a valid frame, which frames are half-updated or
+  lost, the weight on a swinging hook, when zero was pressed, and when a tag begins a new turn. The
+  proofs below rely on those steps.
 
-These are about the day before any rulings or damp.
+### Sacks, before any rulings or damp
+- **Proved:** A sack counts once until the scale has returned to empty. It's paid at the last weight
+  that it settled at, to the herder of the latest tag before then. All its settled weights were within
+  100 g, apart from any that were at most 150 g over its figure. That figure is from 51 to 2,000 g, is
+  over 50 g lighter than the sack, and is subtracted exactly once. Each receipt is the sum of its
+  weighings.
+- **Proved:** Whatever hangs for three frames is part of a load, and there are as many sacks, repeats
+  and empty sacks as loads. A sack with no fault in its tag, frames, weights, figure or zero is on a
+  receipt (`is_good_sack` in src/day.stet says exactly which). If a figure over 2,000 g is its only
+  fault, it's listed for that. Any weight that a repeat shows is the last that it settled at.
+- **Only tested:** The tests cover a repeat's herders, its other reasons and whether it keeps its
+  weight. They also cover refusing a sack that hung through two tags, counting one that's filled where
+  it hangs, telling an empty sack from a repeat, and where one receipt ends.
 
-- **An unreadable digit is never guessed.** Any weight that's read from a frame is exactly the one
-  that its segments and its sign show.
-- **A frame that's taken as half-updated gives what an unreadable one would,** and every other frame is
-  read as shown. Picking those frames by the rule above, and counting them, are only tested.
-- **Every valid frame is compared with the old decoder,** wherever it begins. It's used if they
-  agree, and otherwise it's listed and isn't used. Which bytes make a valid frame is only tested.
-- **A sack is paid at the last weight that it settled at,** which takes three steady frames in a row.
-  All the weights that it settled at were within 100 g of each other, and no three frames in a row were
-  steady more than 100 g from the last. Weights of at most 150 g over the empty sack's are left out of
-  that, so that a sack can be filled where it hangs.
-- **A counted sack is judged by the very figure that's subtracted from it.** Those 150 g are measured
-  from that figure, and the sack is more than 50 g heavier than it.
-- **A sack goes on the receipt of the latest tag** before it last settled, and no frame's counter showed
-  a lost tag in between. Refusing a sack that hung through an earlier or later tag is only tested.
-- **The scale's figure for the empty sack is subtracted exactly once,** whether or not the scale had
-  already subtracted it. Nothing is counted while the zero is known to hide a sack, which means as much
-  as the empty sack, less 50 g. A lighter sack, or one that's zeroed away unseen, can still come off twice.
-- **No receipt subtracts an empty sack of over 2,000 g.** A sack that's good in every other way, as
-  described below, is then listed to repeat for that reason.
-- **No receipt subtracts an empty sack of 50 g or less,** and no repeat keeps such a figure, so only an
-  `empty` ruling can give one.
-- **A sack counts once until the scale has returned to empty.** Between any two weighings on the
-  receipts, three frames in a row were steady within 50 g of a zero that wasn't known to hide a sack.
-- **On an ideal scale, pressing zero never makes a paid weight wrong.** Each is the cashmere that was
-  really on the hook, and the hook was really bare between any two. An ideal scale starts at a true zero,
-  doesn't drift, and is only zeroed straight after a steady frame of its load. From its first frame to its
-  last it shows one empty sack, of over 50 g, and every load is in a sack of that weight. So for a day on
-  which the tare is set or cleared, as "At the scale" advises, this is only tested.
-- **Each receipt's total is the sum of its weighings,** and each counted weighing is on one receipt.
-- **A repeat's weight is the last that it settled at,** in the same sense as a sack's, and only a
-  repeat for its tag or its empty sack has one. That each such repeat with no other fault has its
-  weight is only tested.
-- **Whatever hangs for three frames is part of a load,** which lasts until the scale is next known to
-  be empty. There are as many weighings, repeats and empty sacks as there are loads.
-- **Every good sack is on a receipt.** A sack is good if, from one return to empty to the next:
-  - it's one known herder's turn;
-  - no three frames in a row could have shown an empty hook or another steady weight, given that a lost
-    or unreadable frame could have shown anything;
-  - it settles, always within 100 g, and more than 50 g above an empty sack of 51 to 2,000 g;
-  - the scale's figure once the hook has rested isn't within 50 g of its last settled weight;
-  - the scale isn't zeroed, its zero hides no sack, and it's never steady more than 50 g below that
-    zero, whether then, earlier or later, unless an empty sack is weighed afresh in between.
-- **Weighing an empty sack afresh ends any doubt about the zero,** whatever came before. Once the
-  scale has returned to empty, each sack that meets the first three of those conditions is on a
-  receipt, if for the rest of the day the scale isn't zeroed or steady more than 50 g below zero.
+### The zero
+- **Proved:** Nothing is counted while the zero is known to hide a sack. Weighing an empty sack afresh
+  ends any doubt, if the scale isn't zeroed or steady more than 50 g below zero for the rest of the
+  day. On an ideal scale, pressing zero never makes a paid weight wrong or pays a sack twice. Such a
+  scale starts true, never drifts, is only zeroed straight after a steady frame, and shows one figure
+  of over 50 g all day, which is the true weight of every load's sack.
+- **Only tested:** The tests cover pressing zero on a day when the tare is set or cleared, listing each
+  zeroing under a load, and finding out later that a lighter or unseen sack was zeroed away.
 
-These are about closing the day, from the rulings as they've been read from their file.
+### Rulings
+- **Proved:** Rulings are accepted just if they follow the rules under "Closing the day", and their
+  order doesn't change the closed day. Every sack and repeat ends in exactly one place: on one receipt,
+  struck, or still to repeat. A ruling changes only what it names, and never a weight on the hook. Each
+  herder has at most one receipt, and the grams before and after are the sums of the receipts.
+- **Only tested:** The tests cover reading the file, which bad line is named, whether a repeat's tag or
+  its empty sack was at fault, the order of receipts and lines, and the rest of what's under "Rulings".
 
-- **Every sack and repeat ends in exactly one place:** once on one receipt, struck, or still to repeat.
-  It's struck just if a ruling strikes it, and a repeat stays listed just if no ruling names it.
-- **No ruling changes or invents a weight on the hook.** Each paid line has its item's weight, and
-  subtracts one empty sack of 1 to 2,000 g. Its herder and its empty sack are those that were ruled for
-  it, or else those that it had.
-- **Each herder has at most one receipt,** which is the sum of its lines. The totals in grams before and
-  after are the sums of the receipts.
-- **Rulings are accepted just if they follow the rules** under "Closing the day". Working out whether a
-  repeat's tag or its empty sack was at fault is only tested.
-- **The order of the rulings changes nothing:** neither whether they're accepted, nor the closed day.
+### Damp
+- **Proved:** Damp comes off once, only from the cashmere, and is rounded as "A wet day" says. Each
+  receipt is still the sum of its lines. Damp never changes which sacks are paid, to whom, which are to
+  be repeated, or which rulings are accepted.
+- **Only tested:** The tests cover reading `--damp` and passing it on.
 
-These are about damp, with or without rulings, from the percentage as it's been read.
+### The command
+- **Only tested:** The tests cover the options, reading hex, the printed text, the counts under
+  "Stream", the exit codes, and all of the C code. That code runs in a sandbox, with no access to your
+  files.
 
-- **Damp comes off once, and only from the cashmere.** A line's deduction is P percent of what's left
-  after its empty sack, to the nearest gram, with an exact half rounded down. It never adds to a sack or
-  takes all of it. With no damp, nothing comes off.
-- **Each receipt is still the sum of its lines,** all at the day's one percentage. Its total is within
-  half a gram for each line of its cashmere less exactly P percent.
-- **Damp never changes which sacks are paid, to whom, or which are to be repeated,** nor which rulings
-  are accepted.
-
-## What's only tested or checked
-These are only tested: the four steps above, the checksums, finding out afterward that a lighter or
-unseen sack was zeroed away, listing each zeroing under a load, the herders and any other reason given
-for a repeat, telling an empty sack from a repeat, that a sack which is filled where it hangs gets
-counted, where one receipt ends and the next begins, reading hex, reading the rulings, which bad line
-is named, the order of a closed day's receipts and lines, the items, their weights and the counts under
-"Rulings", reading `--damp` and passing it on, refusing a repeated option, picking and counting the
-half-updated frames, the printed text, the exit codes, and all of the C code.
-
-The tests act out generated days, whole, damaged, in a sling, after any trouble, and with zero pressed
-at any moment or unseen, and compare the receipts with what really happened. They touch tare as any
-load comes off, and compare the half-updated frames with those that a plain model picks. They close
-generated days by shuffled rulings, with and without damp. They also run the built program on 24 hours of
-frames (13 MB), which takes under a second, on the same in hex, with two rulings on every sack, and with damp.
-
-That the two decoders agree is checked on every valid frame of every run. The C code runs in a
-sandbox, with no access to your files.
+`stet prove` checks the proofs, and `stet test --scripts` runs the tests. They act out generated days,
+whole, damaged and with zero or tare pressed at awkward moments, and compare the receipts with what
+really happened. They also run the built program on 24 hours of frames (13 MB), which takes under a
+second.
